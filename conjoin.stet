@@ -4,6 +4,7 @@ pub module
 
 import ./src/fragment
 import ./src/language
+import ./src/punctuation
 
 pub type Fragment = fragment.Fragment
 pub type Placement = fragment.Placement
@@ -33,14 +34,6 @@ pub fn join(item: Item, options: Options = Options {}) -> Fragment {
 }
 
 fn write_group(phrases: [Text], pattern: Pattern, options: Options) -> Fragment {
-  var list = fragment.empty()
-  for index, phrase in phrases {
-    if index > 0 {
-      fragment.add_text(edit list, options.language.separator(pattern, index, phrases.size))
-    }
-
-    fragment.append(edit list, fragment.of_phrase(phrase))
-  }
-
-  list
+  if phrases is [only] { return fragment.of_phrase(only) }
+  punctuation.join(phrases.map(phrase => fragment.of_phrase(phrase)), pattern, options.language)
 }

@@ -10,21 +10,29 @@ pub data Language {
   and_pattern: Pattern,
   or_pattern: Pattern,
   comma: Joint = ",",
+  semicolon: Joint = ";",
 
-  // What follows a comma, where no conjunction does.
+  // What follows a comma or a semicolon, where no conjunction does.
   space: Text = " ",
 
   // Whether every series has a comma before its conjunction, as in "a, b, and c".
   has_serial_comma: Bool = false,
+  open_bracket: Joint = "(",
+  close_bracket: Joint = ")",
+}
+
+// Text in any language may have ASCII marks in it, as well as the language's own.
+pub fn Language.has_comma(self, text: Str) -> Bool { text.has(',') or text.contains(@comma) }
+
+pub fn Language.has_semicolon(self, text: Str) -> Bool {
+  text.has(';') or text.contains(@semicolon)
+}
+
+pub fn Language.has_conjunction(self, text: Str) -> Bool {
+  text.contains(@and_pattern.conjunction) or text.contains(@or_pattern.conjunction)
 }
 
 pub const english = Language {
   and_pattern: Pattern { conjunction: " and " },
   or_pattern: Pattern { conjunction: " or " },
-}
-
-// Returns what goes before the item at index, in a list of count items.
-pub fn Language.separator(self, pattern: Pattern, index: Int, count: Size) -> Text {
-  if index < count - 1 { return @comma + @space }
-  if @has_serial_comma and count > 2 { @comma + pattern.conjunction } else { pattern.conjunction }
 }
