@@ -2,38 +2,46 @@
 
 pub module
 
+import ./src/english as built_in
 import ./src/fragment
+import ./src/item as tree
 import ./src/language
-import ./src/punctuation
+import ./src/layout
+import ./src/options as settings
+
+pub type Item = tree.Item
+pub type Conjunction = tree.Conjunction
+pub type Problem = tree.Problem
+
+pub type Options = settings.Options
+pub type Language = language.Language
+pub type Patterns = language.Patterns
+pub type Pattern = language.Pattern
+pub type Joint = language.Joint
 
 pub type Fragment = fragment.Fragment
 pub type Placement = fragment.Placement
 pub type Span = fragment.Span
-pub type Language = language.Language
-pub type Pattern = language.Pattern
-pub type Joint = language.Joint
 
-pub const english: Language = language.english
+// The default language. It has no serial comma.
+pub const english: Language = built_in.english
 
-pub data Options { language: Language = english }
-
-pub type Item = all_of(List<Text>) | one_of(List<Text>)
+pub fn phrase(text: Str) -> Item { :phrase(text) }
 
 // Groups phrases under "and".
-pub fn all_of(phrases: [Text]) -> Item { :all_of(phrases) }
+pub fn all_of(phrases: [Text]) -> Item { all_of_items(phrases.map(text => phrase(text))) }
 
 // Groups phrases under "or".
-pub fn one_of(phrases: [Text]) -> Item { :one_of(phrases) }
+pub fn one_of(phrases: [Text]) -> Item { one_of_items(phrases.map(text => phrase(text))) }
 
-// Writes an item as a sentence fragment.
-pub fn join(item: Item, options: Options = Options {}) -> Fragment {
-  match item {
-    :all_of(phrases) => write_group(phrases, options.language.and_pattern, options)
-    :one_of(phrases) => write_group(phrases, options.language.or_pattern, options)
-  }
-}
+// Groups items under "and". Each may be a phrase or another group.
+pub fn all_of_items(take items: List<Item>) -> Item { :group(:all_of, items) }
 
-fn write_group(phrases: [Text], pattern: Pattern, options: Options) -> Fragment {
-  if phrases is [only] { return fragment.of_phrase(only) }
-  punctuation.join(phrases.map(phrase => fragment.of_phrase(phrase)), pattern, options.language)
+// Groups items under "or". Each may be a phrase or another group.
+pub fn one_of_items(take items: List<Item>) -> Item { :group(:one_of, items) }
+
+// Writes an item as a sentence fragment. An empty list gives empty text.
+pub fn join(item: Item, options: Options = Options {}) -> Fragment fails Problem {
+  if tree.find_problem(item, is_nested: false) is some(problem) { fail problem }
+  layout.write(item, is_nested: false, options: options).fragment
 }

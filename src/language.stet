@@ -3,12 +3,24 @@
 // Text that stands between items. If it were blank, they would run together.
 pub type Joint = Text where not it.is_blank(), "can't be blank"
 
-// One way to join items. The conjunction has its own spaces, since languages differ on those.
-pub data Pattern { conjunction: Joint }
+// One way to join items, such as "either " and " or ". Each part has its own spaces, since
+// languages differ on those.
+pub data Pattern { opener: Text = "", conjunction: Joint }
+
+// The ways to say "and", or to say "or". A pattern that's left out falls back on the plain one.
+pub data Patterns {
+  plain: Pattern,
+
+  // For a group of two inside another group.
+  nested_pair: Pattern? = none,
+
+  // For a group of three or more inside another group.
+  nested_series: Pattern? = none,
+}
 
 pub data Language {
-  and_pattern: Pattern,
-  or_pattern: Pattern,
+  and_patterns: Patterns,
+  or_patterns: Patterns,
   comma: Joint = ",",
   semicolon: Joint = ";",
 
@@ -29,10 +41,16 @@ pub fn Language.has_semicolon(self, text: Str) -> Bool {
 }
 
 pub fn Language.has_conjunction(self, text: Str) -> Bool {
-  text.contains(@and_pattern.conjunction) or text.contains(@or_pattern.conjunction)
+  @and_patterns.appears_in(text) or @or_patterns.appears_in(text)
 }
 
-pub const english = Language {
-  and_pattern: Pattern { conjunction: " and " },
-  or_pattern: Pattern { conjunction: " or " },
+fn Patterns.appears_in(self, text: Str) -> Bool {
+  text.contains(@plain.conjunction)
+    or (@nested_pair is some(pair) and text.contains(pair.conjunction))
+    or (@nested_series is some(series) and text.contains(series.conjunction))
+}
+
+pub fn Patterns.nested(self, count: Size) -> Pattern {
+  pattern = if count == 2 { @nested_pair } else { @nested_series }
+  pattern else @plain
 }

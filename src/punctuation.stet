@@ -1,53 +1,70 @@
 // Chooses what goes between a list's items. It has to be stronger than anything inside them.
 
 import ./fragment { Fragment }
-import ./language { Language, Pattern }
+import ./language { Language, Pattern, Patterns }
 
-type Strength =
+pub type Strength =
   | plain       // tea, milk and soda
   | commas      // tea, gin and tonic, and soda
   | semicolons  // tea; milk, warmed; and soda
 
-// Joins items that have already been written.
-pub fn join(items: [Fragment], pattern: Pattern, language: Language) -> Fragment {
-  strength = strength_for(items, language)
+// An item that has been written, and whether it begins with an opener such as "either".
+pub data Member { fragment: Fragment, has_opener: Bool = false }
+
+// How one group is joined.
+pub data Style { strength: Strength, pattern: Pattern }
+
+pub fn choose(members: [Member], patterns: Patterns, is_nested: Bool, language: Language) -> Style {
+  claim if members.any(member => member.fragment.text.has(',')) { result.strength == :semicolons }
+
+  strength = strength_for(members, language)
+
+  // A nested group that has semicolons will be put in brackets, which do an opener's job.
+  needs_opener = is_nested and strength != :semicolons
+  Style {
+    strength,
+    pattern: if needs_opener { patterns.nested(members.size) } else { patterns.plain },
+  }
+}
+
+// Puts the separators between a group's members. The caller adds the opener.
+pub fn join(members: [Member], style: Style, language: Language) -> Fragment {
   var list = fragment.empty()
-  for index, item in items {
+  for index, member in members {
     if index > 0 {
-      fragment.add_text(edit list, separator(strength, index, items.size, pattern, language))
+      fragment.add_text(edit list, separator(style, index, members.size, language))
     }
 
-    is_bracketed = needs_brackets(item.text, language)
+    is_bracketed = needs_brackets(member.fragment.text, language)
     if is_bracketed { fragment.add_text(edit list, language.open_bracket) }
-    fragment.append(edit list, item)
+    fragment.append(edit list, member.fragment)
     if is_bracketed { fragment.add_text(edit list, language.close_bracket) }
   }
 
   list
 }
 
-fn strength_for(items: [Fragment], language: Language) -> Strength {
-  claim if items.any(item => item.text.has(',')) { result == :semicolons }
+fn strength_for(members: [Member], language: Language) -> Strength {
+  if members.any(member => language.has_comma(member.fragment.text)) { return :semicolons }
+  for index, member in members {
+    // In "a and either b or c", the opener shows where the inner group starts, and it ends with
+    // the list. Anywhere else, it takes a comma to show where it ends.
+    is_clear = member.has_opener and index == members.size - 1
+    if language.has_conjunction(member.fragment.text) and not is_clear { return :commas }
+  }
 
-  if items.any(item => language.has_comma(item.text)) { return :semicolons }
-  if items.any(item => language.has_conjunction(item.text)) { :commas } else { :plain }
+  :plain
 }
 
 // No separator is stronger than a semicolon, so an item that has one is set off in another way.
 fn needs_brackets(item: Str, language: Language) -> Bool { language.has_semicolon(item) }
 
 // Returns what goes before the item at index, in a list of count items.
-fn separator(
-  strength: Strength,
-  index: Int,
-  count: Size,
-  pattern: Pattern,
-  language: Language,
-) -> Text {
-  claim if strength == :semicolons { result.starts_with(language.semicolon) }
+fn separator(style: Style, index: Int, count: Size, language: Language) -> Text {
+  claim if style.strength == :semicolons { result.starts_with(language.semicolon) }
 
-  mark = if strength == :semicolons { language.semicolon } else { language.comma }
+  mark = if style.strength == :semicolons { language.semicolon } else { language.comma }
   if index < count - 1 { return mark + language.space }
-  is_marked = strength != :plain or (language.has_serial_comma and count > 2)
-  if is_marked { mark + pattern.conjunction } else { pattern.conjunction }
+  is_marked = style.strength != :plain or (language.has_serial_comma and count > 2)
+  if is_marked { mark + style.pattern.conjunction } else { style.pattern.conjunction }
 }

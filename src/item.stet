@@ -1,0 +1,33 @@
+// The phrases that a caller passes in, and how they're grouped.
+
+// "And" is all_of, and "or" is one_of.
+pub type Conjunction = all_of | one_of
+
+pub type Item = phrase(Text) | group(Conjunction, List<Item>)
+
+// Either would leave a hole in the sentence, as in "tea, and milk" for three items.
+pub type Problem = blank_phrase | empty_group
+
+Problem is Shown {
+  fn text(self) -> Text {
+    match self {
+      :blank_phrase => "a phrase is blank"
+      :empty_group => "a group inside another has no items"
+    }
+  }
+}
+
+// Returns the first reason that an item can't be written, if there is one.
+pub fn find_problem(item: Item, is_nested: Bool) -> Problem? {
+  match item {
+    :phrase(text) => if text.is_blank() { return :blank_phrase }
+    :group(_, items) => {
+      if is_nested and items.is_empty() { return :empty_group }
+      for inner in items {
+        if find_problem(inner, true) is some(problem) { return problem }
+      }
+    }
+  }
+
+  none
+}

@@ -1,0 +1,4 @@
+import ./english { english }
+import ./language { Language }
+
+pub data Options { language: Language = english }

@@ -1,0 +1,55 @@
+// Tries every way to group a few phrases, and checks that no two of them read the same.
+
+import conjoin { Item, Language, Options, all_of_items, english, join, one_of_items, phrase }
+import ./languages { german, japanese }
+
+// Returns every tree over these phrases in which each group has two items or more.
+fn groupings(phrases: [Text]) -> List<Item> {
+  if phrases is [only] { return [phrase(only)] }
+  var trees = List<Item>()
+  for items in rows(phrases, longest_first: phrases.size - 1) {
+    trees.push(all_of_items(items))
+    trees.push(one_of_items(items))
+  }
+
+  trees
+}
+
+// Returns every row of trees that covers these phrases.
+fn rows(phrases: [Text], longest_first: Int) -> List<List<Item>> {
+  if phrases.is_empty() { return [[]] }
+  var found = List<List<Item>>()
+  for size in 1..=longest_first {
+    rests = rows(phrases[size..], longest_first: phrases.size - size)
+    for first in groupings(phrases[..size]) {
+      for rest in rests { found.push([first] + rest) }
+    }
+  }
+
+  found
+}
+
+fn expect_all_differ(trees: [Item], language: Language) {
+  options = Options { language }
+  var seen = Set<Text>()
+  for tree in trees {
+    text = join(tree, options).text
+    expect not seen.has(text)
+    seen.add(text)
+  }
+}
+
+test "no two groupings of seven phrases read the same" {
+  trees = groupings(["b", "c", "d", "e", "f", "g", "h"])
+  expect trees.size == 24_850
+  expect_all_differ(
+    trees,
+    each(english, Language { ..english, has_serial_comma: true }, german, japanese),
+  )
+}
+
+test "nor do they when any of five phrases have commas" {
+  var phrases = List<Text>()
+  for name in ["b", "c", "d", "e", "f"] { phrases.push("in {name}{each(" town", ", Texas")}") }
+  expect_all_differ(groupings(phrases), english)
+}
