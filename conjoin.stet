@@ -8,6 +8,7 @@ import ./src/item as tree
 import ./src/language
 import ./src/layout
 import ./src/options as settings
+import ./src/vocabulary
 
 pub type Item = tree.Item
 pub type Conjunction = tree.Conjunction
@@ -18,9 +19,11 @@ pub type Language = language.Language
 pub type Patterns = language.Patterns
 pub type Pattern = language.Pattern
 pub type Joint = language.Joint
+pub type Vocabulary = vocabulary.Vocabulary
 
 pub type Fragment = fragment.Fragment
 pub type Placement = fragment.Placement
+pub type Shared = fragment.Shared
 pub type Span = fragment.Span
 
 // The default language. It has no serial comma.

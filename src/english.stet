@@ -1,4 +1,5 @@
 import ./language { Language, Pattern, Patterns }
+import ./vocabulary { Vocabulary }
 
 const either_or = Pattern { opener: "either ", conjunction: " or " }
 
@@ -11,5 +12,20 @@ pub const english = Language {
     plain: Pattern { conjunction: " or " },
     nested_pair: either_or,
     nested_series: either_or,
+  },
+  vocabulary: Vocabulary {
+    articles: ["a", "an", "the"],
+    prepositions: [
+      "about", "above", "across", "after", "against", "among", "around", "as", "at", "before",
+      "behind", "below", "between", "by", "during", "for", "from", "in", "inside", "into", "near",
+      "of", "off", "on", "onto", "outside", "over", "per", "since", "through", "to", "toward",
+      "under", "until", "via", "with", "within", "without",
+    ],
+    singulars: ["a", "an", "another", "each", "every", "one", "that", "this"],
+    numbers: [
+      "two", "three", "four", "five", "six", "seven", "eight", "nine", "ten", "eleven", "twelve",
+      "thirteen", "fourteen", "fifteen", "sixteen", "seventeen", "eighteen", "nineteen", "twenty",
+      "thirty", "forty", "fifty", "sixty", "seventy", "eighty", "ninety",
+    ],
   },
 }

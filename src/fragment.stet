@@ -3,8 +3,11 @@
 // A range of UTF-8 bytes, from start up to but not including end.
 pub data Span { start: Size, end: Size } where start <= end
 
-// Where one phrase was written.
-pub data Placement { span: Span }
+// Words that were written once for a whole group, with the space that joins them to an item.
+pub data Shared { span: Span }
+
+// Where one phrase was written. The span has the words that are its own.
+pub data Placement { span: Span, beginning: Shared? = none, ending: Shared? = none }
 
 pub type Fragment {
   pub readonly text: Text = "",
@@ -20,6 +23,18 @@ pub type Fragment {
 
 // Returns the words at one of this fragment's spans.
 pub fn Fragment.text_at(self, span: Span) -> Str { @text[span.start..span.end] }
+
+// Returns the phrases as they were given, by putting the shared words back on each item.
+pub fn Fragment.restore(self) -> List<Text> {
+  @phrases.map(
+    phrase => @original(phrase.beginning) + @text_at(phrase.span) + @original(phrase.ending)
+  )
+}
+
+fn Fragment.original(self, shared: Shared?) -> Text {
+  words = shared else return ""
+  @text_at(words.span)
+}
 
 // The functions that build a fragment aren't methods, so that the package's users don't get them.
 
@@ -47,6 +62,33 @@ pub fn of_group(opener: Str, list: Fragment) -> Fragment {
   group
 }
 
+// Puts shared words around a list whose phrases have none yet.
+pub fn with_shared(beginning: Str, list: Fragment, ending: Str) -> Fragment {
+  before = shared_at(0, beginning)
+  after = shared_at(beginning.size + list.text.size, ending)
+  Fragment {
+    text: beginning + list.text + ending,
+    phrases: list.phrases.map(phrase => Placement {
+      span: phrase.span.shifted(beginning.size),
+      beginning: before,
+      ending: after,
+    }),
+    groups: list.groups.map(group => group.shifted(beginning.size)),
+  }
+}
+
+fn shared_at(start: Size, words: Str) -> Shared? {
+  if words.is_empty() { none } else { Shared { span: Span { start, end: start + words.size } } }
+}
+
 fn Span.shifted(self, offset: Size) -> Span { Span { start: @start + offset, end: @end + offset } }
 
-fn Placement.shifted(self, offset: Size) -> Placement { Placement { span: @span.shifted(offset) } }
+fn Shared.shifted(self, offset: Size) -> Shared { Shared { span: @span.shifted(offset) } }
+
+fn Placement.shifted(self, offset: Size) -> Placement {
+  Placement {
+    span: @span.shifted(offset),
+    beginning: @beginning.map(shared => shared.shifted(offset)),
+    ending: @ending.map(shared => shared.shifted(offset)),
+  }
+}

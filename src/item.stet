@@ -31,3 +31,12 @@ pub fn find_problem(item: Item, is_nested: Bool) -> Problem? {
 
   none
 }
+
+// Returns an item's phrase, if it's a phrase or a group of just one.
+pub fn sole_phrase(item: Item) -> Text? {
+  match item {
+    :phrase(text) => text
+    :group(_, [only]) => sole_phrase(only)
+    :group(_, _) => none
+  }
+}

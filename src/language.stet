@@ -1,5 +1,7 @@
 // What the package needs to know about a language.
 
+import ./vocabulary { Vocabulary }
+
 // Text that stands between items. If it were blank, they would run together.
 pub type Joint = Text where not it.is_blank(), "can't be blank"
 
@@ -31,17 +33,25 @@ pub data Language {
   has_serial_comma: Bool = false,
   open_bracket: Joint = "(",
   close_bracket: Joint = ")",
+  vocabulary: Vocabulary = Vocabulary {},
 }
 
 // Text in any language may have ASCII marks in it, as well as the language's own.
-pub fn Language.has_comma(self, text: Str) -> Bool { text.has(',') or text.contains(@comma) }
+internal fn Language.has_comma(self, text: Str) -> Bool { text.has(',') or text.contains(@comma) }
 
-pub fn Language.has_semicolon(self, text: Str) -> Bool {
+internal fn Language.has_semicolon(self, text: Str) -> Bool {
   text.has(';') or text.contains(@semicolon)
 }
 
-pub fn Language.has_conjunction(self, text: Str) -> Bool {
+internal fn Language.has_conjunction(self, text: Str) -> Bool {
   @and_patterns.appears_in(text) or @or_patterns.appears_in(text)
+}
+
+internal fn Language.is_conjunction(self, word: Str) -> Bool { @has_conjunction(" {word} ") }
+
+// Whether text has separators of its own, which a reader could take for the list's.
+internal fn Language.is_compound(self, text: Str) -> Bool {
+  @has_comma(text) or @has_semicolon(text) or @has_conjunction(text)
 }
 
 fn Patterns.appears_in(self, text: Str) -> Bool {
@@ -50,7 +60,7 @@ fn Patterns.appears_in(self, text: Str) -> Bool {
     or (@nested_series is some(series) and text.contains(series.conjunction))
 }
 
-pub fn Patterns.nested(self, count: Size) -> Pattern {
+internal fn Patterns.nested(self, count: Size) -> Pattern {
   pattern = if count == 2 { @nested_pair } else { @nested_series }
   pattern else @plain
 }

@@ -1,10 +1,14 @@
 // Writes a tree of items, from the inside out, since a group's punctuation depends on its members'.
 
-import ./fragment { Fragment }
-import ./item { Conjunction, Item }
-import ./language { Language, Patterns }
+import ./factoring
+import ./fragment
+import ./item { Conjunction, Item, sole_phrase }
+import ./language { Language }
 import ./options { Options }
 import ./punctuation { Member }
+
+// A group's members, and the words that go once around them all.
+type Body { beginning: Text = "", members: List<Member>, ending: Text = "" }
 
 pub fn write(item: Item, is_nested: Bool, options: Options) -> Member {
   match item {
@@ -16,14 +20,39 @@ pub fn write(item: Item, is_nested: Bool, options: Options) -> Member {
       Member { fragment: fragment.of_group("", member.fragment), has_opener: member.has_opener }
     }
     :group(conjunction, items) => {
-      members = items.map(inner => write(inner, true, options))
-      write_group(members, conjunction, is_nested, options.language)
+      // Words aren't shared across a nested group, whose edges they would blur, as in "the either
+      // red or blue, and green team".
+      phrases = items.filter_map(sole_phrase)
+      body = if phrases.size == items.size and not items.is_empty() {
+        factor(items, phrases, options)
+      } else {
+        Body { members: items.map(inner => write(inner, is_nested: true, options: options)) }
+      }
+
+      write_group(body, conjunction, is_nested, options.language)
     }
   }
 }
 
+fn factor(items: [Item], phrases: [Text], options: Options) -> Body {
+  cuts = factoring.find_cuts(phrases, options)
+  Body {
+    beginning: cuts.beginning_of(phrases[0]),
+    members: List.filled_by(items.size, index => Member {
+      fragment: write_own_part(items[index], cuts.own_part_of(phrases[index])),
+    }),
+    ending: cuts.ending_of(phrases[0]),
+  }
+}
+
+// Writes what's left of an item's sole phrase, with a span for each group of one around it.
+fn write_own_part(item: Item, own_part: Str) -> fragment.Fragment {
+  :group(_, [only]) = item else return fragment.of_phrase(own_part)
+  fragment.of_group("", write_own_part(only, own_part))
+}
+
 fn write_group(
-  members: [Member],
+  body: Body,
   conjunction: Conjunction,
   is_nested: Bool,
   language: Language,
@@ -33,8 +62,10 @@ fn write_group(
     :one_of => language.or_patterns
   }
 
-  style = punctuation.choose(members, patterns, is_nested, language)
-  list = punctuation.join(members, style, language)
+  style = punctuation.choose(body.members, patterns, is_nested, language)
+  list = punctuation.join(body.members, style, language)
+  is_factored = not body.beginning.is_empty() or not body.ending.is_empty()
+  whole = if is_factored { fragment.with_shared(body.beginning, list, body.ending) } else { list }
   opener = style.pattern.opener
-  Member { fragment: fragment.of_group(opener, list), has_opener: not opener.is_blank() }
+  Member { fragment: fragment.of_group(opener, whole), has_opener: not opener.is_blank() }
 }

@@ -1,0 +1,111 @@
+// Finds the words that all of a group's phrases begin and end with, and that read well if they're
+// only said once.
+
+import ./language { Language }
+import ./options { Options }
+import ./words
+
+// How many bytes come off the beginning and the ending of each phrase.
+pub data Cuts { beginning: Size, ending: Size }
+
+pub fn Cuts.beginning_of(self, phrase: Str) -> Str { phrase[..@beginning] }
+
+pub fn Cuts.own_part_of(self, phrase: Str) -> Str { phrase[@beginning..phrase.size - @ending] }
+
+pub fn Cuts.ending_of(self, phrase: Str) -> Str { phrase[phrase.size - @ending..] }
+
+pub fn find_cuts(phrases: [Text], options: Options) -> Cuts {
+  require not phrases.is_empty()
+
+  // "Albany, New York" and "Buffalo, New York" would be garbled by sharing "York". So phrases with
+  // a structure of their own share only a lead-in, such as "flights to".
+  if phrases.any(phrase => options.language.is_compound(phrase)) {
+    return Cuts { beginning: beginning_size(phrases, :preposition, options), ending: 0 }
+  }
+
+  // The beginning goes first, or "the team" and "the red team" would give "the and the red team".
+  beginning = beginning_size(phrases, :word, options)
+  Cuts { beginning, ending: ending_size(phrases, beginning, options) }
+}
+
+// What a shared beginning has to end with.
+type Stop = preposition | word
+
+fn beginning_size(phrases: [Text], stop: Stop, options: Options) -> Size {
+  var common: Str = phrases[0]
+  for phrase in phrases { common = common.common_prefix(phrase) }
+  if is_whole_phrase(phrases.map(phrase => phrase.get(common.size))) { return 0 }
+
+  limit = min(common.size, shareable_prefix_size(phrases[0], options.language))
+  for size in reverse 1..=limit {
+    if phrases.all(phrase => can_stop_beginning(phrase, size, stop, options)) { return size }
+  }
+
+  0
+}
+
+fn ending_size(phrases: [Text], beginning: Size, options: Options) -> Size {
+  var common: Str = phrases[0]
+  for phrase in phrases { common = common.common_suffix(phrase[beginning..]) }
+  neighbors = phrases.map(phrase => phrase.bytes[beginning..phrase.size - common.size].last())
+  if is_whole_phrase(neighbors) { return 0 }
+
+  limit = min(common.size, shareable_suffix_size(phrases[0], options.language))
+  for size in reverse 1..=limit {
+    if phrases.all(phrase => can_start_ending(phrase, phrase.size - size, options)) { return size }
+  }
+
+  0
+}
+
+// Whether the words in common are all that one phrase has, given the byte next to them in each.
+// Sharing just some of them would mislead, as in "ice and vanilla ice cream".
+fn is_whole_phrase(neighbors: [u8?]) -> Bool {
+  neighbors.has(none) and neighbors.all(byte => byte is none | some(' ' | '-'))
+}
+
+fn can_stop_beginning(phrase: Str, at: Int, stop: Stop, options: Options) -> Bool {
+  if not words.is_gap(phrase, at - 1) { return false }
+  if options.language.is_conjunction(phrase[at..].cut(' ').0) { return false }
+  match stop {
+    :preposition => options.language.vocabulary.is_preposition(words.last(phrase[..at - 1]))
+    :word => true
+  }
+}
+
+// An item can't be left hanging, as it is in "in the and on a house" or "Ann: and Bob: late".
+fn can_start_ending(phrase: Str, at: Int, options: Options) -> Bool {
+  if not words.is_gap(phrase, at) { return false }
+  last_word = words.last(phrase[..at])
+  not last_word.ends_with(":")
+    and not options.language.is_conjunction(last_word)
+    and not options.language.vocabulary.is_article(last_word)
+}
+
+// A count stays with its item, since "2 new and 2 old files" aren't "2 new and old files".
+fn shareable_prefix_size(phrase: Str, language: Language) -> Int {
+  var size = 0
+  for word in phrase.split(' ') {
+    if not is_shareable(word, language) or language.vocabulary.is_count(word) { break }
+    size += word.size + 1
+  }
+
+  size
+}
+
+fn shareable_suffix_size(phrase: Str, language: Language) -> Int {
+  var size = 0
+  for word in reverse phrase.split(' ').list() {
+    if not is_shareable(word, language) { break }
+    size += word.size + 1
+  }
+
+  size
+}
+
+// Since no bracket or quotation mark is shared, no cut falls between a pair of them.
+fn is_shareable(word: Str, language: Language) -> Bool {
+  not words.has_bracket_or_quote(word)
+    and not language.is_compound(word)
+    and not language.is_conjunction(word)
+}

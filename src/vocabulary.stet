@@ -1,0 +1,29 @@
+// The few words of a language that affect what can be shared.
+
+import unicode
+import ./words
+
+// The words are written in lower case, and match in any case.
+pub data Vocabulary {
+  // An item never ends with one of these.
+  articles: List<Text> = [],
+
+  // Phrases that have commas or conjunctions only share a beginning that ends with one of these.
+  prepositions: List<Text> = [],
+
+  // Words that mean one of a thing, such as "a" and "each". No shared beginning has one.
+  singulars: List<Text> = [],
+
+  // Numbers that are spelled out. No shared beginning has one of these either.
+  numbers: List<Text> = [],
+}
+
+internal fn Vocabulary.is_article(self, word: Str) -> Bool { is_listed(word, @articles) }
+
+internal fn Vocabulary.is_preposition(self, word: Str) -> Bool { is_listed(word, @prepositions) }
+
+internal fn Vocabulary.is_count(self, word: Str) -> Bool {
+  words.starts_with_digit(word) or is_listed(word, @singulars) or is_listed(word, @numbers)
+}
+
+fn is_listed(word: Str, list: [Text]) -> Bool { list.has(unicode.lower(word)) }

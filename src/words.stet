@@ -1,0 +1,57 @@
+// Where the words of a phrase begin and end.
+
+import unicode
+
+// Whether the byte at this position is a lone space between two words.
+pub fn is_gap(phrase: Str, at: Int) -> Bool {
+  0 < at < phrase.size - 1
+    and phrase[at] == ' '
+    and not phrase[at - 1].is_space()
+    and not phrase[at + 1].is_space()
+}
+
+// Returns what follows the last space.
+pub fn last(text: Str) -> Str { text.cut_last(' ').1 else text }
+
+pub fn starts_with_digit(word: Str) -> Bool { first_char(word) is some(c) and unicode.is_digit(c) }
+
+// An apostrophe only counts as a quotation mark where it isn't between two letters or digits.
+pub fn has_bracket_or_quote(word: Str) -> Bool {
+  for (at, c) in unicode.char_indices(word) {
+    if is_apostrophe(c) {
+      is_inside =
+        is_word_char(last_char(word[..at])) and is_word_char(first_char(word[at + c.utf8_size()..]))
+      if not is_inside { return true }
+    } else if is_bracket_or_quote(c) {
+      return true
+    }
+  }
+
+  false
+}
+
+fn is_apostrophe(c: Char) -> Bool { c is '\'' | '’' }
+
+fn is_bracket_or_quote(c: Char) -> Bool {
+  c is '"' | '`' | '<' | '>'
+    or unicode.category(c) is :open_punctuation | :close_punctuation | :initial_punctuation
+      | :final_punctuation
+}
+
+// A combining accent counts as part of its letter.
+fn is_word_char(found: Char?) -> Bool {
+  c = found else return false
+  unicode.is_letter(c)
+    or unicode.is_digit(c)
+    or unicode.category(c) is :nonspacing_mark | :spacing_mark
+}
+
+fn first_char(text: Str) -> Char? {
+  var rest = text
+  rest.next_char()
+}
+
+fn last_char(text: Str) -> Char? {
+  var rest = text
+  rest.next_back()
+}

@@ -1,0 +1,80 @@
+import conjoin { Placement, Shared, Span, all_of, all_of_items, join, one_of, phrase }
+import ./helpers { with_and, with_or }
+
+test "shared beginnings and endings are said once" {
+  expect with_or(["the red team", "the blue team", "the green team"])
+    == "the red, blue or green team"
+  expect with_and(["flights to Rome", "flights to Oslo"]) == "flights to Rome and Oslo"
+  expect with_and(["to the airport", "from the airport"]) == "to and from the airport"
+  expect with_and(["thé vert glacé", "thé noir glacé"]) == "thé vert and noir glacé"
+}
+
+test "words that only some items have aren't factored" {
+  expect with_and(["red wine", "white wine", "beer"]) == "red wine, white wine and beer"
+  expect with_and(["by bus", "on foot", "by train"]) == "by bus, on foot and by train"
+}
+
+test "only whole words that are spelled the same are shared" {
+  expect with_and(["football", "handball"]) == "football and handball"
+  expect with_and(["café", "cafè"]) == "café and cafè"
+  expect with_and(["The cat", "the dog"]) == "The cat and the dog"
+  expect with_or(["room 1", "room 10"]) == "room 1 or 10"
+}
+
+test "a phrase that another begins or ends with is left whole" {
+  expect with_and(["ice cream", "vanilla ice cream"]) == "ice cream and vanilla ice cream"
+  expect with_and(["ice cream cake", "ice cream"]) == "ice cream cake and ice cream"
+  expect with_and(["the red team", "the red team"]) == "the red team and the red team"
+  expect with_and(["the team", "the red team"]) == "the team and red team"
+}
+
+test "a count stays with its item" {
+  expect with_and(["2 new files", "2 old files"]) == "2 new and 2 old files"
+  expect with_and(["Two new files", "Two old files"]) == "Two new and Two old files"
+  expect with_and(["with a red car", "with a blue car"]) == "with a red and a blue car"
+}
+
+test "no item is left hanging" {
+  expect with_and(["in the house", "on a house"]) == "in the house and on a house"
+  expect with_and(["Ann: late", "Bob: late"]) == "Ann: late and Bob: late"
+}
+
+test "nothing is cut inside brackets or quotation marks" {
+  expect with_and(["tea (very hot)", "tea (very cold)"]) == "tea (very hot) and (very cold)"
+  expect with_and(["“old red car”", "“old blue car”"]) == "“old red car” and “old blue car”"
+  expect with_and(["'old red car'", "'old blue car'"]) == "'old red car' and 'old blue car'"
+  expect with_or(["Ann's red car", "Ann's blue car"]) == "Ann's red or blue car"
+}
+
+test "only a lone, ordinary space is a place to cut" {
+  space = each("  ", "\u{a0}", "\t", " \n")
+  expect with_and(["red{space}car", "blue{space}car"]) == "red{space}car and blue{space}car"
+}
+
+test "phrases with separators of their own share only a lead-in" {
+  expect with_and(["flights to San Jose, California", "flights to San Diego, California"])
+    == "flights to San Jose, California; and San Diego, California"
+  expect with_and(["May 1, 2020", "May 2, 2020"]) == "May 1, 2020; and May 2, 2020"
+  expect with_or(["to and from Rome", "to and from Oslo"])
+    == "to and from Rome, or to and from Oslo"
+}
+
+test "each group is factored by itself" {
+  list = join(all_of_items([one_of(["the red team", "the blue team"]), phrase("the green team")]))
+  expect list.text == "either the red or blue team, and the green team"
+  expect list.restore() == ["the red team", "the blue team", "the green team"]
+}
+
+test "a group of one is factored as its phrase would be" {
+  list = join(all_of_items([one_of(["by bus"]), phrase("by train")]))
+  expect list.text == "by bus and train"
+  expect list.groups == [Span { start: 0, end: 16 }, Span { start: 3, end: 6 }]
+}
+
+test "a placement has the item's own words and those that it shares" {
+  expect join(one_of(["the red team", "the blue team"])).phrases[1] == Placement {
+    span: Span { start: 11, end: 15 },
+    beginning: Shared { span: Span { start: 0, end: 4 } },
+    ending: Shared { span: Span { start: 15, end: 20 } },
+  }
+}

@@ -1,0 +1,15 @@
+import conjoin { Options, all_of, join, one_of }
+
+// Joins phrases with "and", and checks that they can be restored.
+pub fn with_and(phrases: [Text], options: Options = Options {}) -> Text {
+  list = join(all_of(phrases), options)
+  expect list.restore() == phrases
+  list.text
+}
+
+// Joins phrases with "or", and checks that they can be restored.
+pub fn with_or(phrases: [Text], options: Options = Options {}) -> Text {
+  list = join(one_of(phrases), options)
+  expect list.restore() == phrases
+  list.text
+}
