@@ -1,5 +1,6 @@
-// Finds the words that all of a group's phrases begin and end with, and that read well if they're
-// only said once.
+// Finds the words and hyphenated parts that all of a group's phrases begin and end with, and that
+// read well if they're only said once. A space goes with the shared words, and a hyphen stays with
+// each item.
 
 import ./language { Language }
 import ./options { Options }
@@ -25,11 +26,17 @@ pub fn find_cuts(phrases: [Text], options: Options) -> Cuts {
 
   // The beginning goes first, or "the team" and "the red team" would give "the and the red team".
   beginning = beginning_size(phrases, :word, options)
-  Cuts { beginning, ending: ending_size(phrases, beginning, options) }
+  cuts = Cuts { beginning, ending: ending_size(phrases, beginning, options) }
+
+  // "State-owned and -run" reads well, but "state-owned bank and -run school" doesn't, and nor does
+  // "two-year- and -month-old".
+  own_parts = phrases.map(phrase => Text(cuts.own_part_of(phrase)))
+  if own_parts.any(part => part.has(' ') or part.ends_with("-")) { return cuts }
+  Cuts { ..cuts, beginning: beginning + beginning_size(own_parts, :hyphenated_part, options) }
 }
 
 // What a shared beginning has to end with.
-type Stop = preposition | word
+type Stop = preposition | word | hyphenated_part
 
 fn beginning_size(phrases: [Text], stop: Stop, options: Options) -> Size {
   var common: Str = phrases[0]
@@ -65,16 +72,22 @@ fn is_whole_phrase(neighbors: [u8?]) -> Bool {
 }
 
 fn can_stop_beginning(phrase: Str, at: Int, stop: Stop, options: Options) -> Bool {
-  if not words.is_gap(phrase, at - 1) { return false }
-  if options.language.is_conjunction(phrase[at..].cut(' ').0) { return false }
+  language = options.language
   match stop {
-    :preposition => options.language.vocabulary.is_preposition(words.last(phrase[..at - 1]))
-    :word => true
+    :word => can_start_item(phrase, at, language)
+    :preposition => can_start_item(phrase, at, language)
+      and language.vocabulary.is_preposition(words.last(phrase[..at - 1]))
+    :hyphenated_part => words.is_hyphen(phrase, at)
   }
+}
+
+fn can_start_item(phrase: Str, at: Int, language: Language) -> Bool {
+  words.is_gap(phrase, at - 1) and not language.is_conjunction(phrase[at..].cut(' ').0)
 }
 
 // An item can't be left hanging, as it is in "in the and on a house" or "Ann: and Bob: late".
 fn can_start_ending(phrase: Str, at: Int, options: Options) -> Bool {
+  if words.is_hyphen(phrase, at - 1) { return true }
   if not words.is_gap(phrase, at) { return false }
   last_word = words.last(phrase[..at])
   not last_word.ends_with(":")

@@ -10,6 +10,16 @@ pub fn is_gap(phrase: Str, at: Int) -> Bool {
     and not phrase[at + 1].is_space()
 }
 
+// Whether the byte at this position is a hyphen that can be left hanging, as in "10- and 20-year".
+// One before a digit can't be, since it would read as a minus sign, or break up a date.
+pub fn is_hyphen(phrase: Str, at: Int) -> Bool {
+  0 < at < phrase.size - 1
+    and phrase[at] == '-'
+    and is_word_char(last_char(phrase[..at]))
+    and first_char(phrase[at + 1..]) is some(next)
+    and unicode.is_letter(next)
+}
+
 // Returns what follows the last space.
 pub fn last(text: Str) -> Str { text.cut_last(' ').1 else text }
 
