@@ -3,6 +3,7 @@
 // each item.
 
 import ./language { Language }
+import ./names { splits_name }
 import ./options { Options }
 import ./words
 
@@ -73,26 +74,30 @@ fn is_whole_phrase(neighbors: [u8?]) -> Bool {
 
 fn can_stop_beginning(phrase: Str, at: Int, stop: Stop, options: Options) -> Bool {
   language = options.language
-  match stop {
+  reads_well = match stop {
     :word => can_start_item(phrase, at, language)
     :preposition => can_start_item(phrase, at, language)
       and language.vocabulary.is_preposition(words.last(phrase[..at - 1]))
     :hyphenated_part => words.is_hyphen(phrase, at)
   }
+
+  reads_well and not splits_name(phrase, at, options.protected_names)
 }
 
 fn can_start_item(phrase: Str, at: Int, language: Language) -> Bool {
   words.is_gap(phrase, at - 1) and not language.is_conjunction(phrase[at..].cut(' ').0)
 }
 
-// An item can't be left hanging, as it is in "in the and on a house" or "Ann: and Bob: late".
 fn can_start_ending(phrase: Str, at: Int, options: Options) -> Bool {
-  if words.is_hyphen(phrase, at - 1) { return true }
+  reads_well = words.is_hyphen(phrase, at - 1) or can_end_item(phrase, at, options.language)
+  reads_well and not splits_name(phrase, at, options.protected_names)
+}
+
+// An item can't be left hanging, as it is in "in the and on a house" or "Ann: and Bob: late".
+fn can_end_item(phrase: Str, at: Int, language: Language) -> Bool {
   if not words.is_gap(phrase, at) { return false }
-  last_word = words.last(phrase[..at])
-  not last_word.ends_with(":")
-    and not options.language.is_conjunction(last_word)
-    and not options.language.vocabulary.is_article(last_word)
+  word = words.last(phrase[..at])
+  not (word.ends_with(":") or language.is_conjunction(word) or language.vocabulary.is_article(word))
 }
 
 // A count stays with its item, since "2 new and 2 old files" aren't "2 new and old files".
