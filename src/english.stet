@@ -15,13 +15,17 @@ pub const english = Language {
   },
   vocabulary: Vocabulary {
     articles: ["a", "an", "the"],
+    determiners: [
+      "all", "any", "her", "his", "its", "my", "no", "our", "some", "their", "these", "those",
+      "your",
+    ],
     prepositions: [
       "about", "above", "across", "after", "against", "among", "around", "as", "at", "before",
       "behind", "below", "between", "by", "during", "for", "from", "in", "inside", "into", "near",
       "of", "off", "on", "onto", "outside", "over", "per", "since", "through", "to", "toward",
       "under", "until", "via", "with", "within", "without",
     ],
-    singulars: ["a", "an", "another", "each", "every", "one", "that", "this"],
+    singulars: ["1", "a", "an", "another", "each", "every", "one", "that", "this"],
     numbers: [
       "two", "three", "four", "five", "six", "seven", "eight", "nine", "ten", "eleven", "twelve",
       "thirteen", "fourteen", "fifteen", "sixteen", "seventeen", "eighteen", "nineteen", "twenty",

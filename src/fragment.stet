@@ -4,7 +4,15 @@
 pub data Span { start: Size, end: Size } where start <= end
 
 // Words that were written once for a whole group, with the space that joins them to an item.
-pub data Shared { span: Span }
+pub data Shared {
+  span: Span,
+
+  // If a noun among these words was made plural, all of the words as each phrase had them.
+  singular: Text? = none,
+}
+
+// The same, before they have a place in a fragment.
+pub data SharedWords { text: Text = "", singular: Text? = none }
 
 // Where one phrase was written. The span has the words that are its own.
 pub data Placement { span: Span, beginning: Shared? = none, ending: Shared? = none }
@@ -33,7 +41,7 @@ pub fn Fragment.restore(self) -> List<Text> {
 
 fn Fragment.original(self, shared: Shared?) -> Text {
   words = shared else return ""
-  @text_at(words.span)
+  words.singular else Text(@text_at(words.span))
 }
 
 // The functions that build a fragment aren't methods, so that the package's users don't get them.
@@ -63,27 +71,31 @@ pub fn of_group(opener: Str, list: Fragment) -> Fragment {
 }
 
 // Puts shared words around a list whose phrases have none yet.
-pub fn with_shared(beginning: Str, list: Fragment, ending: Str) -> Fragment {
+pub fn with_shared(beginning: SharedWords, list: Fragment, ending: SharedWords) -> Fragment {
+  offset = beginning.text.size
   before = shared_at(0, beginning)
-  after = shared_at(beginning.size + list.text.size, ending)
+  after = shared_at(offset + list.text.size, ending)
   Fragment {
-    text: beginning + list.text + ending,
+    text: beginning.text + list.text + ending.text,
     phrases: list.phrases.map(phrase => Placement {
-      span: phrase.span.shifted(beginning.size),
+      span: phrase.span.shifted(offset),
       beginning: before,
       ending: after,
     }),
-    groups: list.groups.map(group => group.shifted(beginning.size)),
+    groups: list.groups.map(group => group.shifted(offset)),
   }
 }
 
-fn shared_at(start: Size, words: Str) -> Shared? {
-  if words.is_empty() { none } else { Shared { span: Span { start, end: start + words.size } } }
+fn shared_at(start: Size, words: SharedWords) -> Shared? {
+  if words.is_empty() { return none }
+  Shared { span: Span { start, end: start + words.text.size }, singular: words.singular }
 }
+
+pub fn SharedWords.is_empty(self) -> Bool { @text.is_empty() and @singular is none }
 
 fn Span.shifted(self, offset: Size) -> Span { Span { start: @start + offset, end: @end + offset } }
 
-fn Shared.shifted(self, offset: Size) -> Shared { Shared { span: @span.shifted(offset) } }
+fn Shared.shifted(self, offset: Size) -> Shared { Shared { ..self, span: @span.shifted(offset) } }
 
 fn Placement.shifted(self, offset: Size) -> Placement {
   Placement {

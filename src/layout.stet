@@ -1,14 +1,19 @@
 // Writes a tree of items, from the inside out, since a group's punctuation depends on its members'.
 
 import ./factoring
-import ./fragment
+import ./fragment { Fragment, SharedWords }
 import ./item { Conjunction, Item, sole_phrase }
 import ./language { Language }
 import ./options { Options }
+import ./plurals
 import ./punctuation { Member }
 
 // A group's members, and the words that go once around them all.
-type Body { beginning: Text = "", members: List<Member>, ending: Text = "" }
+type Body {
+  beginning: SharedWords = SharedWords {},
+  members: List<Member>,
+  ending: SharedWords = SharedWords {},
+}
 
 pub fn write(item: Item, is_nested: Bool, options: Options) -> Member {
   match item {
@@ -24,7 +29,7 @@ pub fn write(item: Item, is_nested: Bool, options: Options) -> Member {
       // red or blue, and green team".
       phrases = items.filter_map(sole_phrase)
       body = if phrases.size == items.size and not items.is_empty() {
-        factor(items, phrases, options)
+        factor(items, phrases, conjunction, options)
       } else {
         Body { members: items.map(inner => write(inner, is_nested: true, options: options)) }
       }
@@ -34,19 +39,29 @@ pub fn write(item: Item, is_nested: Bool, options: Options) -> Member {
   }
 }
 
-fn factor(items: [Item], phrases: [Text], options: Options) -> Body {
+fn factor(items: [Item], phrases: [Text], conjunction: Conjunction, options: Options) -> Body {
   cuts = factoring.find_cuts(phrases, options)
+
+  // "The red or blue team" is still one team.
+  (first_plural, last_plural) = match conjunction {
+    :all_of => (
+      plurals.find_in_beginning(phrases, cuts, options),
+      plurals.find_in_ending(phrases, cuts, options),
+    )
+    :one_of => (none, none)
+  }
+
   Body {
-    beginning: cuts.beginning_of(phrases[0]),
+    beginning: plurals.apply(cuts.beginning_of(phrases[0]), first_plural),
     members: List.filled_by(items.size, index => Member {
       fragment: write_own_part(items[index], cuts.own_part_of(phrases[index])),
     }),
-    ending: cuts.ending_of(phrases[0]),
+    ending: plurals.apply(cuts.ending_of(phrases[0]), last_plural),
   }
 }
 
 // Writes what's left of an item's sole phrase, with a span for each group of one around it.
-fn write_own_part(item: Item, own_part: Str) -> fragment.Fragment {
+fn write_own_part(item: Item, own_part: Str) -> Fragment {
   :group(_, [only]) = item else return fragment.of_phrase(own_part)
   fragment.of_group("", write_own_part(only, own_part))
 }

@@ -4,6 +4,9 @@ import ./language { Language }
 pub data Options {
   language: Language = english,
 
-  // Names that are never split, wherever they appear with exactly this spelling.
+  // The plural of each noun, for when an "and" group shares it. Nouns match by exact spelling.
+  plurals: Map<Text, Text> = Map(),
+
+  // Names that are never split or made plural, wherever they appear with exactly this spelling.
   protected_names: List<Text> = [],
 }

@@ -1,4 +1,4 @@
-// The few words of a language that affect what can be shared.
+// The few words of a language that affect what can be shared, and what can be made plural.
 
 import unicode
 import ./words
@@ -8,10 +8,14 @@ pub data Vocabulary {
   // An item never ends with one of these.
   articles: List<Text> = [],
 
+  // Other words that start a noun phrase, such as "our" and "some".
+  determiners: List<Text> = [],
+
   // Phrases that have commas or conjunctions only share a beginning that ends with one of these.
   prepositions: List<Text> = [],
 
-  // Words that mean one of a thing, such as "a" and "each". No shared beginning has one.
+  // Words that mean one of a thing, such as "a" and "each". No shared beginning has one, and no
+  // noun after one is made plural.
   singulars: List<Text> = [],
 
   // Numbers that are spelled out. No shared beginning has one of these either.
@@ -22,8 +26,14 @@ internal fn Vocabulary.is_article(self, word: Str) -> Bool { is_listed(word, @ar
 
 internal fn Vocabulary.is_preposition(self, word: Str) -> Bool { is_listed(word, @prepositions) }
 
+internal fn Vocabulary.is_singular(self, word: Str) -> Bool { is_listed(word, @singulars) }
+
 internal fn Vocabulary.is_count(self, word: Str) -> Bool {
-  words.starts_with_digit(word) or is_listed(word, @singulars) or is_listed(word, @numbers)
+  words.starts_with_digit(word) or @is_singular(word) or is_listed(word, @numbers)
+}
+
+internal fn Vocabulary.starts_noun_phrase(self, word: Str) -> Bool {
+  @is_article(word) or is_listed(word, @determiners) or @is_preposition(word) or @is_count(word)
 }
 
 fn is_listed(word: Str, list: [Text]) -> Bool { list.has(unicode.lower(word)) }

@@ -25,6 +25,12 @@ pub fn last(text: Str) -> Str { text.cut_last(' ').1 else text }
 
 pub fn starts_with_digit(word: Str) -> Bool { first_char(word) is some(c) and unicode.is_digit(c) }
 
+pub fn starts_with_capital(word: Str) -> Bool {
+  first_char(word) is some(c) and unicode.is_upper(c)
+}
+
+pub fn has_apostrophe(word: Str) -> Bool { word.chars.any(is_apostrophe) }
+
 // An apostrophe only counts as a quotation mark where it isn't between two letters or digits.
 pub fn has_bracket_or_quote(word: Str) -> Bool {
   for (at, c) in unicode.char_indices(word) {

@@ -1,0 +1,71 @@
+import conjoin { Options, all_of, join, one_of_items, phrase }
+import ./helpers { with_and, with_or }
+
+const nouns = Options {
+  plurals: Map.of_pairs([
+    ("team", "teams"),
+    ("chapter", "chapters"),
+    ("order", "orders"),
+    ("theory", "theories"),
+    ("Lake", "Lakes"),
+  ]),
+}
+
+test "a shared noun becomes plural under \"and\", but not under \"or\"" {
+  teams: List<Text> = ["the red team", "the blue team", "the green team"]
+  expect with_and(teams, nouns) == "the red, blue and green teams"
+  expect with_or(teams, nouns) == "the red, blue or green team"
+}
+
+test "no plural is guessed" {
+  expect with_and(["the red car", "the blue car"], nouns) == "the red and blue car"
+}
+
+test "the noun is the one that the items describe" {
+  expect with_and(["the red team in the chapter", "the blue team in the chapter"], nouns)
+    == "the red and blue teams in the chapter"
+  expect with_and(["the red team captain", "the blue team captain"], nouns)
+    == "the red and blue team captain"
+  expect with_and(["first-order theory", "second-order theory"], nouns)
+    == "first- and second-order theories"
+  expect with_and(["first-order", "second-order"], nouns) == "first- and second-order"
+}
+
+test "a noun that's the same thing for every item stays singular" {
+  owner = each("the", "our", "Ann's")
+  expect with_and(["join {owner} team", "lead {owner} team"], nouns) == "join and lead {owner} team"
+}
+
+test "a noun stays singular after a word that means one" {
+  expect with_and(["a red team", "an orange team"], nouns) == "a red and an orange team"
+  expect with_and(["1 red team", "1 blue team"], nouns) == "1 red and 1 blue team"
+}
+
+test "a noun before numbers or names becomes plural" {
+  expect with_and(["chapter 1 of Emma", "chapter 2 of Emma"], nouns) == "chapters 1 and 2 of Emma"
+  expect with_and(["Lake Erie", "Lake Huron"], nouns) == "Lakes Erie and Huron"
+  expect with_and(["chapter 1 notes", "chapter 2 notes"], nouns) == "chapter 1 and 2 notes"
+  expect with_and(["the team captain", "the team coach"], nouns) == "the team captain and coach"
+}
+
+test "a noun that isn't shared stays as it is" {
+  expect with_and(["the red team"], nouns) == "the red team"
+  expect with_and(["judges", "red team"], nouns) == "judges and red team"
+}
+
+test "a protected name isn't made plural" {
+  options = Options { ..nouns, protected_names: ["string theory", "Salt Lake"] }
+  expect with_and(["old string theory", "new string theory"], options)
+    == "old and new string theory"
+  expect with_and(["Salt Lake City", "Salt Lake County"], options) == "Salt Lake City and County"
+}
+
+test "spans follow a plural inside a nested group" {
+  list = join(one_of_items([phrase("nothing"), all_of(["chapter 1", "chapter 2"])]), nouns)
+  expect list.text == "nothing or both chapters 1 and 2"
+  expect list.text_at(list.phrases[1].span) == "1"
+  expect list.phrases[1].beginning is some(shared)
+    and list.text_at(shared.span) == "chapters "
+    and shared.singular == "chapter "
+  expect list.restore() == ["nothing", "chapter 1", "chapter 2"]
+}
