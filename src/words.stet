@@ -6,8 +6,8 @@ import unicode
 pub fn is_gap(phrase: Str, at: Int) -> Bool {
   0 < at < phrase.size - 1
     and phrase[at] == ' '
-    and not phrase[at - 1].is_space()
-    and not phrase[at + 1].is_space()
+    and is_visible(last_char(phrase[..at]))
+    and is_visible(first_char(phrase[at + 1..]))
 }
 
 // Whether the byte at this position is a hyphen that can be left hanging, as in "10- and 20-year".
@@ -45,6 +45,8 @@ pub fn has_bracket_or_quote(word: Str) -> Bool {
 
   false
 }
+
+fn is_visible(found: Char?) -> Bool { found is some(c) and not "{c}".is_blank() }
 
 fn is_apostrophe(c: Char) -> Bool { c is '\'' | '’' }
 

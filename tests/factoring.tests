@@ -51,6 +51,11 @@ test "only a lone, ordinary space is a place to cut" {
   expect with_and(["red{space}car", "blue{space}car"]) == "red{space}car and blue{space}car"
 }
 
+test "no item is left with only an invisible character" {
+  blank = each("\u{a0}", "\u{200b}")
+  expect with_and(["by bus", "by {blank}"]) == "by bus and by {blank}"
+}
+
 test "phrases with separators of their own share only a lead-in" {
   expect with_and(["flights to San Jose, California", "flights to San Diego, California"])
     == "flights to San Jose, California; and San Diego, California"

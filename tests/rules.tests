@@ -1,0 +1,116 @@
+// Tries the rules in NOTES.md on generated input, by looking only at the text and its spans.
+
+import conjoin { Fragment, Item, Options, Shared, all_of, all_of_items, join, one_of_items, phrase }
+import random { Rng }
+
+const pieces: List<Text> = [
+  "the", "a", "to", "and", "or", "red", "blue", "team", "team", "New", "York", "Jean", "Luc", "2",
+  "thé", "thè", "赤", "(old)", "Ann’s", "x:", "x;",
+]
+
+const gaps: List<Text> = [
+  " ",
+  " ",
+  " ",
+  " ",
+  " ",
+  " ",
+  "-",
+  "-",
+  ", ",
+  "  ",
+  "\u{a0}",
+  " \u{a0} ",
+  "",
+]
+
+const names: List<Text> = ["New York", "York York", "Jean-Luc", "red team", "to the"]
+const options = Options { plurals: Map.of_pairs([("team", "teams")]), protected_names: names }
+
+fn pick(edit rng: Rng, choices: [Text]) -> Text { choices[rng.below(choices.size)] }
+
+// The phrases of a group mostly begin and end alike, so that there's something to factor.
+fn random_item(edit rng: Rng, depth: Int, edit phrases: List<Text>) -> Item {
+  var beginning = "", ending = "", items = List<Item>()
+  for _ in 0..rng.below(3) {
+    beginning += pick(edit rng, pieces + names) + pick(edit rng, gaps)
+  }
+
+  for _ in 0..rng.below(3) {
+    ending += pick(edit rng, gaps) + pick(edit rng, pieces + names)
+  }
+
+  for _ in 0..=rng.below(3) {
+    if depth > 0 and rng.below(3) == 0 {
+      items.push(random_item(edit rng, depth - 1, edit phrases))
+    } else {
+      middle = if rng.below(8) == 0 and not ending.is_empty() {
+        pick(edit rng, gaps)
+      } else {
+        pick(edit rng, pieces)
+      }
+
+      phrases.push(beginning + middle + ending)
+      items.push(phrase(beginning + middle + ending))
+    }
+  }
+
+  if rng.below(2) == 0 { all_of_items(items) } else { one_of_items(items) }
+}
+
+// Returns shared words as a reader sees them, with the one plural undone.
+fn as_read(list: Fragment, shared: Shared?) -> Text {
+  words = shared else return ""
+  list.text_at(words.span).replace("teams", "team")
+}
+
+test "phrases can be read back in order, and names stay whole" (seed: u32) {
+  var rng = random.new(seed)
+  for _ in 0..50 {
+    var phrases = List<Text>()
+    list = join(random_item(edit rng, 3, edit phrases), options)
+    expect list.restore() == phrases
+    for index, placement in list.phrases {
+      own_part = list.text_at(placement.span)
+      parts: List<Text> = [
+        as_read(list, placement.beginning),
+        own_part,
+        as_read(list, placement.ending),
+      ]
+      expect parts.join("") == phrases[index]
+      expect not own_part.is_blank()
+      expect index == 0 or list.phrases[index - 1].span.end < placement.span.start
+      for name in names {
+        expect parts.sum(part => part.count(name)) == phrases[index].count(name)
+      }
+    }
+  }
+}
+
+test "if any phrase has a comma, there's a semicolon between every two" (seed: u32) {
+  var rng = random.new(seed)
+  for _ in 0..50 {
+    var phrases = List<Text>()
+    list = join(random_item(edit rng, 0, edit phrases), options)
+    for index in 1..phrases.size {
+      between = list.text[list.phrases[index - 1].span.end..list.phrases[index].span.start]
+      expect between.has(';') == phrases.any(text => text.has(','))
+    }
+  }
+}
+
+test "any item and any options give a fragment or a problem" (item: Item, any_options: Options) {
+  list = join(item, any_options) catch _ { return }
+  expect list.restore().all(text => not text.is_blank())
+  expect list.groups.all(span => list.text.slice(span.start, span.end) is not none)
+}
+
+type Word = red | blue | team
+
+// Each phrase has one word of its own, so all the rest should be shared.
+test "every ordinary word in common is factored out" (before: List<Word>, after: List<Word>) {
+  beginning = before.map(word => "{word.name} ").join("")
+  ending = after.map(word => " {word.name}").join("")
+  list = join(all_of(["{beginning}old{ending}", "{beginning}odd{ending}"]))
+  expect list.text == "{beginning}old and odd{ending}"
+}
