@@ -3,7 +3,7 @@
 // each item.
 
 import ./language { Language }
-import ./names { splits_name }
+import ./names { splits_name, touches_name }
 import ./options { Options }
 import ./words
 
@@ -18,6 +18,15 @@ pub fn Cuts.ending_of(self, phrase: Str) -> Str { phrase[phrase.size - @ending..
 
 pub fn find_cuts(phrases: [Text], options: Options) -> Cuts {
   require not phrases.is_empty()
+  claim every phrase in phrases {
+    can_lose_beginning(phrase, result.beginning, phrases[0], options.protected_names)
+  }
+
+  claim every phrase in phrases {
+    can_lose_ending(phrase, result.ending, phrases[0], options.protected_names)
+  }
+
+  claim every phrase in phrases { leaves_something(phrase, result.beginning + result.ending) }
 
   // "Albany, New York" and "Buffalo, New York" would be garbled by sharing "York". So phrases with
   // a structure of their own share only a lead-in, such as "flights to".
@@ -33,18 +42,34 @@ pub fn find_cuts(phrases: [Text], options: Options) -> Cuts {
   // "two-year- and -month-old".
   own_parts = phrases.map(phrase => Text(cuts.own_part_of(phrase)))
   if own_parts.any(part => part.has(' ') or part.ends_with("-")) { return cuts }
-  Cuts { ..cuts, beginning: beginning + beginning_size(own_parts, :hyphenated_part, options) }
+  first_part = beginning_size(own_parts, :hyphenated_part, options)
+  prove every index, phrase in phrases {
+    can_lose_beginning(phrase, beginning + first_part, phrases[0], options.protected_names)
+      and leaves_something(phrase, beginning + first_part + cuts.ending)
+  } by {
+    prove can_lose_beginning(own_parts[index], first_part, own_parts[0], options.protected_names)
+    prove leaves_something(own_parts[index], first_part)
+    beginnings_add_up(phrase, phrases[0], cuts, first_part, options.protected_names)
+  }
+
+  Cuts { ..cuts, beginning: beginning + first_part }
 }
 
 // What a shared beginning has to end with.
 type Stop = preposition | word | hyphenated_part
 
 fn beginning_size(phrases: [Text], stop: Stop, options: Options) -> Size {
-  var common: Str = phrases[0]
-  for phrase in phrases { common = common.common_prefix(phrase) }
-  if is_whole_phrase(phrases.map(phrase => phrase.get(common.size))) { return 0 }
+  require not phrases.is_empty()
+  claim every phrase in phrases {
+    can_lose_beginning(phrase, result, phrases[0], options.protected_names)
+  }
 
-  limit = min(common.size, shareable_prefix_size(phrases[0], options.language))
+  claim every phrase in phrases { leaves_something(phrase, result) }
+
+  common = common_prefix_size(phrases)
+  if is_whole_phrase(phrases.map(phrase => phrase.get(common))) { return 0 }
+
+  limit = min(common, shareable_prefix_size(phrases[0], options.language))
   for size in reverse 1..=limit {
     if phrases.all(phrase => can_stop_beginning(phrase, size, stop, options)) { return size }
   }
@@ -53,17 +78,57 @@ fn beginning_size(phrases: [Text], stop: Stop, options: Options) -> Size {
 }
 
 fn ending_size(phrases: [Text], beginning: Size, options: Options) -> Size {
-  var common: Str = phrases[0]
-  for phrase in phrases { common = common.common_suffix(phrase[beginning..]) }
-  neighbors = phrases.map(phrase => phrase.bytes[beginning..phrase.size - common.size].last())
+  require not phrases.is_empty()
+  proved require every phrase in phrases { leaves_something(phrase, beginning) }
+  claim every phrase in phrases {
+    can_lose_ending(phrase, result, phrases[0], options.protected_names)
+  }
+
+  claim every phrase in phrases { leaves_something(phrase, beginning + result) }
+
+  common = common_suffix_size(phrases, beginning)
+  neighbors = phrases.map(phrase => phrase.bytes[beginning..phrase.size - common].last())
   if is_whole_phrase(neighbors) { return 0 }
 
-  limit = min(common.size, shareable_suffix_size(phrases[0], options.language))
+  limit = min(common, shareable_suffix_size(phrases[0], options.language))
   for size in reverse 1..=limit {
-    if phrases.all(phrase => can_start_ending(phrase, phrase.size - size, options)) { return size }
+    if phrases.all(phrase => can_start_ending(phrase, beginning, phrase.size - size, options)) {
+      return size
+    }
   }
 
   0
+}
+
+fn common_prefix_size(phrases: [Text]) -> Size {
+  require not phrases.is_empty()
+  claim every phrase in phrases { begin_alike(phrase, phrases[0], result) }
+
+  var size: Size = phrases[0].size
+  for index, phrase in phrases {
+    invariant every done in 0..index { begin_alike(phrases[done], phrases[0], size) }
+
+    size = min(size, phrases[0].common_prefix(phrase).size)
+  }
+
+  size
+}
+
+// The beginning is left out, so that no byte is shared twice.
+fn common_suffix_size(phrases: [Text], beginning: Size) -> Size {
+  require not phrases.is_empty()
+  claim every phrase in phrases { end_alike(phrase, phrases[0], result) }
+  claim every phrase in phrases { beginning + result <= phrase.size }
+
+  var size: Size = phrases[0].size
+  for index, phrase in phrases {
+    invariant every done in 0..index { end_alike(phrases[done], phrases[0], size) }
+    invariant every done in 0..index { beginning + size <= phrases[done].size }
+
+    size = min(size, phrases[0].common_suffix(phrase[beginning..]).size)
+  }
+
+  size
 }
 
 // Whether the words in common are all that one phrase has, given the byte next to them in each.
@@ -88,7 +153,8 @@ fn can_start_item(phrase: Str, at: Int, language: Language) -> Bool {
   words.is_gap(phrase, at - 1) and not language.is_conjunction(phrase[at..].cut(' ').0)
 }
 
-fn can_start_ending(phrase: Str, at: Int, options: Options) -> Bool {
+fn can_start_ending(phrase: Str, beginning: Size, at: Int, options: Options) -> Bool {
+  if at <= beginning { return false }
   reads_well = words.is_hyphen(phrase, at - 1) or can_end_item(phrase, at, options.language)
   reads_well and not splits_name(phrase, at, options.protected_names)
 }
@@ -126,4 +192,49 @@ fn is_shareable(word: Str, language: Language) -> Bool {
   not words.has_bracket_or_quote(word)
     and not language.is_compound(word)
     and not language.is_conjunction(word)
+}
+
+// A phrase can lose bytes if the group's first phrase has the same ones, and no name is cut.
+pub spec fn can_lose_beginning(phrase: [u8], size: Int, first: [u8], names: [Text]) -> Bool {
+  begin_alike(phrase, first, size) and not touches_name(phrase, size, size, names)
+}
+
+pub spec fn can_lose_ending(phrase: [u8], size: Int, first: [u8], names: [Text]) -> Bool {
+  at = phrase.size - size
+  end_alike(phrase, first, size) and not touches_name(phrase, at, at, names)
+}
+
+spec fn begin_alike(a: [u8], b: [u8], size: Int) -> Bool {
+  0 <= size <= min(a.size, b.size) and a[..size] == b[..size]
+}
+
+spec fn end_alike(a: [u8], b: [u8], size: Int) -> Bool {
+  0 <= size <= min(a.size, b.size) and a[a.size - size..] == b[b.size - size..]
+}
+
+pub spec fn leaves_something(phrase: [u8], removed: Int) -> Bool {
+  removed == 0 or removed < phrase.size
+}
+
+// A cut that's safe within a phrase's own part is safe in the phrase, since no name crosses the
+// edges of that part.
+proof fn beginnings_add_up(phrase: [u8], first: [u8], cuts: Cuts, more: Int, names: [Text]) {
+  require cuts.beginning + cuts.ending <= min(phrase.size, first.size)
+  require can_lose_beginning(phrase, cuts.beginning, first, names)
+  require can_lose_ending(phrase, cuts.ending, first, names)
+  require can_lose_beginning(
+    phrase[cuts.beginning..phrase.size - cuts.ending],
+    more,
+    first[cuts.beginning..first.size - cuts.ending],
+    names,
+  )
+  claim can_lose_beginning(phrase, cuts.beginning + more, first, names)
+
+  start = cuts.beginning
+  end = phrase.size - cuts.ending
+  prove every name in names {
+    every at in start..end - name.size + 1 {
+      if appears_at(phrase, name, at) { appears_at(phrase[start..end], name, at - start) }
+    }
+  }
 }
