@@ -26,7 +26,7 @@ pub type Fragment {
   // One for each group, in the order that they open, so a group comes before those inside it.
   pub readonly groups: List<Span> = [],
 }
-  claim every phrase in @phrases { phrase.span.end <= @text.size }
+  claim every phrase in @phrases { phrase.fits(@text.size) }
   claim every group in @groups { group.end <= @text.size }
 
 // Returns the words at one of this fragment's spans.
@@ -34,36 +34,67 @@ pub fn Fragment.text_at(self, span: Span) -> Str { @text[span.start..span.end] }
 
 // Returns the phrases as they were given, by putting the shared words back on each item.
 pub fn Fragment.restore(self) -> List<Text> {
+  claim result.size == @phrases.size
+  claim every index, reading in @readings() { result[index] == whole(reading) }
+
   @phrases.map(
     phrase => @original(phrase.beginning) + @text_at(phrase.span) + @original(phrase.ending)
   )
 }
 
 fn Fragment.original(self, shared: Shared?) -> Text {
+  claim result == original_at(@text, shared)
+
   words = shared else return ""
   words.singular else Text(@text_at(words.span))
 }
 
 // The functions that build a fragment aren't methods, so that the package's users don't get them.
 
-pub fn empty() -> Fragment { Fragment {} }
+pub fn empty() -> Fragment {
+  claim result.readings().size == 0
+
+  Fragment {}
+}
 
 pub fn of_phrase(phrase: Str) -> Fragment {
+  claim result.readings() == [unshared(phrase)]
+
   Fragment { text: phrase, phrases: [Placement { span: Span { start: 0, end: phrase.size } }] }
 }
 
 // Adds text that belongs to no phrase, such as a comma.
-pub fn add_text(edit fragment: Fragment, text: Str) { fragment.text.add(text) }
+pub fn add_text(edit fragment: Fragment, text: Str) {
+  claim fragment.readings() == (old fragment).readings()
+
+  fragment.text.add(text)
+  prove every phrase in fragment.phrases {
+    reading_at(fragment.text, phrase) == reading_at(old fragment.text, phrase)
+  } by {
+    reads_the_same(old fragment.text, phrase, [], text, phrase)
+  }
+}
 
 pub fn append(edit fragment: Fragment, other: Fragment) {
+  claim fragment.readings() == (old fragment).readings() + other.readings()
+
   offset = fragment.text.size
-  fragment.text.add(other.text)
-  fragment.phrases.append(other.phrases.map(phrase => phrase.shifted(offset)))
+  add_text(edit fragment, other.text)
+  moved = other.phrases.map(phrase => phrase.shifted(offset))
+  prove every index, phrase in other.phrases {
+    reading_at(fragment.text, moved[index]) == reading_at(other.text, phrase)
+  } by {
+    reads_the_same(other.text, phrase, old fragment.text, [], moved[index])
+  }
+
+  fragment.phrases.append(moved)
   fragment.groups.append(other.groups.map(group => group.shifted(offset)))
 }
 
 // Puts an opener before a list, and records the two as one group.
 pub fn of_group(opener: Str, list: Fragment) -> Fragment {
+  claim result.readings() == list.readings()
+
   var group = Fragment { text: opener }
   append(edit group, list)
   group.groups.insert(0, Span { start: 0, end: group.text.size })
@@ -72,6 +103,16 @@ pub fn of_group(opener: Str, list: Fragment) -> Fragment {
 
 // Puts shared words around a list whose phrases have none yet.
 pub fn with_shared(beginning: SharedWords, list: Fragment, ending: SharedWords) -> Fragment {
+  claim result.text == beginning.text + list.text + ending.text
+  claim result.phrases.size == list.phrases.size
+  claim every index, reading in list.readings() {
+    result.readings()[index] == Reading {
+      beginning: beginning.original(),
+      own_part: reading.own_part,
+      ending: ending.original(),
+    }
+  }
+
   offset = beginning.text.size
   before = shared_at(0, beginning)
   after = shared_at(offset + list.text.size, ending)
@@ -98,9 +139,82 @@ fn Span.shifted(self, offset: Size) -> Span { Span { start: @start + offset, end
 fn Shared.shifted(self, offset: Size) -> Shared { Shared { ..self, span: @span.shifted(offset) } }
 
 fn Placement.shifted(self, offset: Size) -> Placement {
+  claim is_shifted(self, offset, result)
+
   Placement {
     span: @span.shifted(offset),
     beginning: @beginning.map(shared => shared.shifted(offset)),
     ending: @ending.map(shared => shared.shifted(offset)),
   }
+}
+
+// The claims are written in terms of these definitions.
+
+// What a placement's spans say, with any plural undone.
+pub spec data Reading { beginning: [u8], own_part: [u8], ending: [u8] }
+
+pub spec fn whole(reading: Reading) -> [u8] {
+  reading.beginning + reading.own_part + reading.ending
+}
+
+pub spec fn unshared(phrase: [u8]) -> Reading {
+  Reading { beginning: [], own_part: phrase, ending: [] }
+}
+
+internal spec fn Fragment.readings(self) -> [Reading] {
+  @phrases.map(phrase => reading_at(@text, phrase))
+}
+
+pub spec fn SharedWords.original(self) -> [u8] {
+  if @singular is some(words) { words.bytes } else { @text.bytes }
+}
+
+spec fn reading_at(text: [u8], phrase: Placement) -> Reading {
+  Reading {
+    beginning: original_at(text, phrase.beginning),
+    own_part: bytes_at(text, phrase.span),
+    ending: original_at(text, phrase.ending),
+  }
+}
+
+spec fn original_at(text: [u8], shared: Shared?) -> [u8] {
+  words = shared else return []
+  if words.singular is some(singular) { singular.bytes } else { bytes_at(text, words.span) }
+}
+
+spec fn bytes_at(text: [u8], span: Span) -> [u8] {
+  if span.end <= text.size { text[span.start..span.end] } else { [] }
+}
+
+spec fn Placement.fits(self, size: Int) -> Bool {
+  @span.end <= size and (@beginning?.span.end else 0) <= size and (@ending?.span.end else 0) <= size
+}
+
+spec fn is_shifted(from: Placement, offset: Int, to: Placement) -> Bool {
+  is_span_shifted(from.span, offset, to.span)
+    and is_shared_shifted(from.beginning, offset, to.beginning)
+    and is_shared_shifted(from.ending, offset, to.ending)
+}
+
+spec fn is_shared_shifted(from: Shared?, offset: Int, to: Shared?) -> Bool {
+  before = from else return to is none
+  to is some(after)
+    and after.singular == before.singular
+    and is_span_shifted(before.span, offset, after.span)
+}
+
+spec fn is_span_shifted(from: Span, offset: Int, to: Span) -> Bool {
+  to.start == from.start + offset and to.end == from.end + offset
+}
+
+// Adding text on either side doesn't change what a placement says, if it's moved along too.
+proof fn reads_the_same(
+  text: [u8],
+  phrase: Placement,
+  before: [u8],
+  after: [u8],
+  moved: Placement,
+) {
+  require phrase.fits(text.size), is_shifted(phrase, before.size, moved)
+  claim reading_at(before + text + after, moved) == reading_at(text, phrase)
 }

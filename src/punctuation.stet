@@ -1,6 +1,6 @@
 // Chooses what goes between a list's items. It has to be stronger than anything inside them.
 
-import ./fragment { Fragment }
+import ./fragment { Fragment, Reading }
 import ./language { Language, Pattern, Patterns }
 
 pub type Strength =
@@ -29,8 +29,12 @@ pub fn choose(members: [Member], patterns: Patterns, is_nested: Bool, language: 
 
 // Puts the separators between a group's members. The caller adds the opener.
 pub fn join(members: [Member], style: Style, language: Language) -> Fragment {
+  claim result.readings() == readings_of(members)
+
   var list = fragment.empty()
   for index, member in members {
+    invariant list.readings() == readings_of(members[..index])
+
     if index > 0 {
       fragment.add_text(edit list, separator(style, index, members.size, language))
     }
@@ -67,4 +71,8 @@ fn separator(style: Style, index: Int, count: Size, language: Language) -> Text 
   if index < count - 1 { return mark + language.space }
   is_marked = style.strength != :plain or (language.has_serial_comma and count > 2)
   if is_marked { mark + style.pattern.conjunction } else { style.pattern.conjunction }
+}
+
+pub spec fn readings_of(members: [Member]) -> [Reading] {
+  members.flat_map(member => member.fragment.readings())
 }
