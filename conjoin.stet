@@ -45,6 +45,15 @@ pub fn one_of_items(take items: List<Item>) -> Item { :group(:one_of, items) }
 
 // Writes an item as a sentence fragment. An empty list gives empty text.
 pub fn join(item: Item, options: Options = Options {}) -> Fragment fails Problem {
+  claim succeeds == tree.is_complete(item, is_nested: false)
+  claim if succeeds {
+    if result.restore() returns phrases { phrases == tree.phrases_of(item) }
+  }
+
+  claim if succeeds {
+    layout.is_faithful(result, tree.phrases_of(item), options.protected_names)
+  }
+
   if tree.find_problem(item, is_nested: false) is some(problem) { fail problem }
   layout.write(item, is_nested: false, options: options).fragment
 }

@@ -19,6 +19,8 @@ Problem is Shown {
 
 // Returns the first reason that an item can't be written, if there is one.
 pub fn find_problem(item: Item, is_nested: Bool) -> Problem? {
+  claim (result is none) == is_complete(item, is_nested)
+
   match item {
     :phrase(text) => if text.is_blank() { return :blank_phrase }
     :group(_, items) => {
@@ -34,9 +36,27 @@ pub fn find_problem(item: Item, is_nested: Bool) -> Problem? {
 
 // Returns an item's phrase, if it's a phrase or a group of just one.
 pub fn sole_phrase(item: Item) -> Text? {
+  claim if result is some(text) { phrases_of(item) == [text] }
+
   match item {
     :phrase(text) => text
     :group(_, [only]) => sole_phrase(only)
     :group(_, _) => none
+  }
+}
+
+// All of an item's phrases, from left to right.
+pub spec fn phrases_of(item: Item) -> [Text] {
+  match item {
+    :phrase(text) => [text]
+    :group(_, items) => items.flat_map(inner => phrases_of(inner))
+  }
+}
+
+pub spec fn is_complete(item: Item, is_nested: Bool) -> Bool {
+  match item {
+    :phrase(text) => not text.is_blank()
+    :group(_, items) => (items.size > 0 or not is_nested)
+      and every inner in items { is_complete(inner, true) }
   }
 }

@@ -1,12 +1,13 @@
 // Writes a tree of items, from the inside out, since a group's punctuation depends on its members'.
 
 import ./factoring
-import ./fragment { Fragment, SharedWords }
-import ./item { Conjunction, Item, sole_phrase }
+import ./fragment { Fragment, Reading, SharedWords, unshared }
+import ./item { Conjunction, Item, phrases_of, sole_phrase }
 import ./language { Language }
+import ./names { touches_name }
 import ./options { Options }
 import ./plurals
-import ./punctuation { Member }
+import ./punctuation { Member, readings_of }
 
 // A group's members, and the words that go once around them all.
 type Body {
@@ -15,7 +16,11 @@ type Body {
   ending: SharedWords = SharedWords {},
 }
 
+fn Body.is_factored(self) -> Bool { not @beginning.is_empty() or not @ending.is_empty() }
+
 pub fn write(item: Item, is_nested: Bool, options: Options) -> Member {
+  claim is_faithful(result.fragment, phrases_of(item), options.protected_names)
+
   match item {
     :phrase(text) => Member { fragment: fragment.of_phrase(text) }
 
@@ -31,7 +36,7 @@ pub fn write(item: Item, is_nested: Bool, options: Options) -> Member {
       body = if phrases.size == items.size and not items.is_empty() {
         factor(items, phrases, conjunction, options)
       } else {
-        Body { members: items.map(inner => write(inner, is_nested: true, options: options)) }
+        Body { members: write_each(items, options) }
       }
 
       write_group(body, conjunction, is_nested, options.language)
@@ -39,7 +44,27 @@ pub fn write(item: Item, is_nested: Bool, options: Options) -> Member {
   }
 }
 
+fn write_each(items: [Item], options: Options) -> List<Member> {
+  claim all_match(readings_of(result), items.flat_map(phrases_of), options.protected_names)
+
+  var members = List<Member>()
+  for index, item in items {
+    invariant all_match(
+      readings_of(members),
+      items[..index].flat_map(phrases_of),
+      options.protected_names,
+    )
+
+    members.push(write(item, is_nested: true, options: options))
+  }
+
+  members
+}
+
 fn factor(items: [Item], phrases: [Text], conjunction: Conjunction, options: Options) -> Body {
+  require items.size == phrases.size > 0
+  claim all_match(result.readings(), phrases, options.protected_names)
+
   cuts = factoring.find_cuts(phrases, options)
 
   // "The red or blue team" is still one team.
@@ -62,6 +87,8 @@ fn factor(items: [Item], phrases: [Text], conjunction: Conjunction, options: Opt
 
 // Writes what's left of an item's sole phrase, with a span for each group of one around it.
 fn write_own_part(item: Item, own_part: Str) -> Fragment {
+  claim result.readings() == [unshared(own_part)]
+
   :group(_, [only]) = item else return fragment.of_phrase(own_part)
   fragment.of_group("", write_own_part(only, own_part))
 }
@@ -72,6 +99,8 @@ fn write_group(
   is_nested: Bool,
   language: Language,
 ) -> Member {
+  claim result.fragment.readings() == body.readings()
+
   patterns = match conjunction {
     :all_of => language.and_patterns
     :one_of => language.or_patterns
@@ -79,8 +108,41 @@ fn write_group(
 
   style = punctuation.choose(body.members, patterns, is_nested, language)
   list = punctuation.join(body.members, style, language)
-  is_factored = not body.beginning.is_empty() or not body.ending.is_empty()
-  whole = if is_factored { fragment.with_shared(body.beginning, list, body.ending) } else { list }
+  whole = if body.is_factored() {
+    fragment.with_shared(body.beginning, list, body.ending)
+  } else {
+    list
+  }
+
   opener = style.pattern.opener
   Member { fragment: fragment.of_group(opener, whole), has_opener: not opener.is_blank() }
+}
+
+// Whether a fragment's spans spell out these phrases in order, with something left of each item
+// and with no name split.
+pub spec fn is_faithful(list: Fragment, phrases: [Text], names: [Text]) -> Bool {
+  all_match(list.readings(), phrases, names)
+}
+
+spec fn all_match(readings: [Reading], phrases: [Text], names: [Text]) -> Bool {
+  readings.size == phrases.size
+    and every index, phrase in phrases { matches(readings[index], phrase, names) }
+}
+
+spec fn matches(reading: Reading, phrase: [u8], names: [Text]) -> Bool {
+  start = reading.beginning.size
+  end = start + reading.own_part.size
+  fragment.whole(reading) == phrase
+    and (start < end or phrase.size == 0)
+    and not touches_name(phrase, start, start, names)
+    and not touches_name(phrase, end, end, names)
+}
+
+spec fn Body.readings(self) -> [Reading] {
+  if not @is_factored() { return readings_of(@members) }
+  readings_of(@members).map(reading => Reading {
+    beginning: @beginning.original(),
+    own_part: reading.own_part,
+    ending: @ending.original(),
+  })
 }
