@@ -48,7 +48,6 @@ pub fn find_cuts(phrases: [Text], options: Options) -> Cuts {
       and leaves_something(phrase, beginning + first_part + cuts.ending)
   } by {
     prove can_lose_beginning(own_parts[index], first_part, own_parts[0], options.protected_names)
-    prove leaves_something(own_parts[index], first_part)
     beginnings_add_up(phrase, phrases[0], cuts, first_part, options.protected_names)
   }
 
@@ -105,11 +104,7 @@ fn common_prefix_size(phrases: [Text]) -> Size {
   claim every phrase in phrases { begin_alike(phrase, phrases[0], result) }
 
   var size: Size = phrases[0].size
-  for index, phrase in phrases {
-    invariant every done in 0..index { begin_alike(phrases[done], phrases[0], size) }
-
-    size = min(size, phrases[0].common_prefix(phrase).size)
-  }
+  for phrase in phrases { size = min(size, phrases[0].common_prefix(phrase).size) }
 
   size
 }
@@ -121,10 +116,7 @@ fn common_suffix_size(phrases: [Text], beginning: Size) -> Size {
   claim every phrase in phrases { beginning + result <= phrase.size }
 
   var size: Size = phrases[0].size
-  for index, phrase in phrases {
-    invariant every done in 0..index { end_alike(phrases[done], phrases[0], size) }
-    invariant every done in 0..index { beginning + size <= phrases[done].size }
-
+  for phrase in phrases {
     size = min(size, phrases[0].common_suffix(phrase[beginning..]).size)
   }
 

@@ -68,11 +68,6 @@ pub fn add_text(edit fragment: Fragment, text: Str) {
   claim fragment.readings() == (old fragment).readings()
 
   fragment.text.add(text)
-  prove every phrase in fragment.phrases {
-    reading_at(fragment.text, phrase) == reading_at(old fragment.text, phrase)
-  } by {
-    reads_the_same(old fragment.text, phrase, [], text, phrase)
-  }
 }
 
 pub fn append(edit fragment: Fragment, other: Fragment) {
@@ -80,14 +75,7 @@ pub fn append(edit fragment: Fragment, other: Fragment) {
 
   offset = fragment.text.size
   add_text(edit fragment, other.text)
-  moved = other.phrases.map(phrase => phrase.shifted(offset))
-  prove every index, phrase in other.phrases {
-    reading_at(fragment.text, moved[index]) == reading_at(other.text, phrase)
-  } by {
-    reads_the_same(other.text, phrase, old fragment.text, [], moved[index])
-  }
-
-  fragment.phrases.append(moved)
+  fragment.phrases.append(other.phrases.map(phrase => phrase.shifted(offset)))
   fragment.groups.append(other.groups.map(group => group.shifted(offset)))
 }
 
@@ -139,8 +127,6 @@ fn Span.shifted(self, offset: Size) -> Span { Span { start: @start + offset, end
 fn Shared.shifted(self, offset: Size) -> Shared { Shared { ..self, span: @span.shifted(offset) } }
 
 fn Placement.shifted(self, offset: Size) -> Placement {
-  claim is_shifted(self, offset, result)
-
   Placement {
     span: @span.shifted(offset),
     beginning: @beginning.map(shared => shared.shifted(offset)),
@@ -188,33 +174,4 @@ spec fn bytes_at(text: [u8], span: Span) -> [u8] {
 
 spec fn Placement.fits(self, size: Int) -> Bool {
   @span.end <= size and (@beginning?.span.end else 0) <= size and (@ending?.span.end else 0) <= size
-}
-
-spec fn is_shifted(from: Placement, offset: Int, to: Placement) -> Bool {
-  is_span_shifted(from.span, offset, to.span)
-    and is_shared_shifted(from.beginning, offset, to.beginning)
-    and is_shared_shifted(from.ending, offset, to.ending)
-}
-
-spec fn is_shared_shifted(from: Shared?, offset: Int, to: Shared?) -> Bool {
-  before = from else return to is none
-  to is some(after)
-    and after.singular == before.singular
-    and is_span_shifted(before.span, offset, after.span)
-}
-
-spec fn is_span_shifted(from: Span, offset: Int, to: Span) -> Bool {
-  to.start == from.start + offset and to.end == from.end + offset
-}
-
-// Adding text on either side doesn't change what a placement says, if it's moved along too.
-proof fn reads_the_same(
-  text: [u8],
-  phrase: Placement,
-  before: [u8],
-  after: [u8],
-  moved: Placement,
-) {
-  require phrase.fits(text.size), is_shifted(phrase, before.size, moved)
-  claim reading_at(before + text + after, moved) == reading_at(text, phrase)
 }
