@@ -31,5 +31,10 @@ pub const english = Language {
       "thirteen", "fourteen", "fifteen", "sixteen", "seventeen", "eighteen", "nineteen", "twenty",
       "thirty", "forty", "fifty", "sixty", "seventy", "eighty", "ninety",
     ],
+    negations: [
+      "aren't", "can't", "cannot", "couldn't", "didn't", "doesn't", "don't", "hadn't", "hasn't",
+      "haven't", "isn't", "mustn't", "neither", "never", "no", "nobody", "non", "none", "not",
+      "nothing", "shouldn't", "wasn't", "weren't", "without", "won't", "wouldn't",
+    ],
   },
 }

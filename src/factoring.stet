@@ -158,11 +158,13 @@ fn can_end_item(phrase: Str, at: Int, language: Language) -> Bool {
   not (word.ends_with(":") or language.is_conjunction(word) or language.vocabulary.is_article(word))
 }
 
-// A count stays with its item, since "2 new and 2 old files" aren't "2 new and old files".
+// A count stays with its item, since "2 new and 2 old files" aren't "2 new and old files". So does
+// a negation, since "not red or not blue" isn't "not red or blue".
 fn shareable_prefix_size(phrase: Str, language: Language) -> Int {
   var size = 0
   for word in phrase.split(' ') {
-    if not is_shareable(word, language) or language.vocabulary.is_count(word) { break }
+    if not is_shareable(word, language) { break }
+    if language.vocabulary.is_count(word) or language.vocabulary.is_negation(word) { break }
     size += word.size + 1
   }
 

@@ -20,6 +20,9 @@ pub data Vocabulary {
 
   // Numbers that are spelled out. No shared beginning has one of these either.
   numbers: List<Text> = [],
+
+  // Words such as "not", and first parts such as "non". No shared beginning has these.
+  negations: List<Text> = [],
 }
 
 internal fn Vocabulary.is_article(self, word: Str) -> Bool { is_listed(word, @articles) }
@@ -30,6 +33,10 @@ internal fn Vocabulary.is_singular(self, word: Str) -> Bool { is_listed(word, @s
 
 internal fn Vocabulary.is_count(self, word: Str) -> Bool {
   words.starts_with_digit(word) or @is_singular(word) or is_listed(word, @numbers)
+}
+
+internal fn Vocabulary.is_negation(self, word: Str) -> Bool {
+  is_listed(word.cut('-').0.replace("’", "'"), @negations)
 }
 
 internal fn Vocabulary.starts_noun_phrase(self, word: Str) -> Bool {

@@ -34,6 +34,12 @@ test "a count stays with its item" {
   expect with_and(["with a red car", "with a blue car"]) == "with a red and a blue car"
 }
 
+test "a negation stays with its item" {
+  expect with_or(["is not red", "is not blue"]) == "is not red or not blue"
+  expect with_and(["didn’t build", "didn’t run"]) == "didn’t build and didn’t run"
+  expect with_and(["non-smoking", "non-drinking"]) == "non-smoking and non-drinking"
+}
+
 test "no item is left hanging" {
   expect with_and(["in the house", "on a house"]) == "in the house and on a house"
   expect with_and(["Ann: late", "Bob: late"]) == "Ann: late and Bob: late"
