@@ -5,6 +5,7 @@
 import ./language { Language }
 import ./names { splits_name, touches_name }
 import ./options { Options }
+import ./vocabulary { Vocabulary }
 import ./words
 
 // How many bytes come off the beginning and the ending of each phrase.
@@ -92,7 +93,11 @@ fn ending_size(phrases: [Text], beginning: Size, options: Options) -> Size {
   limit = min(common, shareable_suffix_size(phrases[0], options.language))
   for size in reverse 1..=limit {
     if phrases.all(phrase => can_start_ending(phrase, beginning, phrase.size - size, options)) {
-      return size
+      return if are_parallel(phrases, Cuts { beginning, ending: size }, options.language) {
+        size
+      } else {
+        0
+      }
     }
   }
 
@@ -156,6 +161,24 @@ fn can_end_item(phrase: Str, at: Int, language: Language) -> Bool {
   if not words.is_gap(phrase, at) { return false }
   word = words.last(phrase[..at])
   not (word.ends_with(":") or language.is_conjunction(word) or language.vocabulary.is_article(word))
+}
+
+// An ending has to follow each item in the same way. It doesn't in "2 and 2 old files", or in "the
+// captain of the red and blue team".
+fn are_parallel(phrases: [Text], cuts: Cuts, language: Language) -> Bool {
+  first = shape_of(cuts.own_part_of(phrases[0]), language.vocabulary)
+  phrases.all(phrase => shape_of(cuts.own_part_of(phrase), language.vocabulary) == first)
+}
+
+type Shape { has_preposition: Bool, ends_with_function_word: Bool }
+
+fn shape_of(own_part: Str, vocabulary: Vocabulary) -> Shape {
+  last = words.last(own_part)
+  Shape {
+    has_preposition: own_part.split(' ').any(word => vocabulary.is_preposition(word)),
+    ends_with_function_word: not last.has('-')
+      and (vocabulary.starts_noun_phrase(last) or vocabulary.is_negation(last)),
+  }
 }
 
 // A count stays with its item, since "2 new and 2 old files" aren't "2 new and old files". So does

@@ -45,6 +45,17 @@ test "no item is left hanging" {
   expect with_and(["Ann: late", "Bob: late"]) == "Ann: late and Bob: late"
 }
 
+test "an ending is only shared if it follows each item in the same way" {
+  expect with_or(["5 km", "50 km"]) == "5 or 50 km"
+  expect with_or(["his car", "her car"]) == "his or her car"
+  expect with_or(["the 5-year plan", "the annual plan"]) == "the 5-year or annual plan"
+  expect with_and(["2 files", "2 old files"]) == "2 files and 2 old files"
+  expect with_or(["not late", "not very late"]) == "not late or not very late"
+  expect with_and(["tea with milk", "skimmed milk"]) == "tea with milk and skimmed milk"
+  expect with_and(["fans of the red team", "the blue team"])
+    == "fans of the red team and the blue team"
+}
+
 test "nothing is cut inside brackets or quotation marks" {
   expect with_and(["tea (very hot)", "tea (very cold)"]) == "tea (very hot) and (very cold)"
   expect with_and(["“old red car”", "“old blue car”"]) == "“old red car” and “old blue car”"
