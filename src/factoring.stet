@@ -140,19 +140,20 @@ fn can_stop_beginning(phrase: Str, at: Int, stop: Stop, options: Options) -> Boo
     :word => can_start_item(phrase, at, language)
     :preposition => can_start_item(phrase, at, language)
       and language.vocabulary.is_preposition(words.last(phrase[..at - 1]))
-    :hyphenated_part => words.is_hyphen(phrase, at)
+    :hyphenated_part => can_hang_hyphen(phrase, at, language)
   }
 
   reads_well and not splits_name(phrase, at, options.protected_names)
 }
 
 fn can_start_item(phrase: Str, at: Int, language: Language) -> Bool {
-  words.is_gap(phrase, at - 1) and not language.is_conjunction(phrase[at..].cut(' ').0)
+  words.is_gap(phrase, at - 1) and not language.is_conjunction(words.first(phrase[at..]))
 }
 
 fn can_start_ending(phrase: Str, beginning: Size, at: Int, options: Options) -> Bool {
   if at <= beginning { return false }
-  reads_well = words.is_hyphen(phrase, at - 1) or can_end_item(phrase, at, options.language)
+  reads_well =
+    can_hang_hyphen(phrase, at - 1, options.language) or can_end_item(phrase, at, options.language)
   reads_well and not splits_name(phrase, at, options.protected_names)
 }
 
@@ -161,6 +162,14 @@ fn can_end_item(phrase: Str, at: Int, language: Language) -> Bool {
   if not words.is_gap(phrase, at) { return false }
   word = words.last(phrase[..at])
   not (word.ends_with(":") or language.is_conjunction(word) or language.vocabulary.is_article(word))
+}
+
+// "Twenty- and thirty-one" would read as other numbers.
+fn can_hang_hyphen(phrase: Str, at: Int, language: Language) -> Bool {
+  words.is_hyphen(phrase, at)
+    and not language.vocabulary.is_count(words.first_part(phrase[at + 1..]))
+    and not words.is_code(words.last(phrase[..at]))
+    and not words.is_code(words.first(phrase[at..]))
 }
 
 // An ending has to follow each item in the same way. It doesn't in "2 and 2 old files", or in "the

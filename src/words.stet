@@ -2,6 +2,9 @@
 
 import unicode
 
+const part_ends = ascii_set(" -")
+const code_marks = ascii_set("/\\@_=")
+
 // Whether the byte at this position is a lone space between two words.
 pub fn is_gap(phrase: Str, at: Int) -> Bool {
   0 < at < phrase.size - 1
@@ -19,6 +22,18 @@ pub fn is_hyphen(phrase: Str, at: Int) -> Bool {
     and first_char(phrase[at + 1..]) is some(next)
     and unicode.is_letter(next)
 }
+
+// Whether a word looks like a path, an address or a file's name, which is no use in pieces.
+pub fn is_code(word: Str) -> Bool {
+  word.find_in(code_marks) is not none
+    or (word.cut_last('.').1 is some(extension) and extension.bytes.any(byte => byte.is_letter()))
+}
+
+// Returns what comes before the first space.
+pub fn first(text: Str) -> Str { text.cut(' ').0 }
+
+// Returns what comes before the first space or hyphen.
+pub fn first_part(text: Str) -> Str { text.cut_in(part_ends).0 }
 
 // Returns what follows the last space.
 pub fn last(text: Str) -> Str { text.cut_last(' ').1 else text }

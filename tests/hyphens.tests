@@ -33,3 +33,12 @@ test "dates, codes and dashes aren't cut" {
   expect with_or(["--fast", "--slow"]) == "--fast or --slow"
   expect with_or(["yes--maybe", "no--maybe"]) == "yes--maybe or no--maybe"
 }
+
+test "nor are numbers, paths, addresses or the names of files" {
+  expect with_and(["twenty-one", "thirty-one"]) == "twenty-one and thirty-one"
+  expect with_and(["twenty-one", "twenty-two"]) == "twenty-one and twenty-two"
+  expect with_and(["logs/web-old", "logs/web-new"]) == "logs/web-old and logs/web-new"
+  expect with_and(["ann@east-side", "bob@west-side"]) == "ann@east-side and bob@west-side"
+  expect with_and(["old-notes.txt", "new-notes.txt"]) == "old-notes.txt and new-notes.txt"
+  expect with_and(["2.5-inch", "3.5-inch"]) == "2.5- and 3.5-inch"
+}
