@@ -1,0 +1,21 @@
+import conjoin { Options, all_of, join, one_of_items, phrase }
+
+test "a list of 100,000 phrases is factored" {
+  phrases = List.filled_by(100_000, number => "the x{number} team")
+  list = join(all_of(phrases), Options { plurals: Map.of_pairs([("team", "teams")]) })
+  expect list.text.starts_with("the x0, x1, ") and list.text.ends_with(" and x99999 teams")
+  expect list.restore() == phrases
+}
+
+test "phrases of 100,000 words are factored" {
+  filler = "word ".repeat(50_000)
+  list = join(all_of(["{filler}x {filler}z", "{filler}y {filler}z"]))
+  expect list.text == "{filler}x and y {filler}z"
+}
+
+test "groups can be nested 1,000 deep" {
+  var item = phrase("x")
+  for _ in 0..1000 { item = one_of_items([item, phrase("y")]) }
+  list = join(item)
+  expect list.phrases.size == 1001 and list.groups.size == 1000
+}
