@@ -53,3 +53,12 @@ test "nor do they when any of five phrases have commas" {
   for name in ["b", "c", "d", "e", "f"] { phrases.push("in {name}{each(" town", ", Texas")}") }
   expect_all_differ(groupings(phrases), english)
 }
+
+test "nor when any of four phrases have other separators of their own" {
+  var phrases = List<Text>()
+  for name in ["b", "c", "d", "e"] {
+    phrases.push("{name}{each("", " and x", " or x", ", x", "; x")}")
+  }
+
+  expect_all_differ(groupings(phrases), english)
+}
