@@ -69,7 +69,11 @@ fn beginning_size(phrases: [Text], stop: Stop, options: Options) -> Size {
   common = common_prefix_size(phrases)
   if is_whole_phrase(phrases.map(phrase => phrase.get(common))) { return 0 }
 
-  limit = min(common, shareable_prefix_size(phrases[0], options.language))
+  var limit = min(common, shareable_prefix_size(phrases[0], options.language))
+  if stop == :preposition {
+    limit = min(limit, size_before_separators(phrases, options.language))
+  }
+
   for size in reverse 1..=limit {
     if phrases.all(phrase => can_stop_beginning(phrase, size, stop, options)) { return size }
   }
@@ -199,6 +203,16 @@ fn shareable_prefix_size(phrase: Str, language: Language) -> Int {
     if language.vocabulary.is_count(word) or language.vocabulary.is_negation(word) { break }
     size += word.size + 1
   }
+
+  size
+}
+
+// A separator may have spaces in it, as " as well as " does, so no one word need show it.
+fn size_before_separators(phrases: [Text], language: Language) -> Size {
+  require not phrases.is_empty()
+
+  var size: Size = phrases[0].size
+  for phrase in phrases { size = min(size, language.size_before_separator(phrase)) }
 
   size
 }

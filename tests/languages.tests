@@ -1,6 +1,8 @@
 import conjoin {
-  Language, Options, Pattern, Patterns, all_of, all_of_items, join, one_of, one_of_items, phrase,
+  Language, Options, Pattern, Patterns, all_of, all_of_items, english, join, one_of, one_of_items,
+  phrase,
 }
+import ./helpers { with_and, with_or }
 
 pub const german = Language {
   and_patterns: Patterns {
@@ -35,4 +37,35 @@ test "a language's own marks are written, and are noticed in items" {
   expect join(colors, options).text == "赤、青または緑"
   expect join(all_of_items([colors, phrase("白")]), options).text == "赤、青または緑；および白"
   expect join(all_of(["1,000", "20"]), options).text == "1,000；および20"
+}
+
+// Its marks have their own spaces, and its conjunctions have several words.
+pub const wordy = Language {
+  ..english,
+  and_patterns: Patterns {
+    plain: Pattern { conjunction: " as well as " },
+    nested_pair: Pattern { opener: "both ", conjunction: " along with " },
+  },
+  or_patterns: Patterns {
+    plain: Pattern { conjunction: " or else " },
+    nested_series: Pattern { opener: "either ", conjunction: " failing which " },
+  },
+  comma: " ،",
+  semicolon: " ؛",
+}
+
+test "a mark that has a space in it stays with its item" {
+  options = Options { language: wordy }
+  expect with_and(["late ، in Rome", "late ، in Oslo"], options)
+    == "late ، in Rome ؛ as well as late ، in Oslo"
+  expect with_and(["go to Rome", "go to ،Oslo"], options) == "go to Rome ؛ as well as go to ،Oslo"
+  expect with_and(["late ؛ in Rome", "late ؛ in Oslo"], options)
+    == "(late ؛ in Rome) as well as (late ؛ in Oslo)"
+}
+
+test "so does a conjunction of several words" {
+  conjunction = each("as well as", "along with", "or else", "failing which")
+  phrases: List<Text> = ["go by bus {conjunction} on foot", "go by bus {conjunction} on skis"]
+  expect with_or(phrases, Options { language: wordy })
+    == "go by bus {conjunction} on foot ، or else bus {conjunction} on skis"
 }
