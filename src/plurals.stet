@@ -21,7 +21,7 @@ pub fn apply(original: Str, plural: Plural?) -> SharedWords {
 pub fn find_in_ending(phrases: [Text], cuts: Cuts, options: Options) -> Plural? {
   ending = cuts.ending_of(phrases[0])
   noun = try head_noun(ending, options.language.vocabulary)
-  form = try options.plurals.get(ending[noun.start..noun.end])
+  form = try plural_of(ending[noun.start..noun.end], options)
   for phrase in phrases {
     start = phrase.size - cuts.ending
     if not can_be_plural(phrase, start + noun.start, start + noun.end, options) { return none }
@@ -35,7 +35,7 @@ pub fn find_in_beginning(phrases: [Text], cuts: Cuts, options: Options) -> Plura
   if head_noun(cuts.ending_of(phrases[0]), options.language.vocabulary) is not none { return none }
   beginning = try cuts.beginning_of(phrases[0]).strip_suffix(" ")
   singular = words.last(beginning)
-  form = try options.plurals.get(singular)
+  form = try plural_of(singular, options)
   noun = Span { start: beginning.size - singular.size, end: beginning.size }
   for phrase in phrases {
     if not is_label(cuts.own_part_of(phrase)) { return none }
@@ -43,6 +43,12 @@ pub fn find_in_beginning(phrases: [Text], cuts: Cuts, options: Options) -> Plura
   }
 
   Plural { noun, form }
+}
+
+// A blank plural counts as none, since writing it would drop the noun.
+fn plural_of(singular: Str, options: Options) -> Text? {
+  form = try options.plurals.get(singular)
+  if form.is_blank() { none } else { form }
 }
 
 // Returns the last whole word before another noun phrase starts. An ending such as " of the team"

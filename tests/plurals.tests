@@ -21,6 +21,13 @@ test "no plural is guessed" {
   expect with_and(["the red car", "the blue car"], nouns) == "the red and blue car"
 }
 
+test "a blank plural doesn't drop its noun" {
+  blank = each("", " ")
+  options = Options { plurals: Map.of_pairs([("rice", blank), ("act", blank)]) }
+  expect with_and(["red rice", "wild rice"], options) == "red and wild rice"
+  expect with_and(["act 1", "act 2"], options) == "act 1 and 2"
+}
+
 test "the noun is the one that the items describe" {
   expect with_and(["the red team in the chapter", "the blue team in the chapter"], nouns)
     == "the red and blue teams in the chapter"
