@@ -54,6 +54,22 @@ pub fn join(item: Item, options: Options = Options {}) -> Fragment fails Problem
     layout.is_faithful(result, tree.phrases_of(item), options.protected_names)
   }
 
+  // Items are in the text in the order that they were given, between their shared words.
+  claim if succeeds { fragment.are_in_order(result.phrases, result.text.size) }
+
+  // A caller who marks up one item's span never catches any shared words in it.
+  claim if succeeds {
+    every placement in result.phrases {
+      every other in result.phrases {
+        every shared in [other.beginning, other.ending] {
+          if shared is some(words) {
+            words.span.end <= placement.span.start or placement.span.end <= words.span.start
+          }
+        }
+      }
+    }
+  }
+
   if tree.find_problem(item, is_nested: false) is some(problem) { fail problem }
   layout.write(item, is_nested: false, options: options).fragment
 }

@@ -26,7 +26,7 @@ pub type Fragment {
   // One for each group, in the order that they open, so a group comes before those inside it.
   pub readonly groups: List<Span> = [],
 }
-  claim every phrase in @phrases { phrase.fits(@text.size) }
+  claim are_in_order(@phrases, @text.size)
   claim every group in @groups { group.end <= @text.size }
 
 // Returns the words at one of this fragment's spans.
@@ -172,6 +172,30 @@ spec fn bytes_at(text: [u8], span: Span) -> [u8] {
   if span.end <= text.size { text[span.start..span.end] } else { [] }
 }
 
+// A phrase's beginning, its own words and its ending have to come in that order.
 spec fn Placement.fits(self, size: Int) -> Bool {
-  @span.end <= size and (@beginning?.span.end else 0) <= size and (@ending?.span.end else 0) <= size
+  (@beginning?.span.end else 0) <= @span.start
+    and @span.end <= (@ending?.span.start else size)
+    and @outer_end() <= size
 }
+
+// Whether each phrase is inside the text, and comes after all the earlier ones. So do its shared
+// words, unless they're the very same ones.
+pub spec fn are_in_order(phrases: [Placement], text_size: Int) -> Bool {
+  every later, phrase in phrases {
+    phrase.fits(text_size) and every earlier in 0..later { phrases[earlier].precedes(phrase) }
+  }
+}
+
+spec fn Placement.precedes(self, later: Placement) -> Bool {
+  @span.end <= later.span.start
+    and (@shares_words_with(later) or @outer_end() <= later.outer_start())
+}
+
+internal spec fn Placement.shares_words_with(self, other: Placement) -> Bool {
+  @beginning == other.beginning and @ending == other.ending
+}
+
+spec fn Placement.outer_start(self) -> Int { @beginning?.span.start else @span.start }
+
+spec fn Placement.outer_end(self) -> Int { @ending?.span.end else @span.end }
