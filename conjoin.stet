@@ -50,9 +50,7 @@ pub fn join(item: Item, options: Options = Options {}) -> Fragment fails Problem
     if result.restore() returns phrases { phrases == tree.phrases_of(item) }
   }
 
-  claim if succeeds {
-    layout.is_faithful(result, tree.phrases_of(item), options.protected_names)
-  }
+  claim if succeeds { layout.is_faithful(result, tree.phrases_of(item), options) }
 
   // Items are in the text in the order that they were given, between their shared words.
   claim if succeeds { fragment.are_in_order(result.phrases, result.text.size) }

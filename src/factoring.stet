@@ -244,11 +244,11 @@ pub spec fn can_lose_ending(phrase: [u8], size: Int, first: [u8], names: [Text])
   end_alike(phrase, first, size) and not touches_name(phrase, at, at, names)
 }
 
-spec fn begin_alike(a: [u8], b: [u8], size: Int) -> Bool {
+pub spec fn begin_alike(a: [u8], b: [u8], size: Int) -> Bool {
   0 <= size <= min(a.size, b.size) and a[..size] == b[..size]
 }
 
-spec fn end_alike(a: [u8], b: [u8], size: Int) -> Bool {
+pub spec fn end_alike(a: [u8], b: [u8], size: Int) -> Bool {
   0 <= size <= min(a.size, b.size) and a[a.size - size..] == b[b.size - size..]
 }
 

@@ -43,7 +43,7 @@ pub fn Fragment.restore(self) -> List<Text> {
 }
 
 fn Fragment.original(self, shared: Shared?) -> Text {
-  claim result == original_at(@text, shared)
+  claim result == wording_at(@text, shared).original
 
   words = shared else return ""
   words.singular else Text(@text_at(words.span))
@@ -95,9 +95,9 @@ pub fn with_shared(beginning: SharedWords, list: Fragment, ending: SharedWords) 
   claim result.phrases.size == list.phrases.size
   claim every index, reading in list.readings() {
     result.readings()[index] == Reading {
-      beginning: beginning.original(),
+      beginning: beginning.wording(),
       own_part: reading.own_part,
-      ending: ending.original(),
+      ending: ending.wording(),
     }
   }
 
@@ -136,36 +136,43 @@ fn Placement.shifted(self, offset: Size) -> Placement {
 
 // The claims are written in terms of these definitions.
 
-// What a placement's spans say, with any plural undone.
-pub spec data Reading { beginning: [u8], own_part: [u8], ending: [u8] }
+// What a placement's spans say.
+pub spec data Reading { beginning: Wording, own_part: [u8], ending: Wording }
+
+// Shared words as the text has them, and with any plural undone.
+pub spec data Wording { written: [u8] = [], original: [u8] = [] }
 
 pub spec fn whole(reading: Reading) -> [u8] {
-  reading.beginning + reading.own_part + reading.ending
+  reading.beginning.original + reading.own_part + reading.ending.original
 }
 
 pub spec fn unshared(phrase: [u8]) -> Reading {
-  Reading { beginning: [], own_part: phrase, ending: [] }
+  Reading { beginning: Wording {}, own_part: phrase, ending: Wording {} }
 }
 
 internal spec fn Fragment.readings(self) -> [Reading] {
   @phrases.map(phrase => reading_at(@text, phrase))
 }
 
-pub spec fn SharedWords.original(self) -> [u8] {
-  if @singular is some(words) { words.bytes } else { @text.bytes }
+pub spec fn SharedWords.wording(self) -> Wording {
+  Wording { written: @text.bytes, original: (@singular else @text).bytes }
 }
 
 spec fn reading_at(text: [u8], phrase: Placement) -> Reading {
   Reading {
-    beginning: original_at(text, phrase.beginning),
+    beginning: wording_at(text, phrase.beginning),
     own_part: bytes_at(text, phrase.span),
-    ending: original_at(text, phrase.ending),
+    ending: wording_at(text, phrase.ending),
   }
 }
 
-spec fn original_at(text: [u8], shared: Shared?) -> [u8] {
-  words = shared else return []
-  if words.singular is some(singular) { singular.bytes } else { bytes_at(text, words.span) }
+spec fn wording_at(text: [u8], shared: Shared?) -> Wording {
+  words = shared else return Wording {}
+  written = bytes_at(text, words.span)
+  Wording {
+    written,
+    original: if words.singular is some(singular) { singular.bytes } else { written },
+  }
 }
 
 spec fn bytes_at(text: [u8], span: Span) -> [u8] {

@@ -19,7 +19,7 @@ type Body {
 fn Body.is_factored(self) -> Bool { not @beginning.is_empty() or not @ending.is_empty() }
 
 pub fn write(item: Item, is_nested: Bool, options: Options) -> Member {
-  claim is_faithful(result.fragment, phrases_of(item), options.protected_names)
+  claim is_faithful(result.fragment, phrases_of(item), options)
 
   match item {
     :phrase(text) => Member { fragment: fragment.of_phrase(text) }
@@ -45,15 +45,11 @@ pub fn write(item: Item, is_nested: Bool, options: Options) -> Member {
 }
 
 fn write_each(items: [Item], options: Options) -> List<Member> {
-  claim all_match(readings_of(result), items.flat_map(phrases_of), options.protected_names)
+  claim all_match(readings_of(result), items.flat_map(phrases_of), options)
 
   var members = List<Member>()
   for index, item in items {
-    invariant all_match(
-      readings_of(members),
-      items[..index].flat_map(phrases_of),
-      options.protected_names,
-    )
+    invariant all_match(readings_of(members), items[..index].flat_map(phrases_of), options)
 
     members.push(write(item, is_nested: true, options: options))
   }
@@ -63,7 +59,7 @@ fn write_each(items: [Item], options: Options) -> List<Member> {
 
 fn factor(items: [Item], phrases: [Text], conjunction: Conjunction, options: Options) -> Body {
   require items.size == phrases.size > 0
-  claim all_match(result.readings(), phrases, options.protected_names)
+  claim all_match(result.readings(), phrases, options)
 
   cuts = factoring.find_cuts(phrases, options)
 
@@ -118,31 +114,33 @@ fn write_group(
   Member { fragment: fragment.of_group(opener, whole), has_opener: not opener.is_blank() }
 }
 
-// Whether a fragment's spans spell out these phrases in order, with something left of each item
-// and with no name split.
-pub spec fn is_faithful(list: Fragment, phrases: [Text], names: [Text]) -> Bool {
-  all_match(list.readings(), phrases, names)
+// Whether a fragment's spans spell out these phrases in order, with something left of each item, no
+// name split, and nothing changed in the text but a plural.
+pub spec fn is_faithful(list: Fragment, phrases: [Text], options: Options) -> Bool {
+  all_match(list.readings(), phrases, options)
 }
 
-spec fn all_match(readings: [Reading], phrases: [Text], names: [Text]) -> Bool {
+spec fn all_match(readings: [Reading], phrases: [Text], options: Options) -> Bool {
   readings.size == phrases.size
-    and every index, phrase in phrases { matches(readings[index], phrase, names) }
+    and every index, phrase in phrases { matches(readings[index], phrase, options) }
 }
 
-spec fn matches(reading: Reading, phrase: [u8], names: [Text]) -> Bool {
-  start = reading.beginning.size
+spec fn matches(reading: Reading, phrase: [u8], options: Options) -> Bool {
+  start = reading.beginning.original.size
   end = start + reading.own_part.size
   fragment.whole(reading) == phrase
     and (start < end or phrase.size == 0)
-    and not touches_name(phrase, start, start, names)
-    and not touches_name(phrase, end, end, names)
+    and not touches_name(phrase, start, start, options.protected_names)
+    and not touches_name(phrase, end, end, options.protected_names)
+    and plurals.can_be_written_as(reading.beginning.written, phrase, 0, start, options)
+    and plurals.can_be_written_as(reading.ending.written, phrase, end, phrase.size, options)
 }
 
 spec fn Body.readings(self) -> [Reading] {
   if not @is_factored() { return readings_of(@members) }
   readings_of(@members).map(reading => Reading {
-    beginning: @beginning.original(),
+    beginning: @beginning.wording(),
     own_part: reading.own_part,
-    ending: @ending.original(),
+    ending: @ending.wording(),
   })
 }

@@ -1,9 +1,9 @@
 // Makes a shared noun plural, as in "the red and blue teams" or "chapters 1 and 2". A wrong plural
 // changes what's said, so where it's unclear which noun the items describe, none is changed.
 
-import ./factoring { Cuts }
+import ./factoring { Cuts, begin_alike, end_alike }
 import ./fragment { SharedWords, Span }
-import ./names { is_protected }
+import ./names { is_protected, touches_name }
 import ./options { Options }
 import ./vocabulary { Vocabulary }
 import ./words
@@ -19,6 +19,13 @@ pub fn apply(original: Str, plural: Plural?) -> SharedWords {
 
 // Finds the "team" of "the red team in Leeds" and "the blue team in Leeds".
 pub fn find_in_ending(phrases: [Text], cuts: Cuts, options: Options) -> Plural? {
+  proved require every phrase in phrases { end_alike(phrase, phrases[0], cuts.ending) }
+  claim if result is some(plural) {
+    every phrase in phrases {
+      plural.is_allowed(phrase, phrase.size - cuts.ending, phrase.size, options)
+    }
+  }
+
   ending = cuts.ending_of(phrases[0])
   noun = try head_noun(ending, options.language.vocabulary)
   form = try plural_of(ending[noun.start..noun.end], options)
@@ -32,9 +39,15 @@ pub fn find_in_ending(phrases: [Text], cuts: Cuts, options: Options) -> Plural? 
 
 // Finds the "chapter" of "chapter 1" and "chapter 2", but not of "chapter 1 notes".
 pub fn find_in_beginning(phrases: [Text], cuts: Cuts, options: Options) -> Plural? {
+  proved require every phrase in phrases { begin_alike(phrase, phrases[0], cuts.beginning) }
+  claim if result is some(plural) {
+    every phrase in phrases { plural.is_allowed(phrase, 0, cuts.beginning, options) }
+  }
+
   if head_noun(cuts.ending_of(phrases[0]), options.language.vocabulary) is not none { return none }
   beginning = try cuts.beginning_of(phrases[0]).strip_suffix(" ")
   singular = words.last(beginning)
+  if singular.is_empty() { return none }
   form = try plural_of(singular, options)
   noun = Span { start: beginning.size - singular.size, end: beginning.size }
   for phrase in phrases {
@@ -54,9 +67,23 @@ fn plural_of(singular: Str, options: Options) -> Text? {
 // Returns the last whole word before another noun phrase starts. An ending such as " of the team"
 // has none, since its team is the same for every item.
 fn head_noun(ending: Str, vocabulary: Vocabulary) -> Span? {
+  claim if result is some(found) {
+    found.start > 0 and words.is_word(ending, found.start, found.end)
+  }
+
   var noun: Span? = none
   var start = 0
   for word in ending.split(' ') {
+    invariant if noun is some(found) {
+      found.start > 0 and words.is_word(ending, found.start, found.end)
+    }
+
+    invariant if _rest.remaining().size > 0 {
+      0 <= start <= ending.size
+        and _rest.remaining() == ending.bytes[start..].parts(' ')
+        and (start == 0 or ending[start - 1] == ' ')
+    }
+
     if vocabulary.starts_noun_phrase(word) or words.has_apostrophe(word) { break }
 
     // What comes before the first space is only part of a hyphenated word.
@@ -75,4 +102,35 @@ fn is_label(own_part: Str) -> Bool {
 fn can_be_plural(phrase: Str, start: Size, end: Size, options: Options) -> Bool {
   not phrase[..start].split(' ').any(word => options.language.vocabulary.is_singular(word))
     and not is_protected(phrase, start, end, options.protected_names)
+}
+
+// Whether the words at start..end of a phrase may be written this way. They have to be unchanged,
+// apart from one plural.
+pub spec fn can_be_written_as(
+  written: [u8],
+  phrase: [u8],
+  start: Int,
+  end: Int,
+  options: Options,
+) -> Bool {
+  if not 0 <= start <= end <= phrase.size { return false }
+  original = phrase[start..end]
+  written == original or any plural: Plural {
+    plural.is_allowed(phrase, start, end, options)
+      and written == original[..plural.noun.start] + plural.form + original[plural.noun.end..]
+  }
+}
+
+// Whether this replaces one whole word among those at start..end of a phrase, outside any protected
+// name, with the plural that the caller gave for it.
+spec fn Plural.is_allowed(self, phrase: [u8], start: Int, end: Int, options: Options) -> Bool {
+  from = start + @noun.start
+  to = start + @noun.end
+  to <= end
+    and words.is_word(phrase, from, to)
+    and not touches_name(phrase, from, to, options.protected_names)
+    and not @form.is_blank()
+    and any singular: Text {
+      singular == phrase[from..to] and options.plurals.get(singular) == @form
+    }
 }

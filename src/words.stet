@@ -88,3 +88,11 @@ fn last_char(text: Str) -> Char? {
   var rest = text
   rest.next_back()
 }
+
+// Whether start..end is one whole word of a text.
+pub spec fn is_word(text: [u8], start: Int, end: Int) -> Bool {
+  0 <= start < end <= text.size
+    and (start == 0 or text[start - 1] == ' ')
+    and (end == text.size or text[end] == ' ')
+    and every at in start..end { text[at] != ' ' }
+}
