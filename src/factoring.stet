@@ -28,6 +28,11 @@ pub fn find_cuts(phrases: [Text], options: Options) -> Cuts {
   }
 
   claim every phrase in phrases { leaves_something(phrase, result.beginning + result.ending) }
+  claim every phrase in phrases {
+    if options.language.contains_comma(phrase) {
+      options.language.contains_comma(phrase.bytes[result.beginning..phrase.size - result.ending])
+    }
+  }
 
   // "Albany, New York" and "Buffalo, New York" would be garbled by sharing "York". So phrases with
   // a structure of their own share only a lead-in, such as "flights to".
@@ -65,6 +70,9 @@ fn beginning_size(phrases: [Text], stop: Stop, options: Options) -> Size {
   }
 
   claim every phrase in phrases { leaves_something(phrase, result) }
+  claim if stop == :preposition {
+    every phrase in phrases { options.language.has_no_comma_before(phrase, result) }
+  }
 
   common = common_prefix_size(phrases)
   if is_whole_phrase(phrases.map(phrase => phrase.get(common))) { return 0 }
@@ -210,6 +218,7 @@ fn shareable_prefix_size(phrase: Str, language: Language) -> Int {
 // A separator may have spaces in it, as " as well as " does, so no one word need show it.
 fn size_before_separators(phrases: [Text], language: Language) -> Size {
   require not phrases.is_empty()
+  claim every phrase in phrases { language.has_no_comma_before(phrase, result) }
 
   var size: Size = phrases[0].size
   for phrase in phrases { size = min(size, language.size_before_separator(phrase)) }

@@ -37,7 +37,11 @@ pub data Language {
 }
 
 // Text in any language may have ASCII marks in it, as well as the language's own.
-internal fn Language.has_comma(self, text: Str) -> Bool { text.has(',') or text.contains(@comma) }
+internal fn Language.has_comma(self, text: Str) -> Bool {
+  claim result == @contains_comma(text)
+
+  text.has(',') or text.contains(@comma)
+}
 
 internal fn Language.has_semicolon(self, text: Str) -> Bool {
   text.has(';') or text.contains(@semicolon)
@@ -56,6 +60,8 @@ internal fn Language.is_compound(self, text: Str) -> Bool {
 
 // How many bytes of text come before any separator of its own.
 internal fn Language.size_before_separator(self, text: Str) -> Size {
+  claim @has_no_comma_before(text, result)
+
   comma = min(size_before(text, ","), size_before(text, @comma))
   semicolon = min(size_before(text, ";"), size_before(text, @semicolon))
   conjunction = min(@and_patterns.size_before(text), @or_patterns.size_before(text))
@@ -69,7 +75,11 @@ fn Patterns.size_before(self, text: Str) -> Size {
   size
 }
 
-fn size_before(text: Str, part: Str) -> Size { text.bytes.find_bytes(part) else text.size }
+fn size_before(text: Str, part: Str) -> Size {
+  claim every at in 0..result { not appears_at(text, part, at) }
+
+  text.bytes.find_bytes(part) else text.size
+}
 
 fn Patterns.appears_in(self, text: Str) -> Bool {
   text.contains(@plain.conjunction)
@@ -80,4 +90,12 @@ fn Patterns.appears_in(self, text: Str) -> Bool {
 internal fn Patterns.nested(self, count: Size) -> Pattern {
   pattern = if count == 2 { @nested_pair } else { @nested_series }
   pattern else @plain
+}
+
+internal spec fn Language.contains_comma(self, text: [u8]) -> Bool {
+  text.has(',') or text.contains(@comma)
+}
+
+internal spec fn Language.has_no_comma_before(self, text: [u8], end: Int) -> Bool {
+  every at in 0..min(end, text.size) { text[at] != ',' and not appears_at(text, @comma, at) }
 }

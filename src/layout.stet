@@ -115,7 +115,7 @@ fn write_group(
 }
 
 // Whether a fragment's spans spell out these phrases in order, with something left of each item, no
-// name split, and nothing changed in the text but a plural.
+// name split, no item parted from its comma, and nothing changed in the text but a plural.
 pub spec fn is_faithful(list: Fragment, phrases: [Text], options: Options) -> Bool {
   all_match(list.readings(), phrases, options)
 }
@@ -132,6 +132,8 @@ spec fn matches(reading: Reading, phrase: [u8], options: Options) -> Bool {
     and (start < end or phrase.size == 0)
     and not touches_name(phrase, start, start, options.protected_names)
     and not touches_name(phrase, end, end, options.protected_names)
+    and (options.language.contains_comma(reading.own_part)
+      or not options.language.contains_comma(phrase))
     and plurals.can_be_written_as(reading.beginning.written, phrase, 0, start, options)
     and plurals.can_be_written_as(reading.ending.written, phrase, end, phrase.size, options)
 }
