@@ -23,6 +23,7 @@ pub fn write(item: Item, is_nested: Bool, options: Options) -> Member {
 
   match item {
     :phrase(text) => Member { fragment: fragment.of_phrase(text) }
+    :group(_, []) => Member { fragment: fragment.of_group("", fragment.empty()) }
 
     // A group of one reads just as its item does.
     :group(_, [only]) => {
@@ -33,7 +34,7 @@ pub fn write(item: Item, is_nested: Bool, options: Options) -> Member {
       // Words aren't shared across a nested group, whose edges they would blur, as in "the either
       // red or blue, and green team".
       phrases = items.filter_map(sole_phrase)
-      body = if phrases.size == items.size and not items.is_empty() {
+      body = if phrases.size == items.size {
         factor(items, phrases, conjunction, options)
       } else {
         Body { members: write_each(items, options) }

@@ -31,6 +31,14 @@ test "a nested pattern may change the conjunction" {
   expect join(meal, Options { language: german }).text == "sowohl Brot als auch Suppe, oder Salat"
 }
 
+test "a plain pattern's opener is only for two items or more" {
+  or_patterns = Patterns { plain: Pattern { opener: "soit ", conjunction: " soit " } }
+  options = Options { language: Language { ..english, or_patterns } }
+  expect with_or([], options) == ""
+  expect with_or(["thé"], options) == "thé"
+  expect with_or(["thé", "café"], options) == "soit thé soit café"
+}
+
 test "a language's own marks are written, and are noticed in items" {
   options = Options { language: japanese }
   colors = one_of(["赤", "青", "緑"])
