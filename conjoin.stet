@@ -4,6 +4,7 @@ pub module
 
 import ./src/english as built_in
 import ./src/fragment
+import ./src/grammar
 import ./src/item as tree
 import ./src/language
 import ./src/layout
@@ -51,6 +52,9 @@ pub fn join(item: Item, options: Options = Options {}) -> Fragment fails Problem
   }
 
   claim if succeeds { layout.is_faithful(result, tree.phrases_of(item), options) }
+
+  // At every depth, a group's shared words stand beside its items, and all of them share those.
+  claim if succeeds { grammar.is_written(result, item, options.language) }
 
   // Items are in the text in the order that they were given, between their shared words.
   claim if succeeds { fragment.are_in_order(result.phrases, result.text.size) }

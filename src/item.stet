@@ -37,6 +37,7 @@ pub fn find_problem(item: Item, is_nested: Bool) -> Problem? {
 // Returns an item's phrase, if it's a phrase or a group of just one.
 pub fn sole_phrase(item: Item) -> Text? {
   claim if result is some(text) { phrases_of(item) == [text] }
+  claim (result is not none) == is_sole(item)
 
   match item {
     :phrase(text) => text
@@ -50,6 +51,13 @@ pub spec fn phrases_of(item: Item) -> [Text] {
   match item {
     :phrase(text) => [text]
     :group(_, items) => items.flat_map(inner => phrases_of(inner))
+  }
+}
+
+pub spec fn is_sole(item: Item) -> Bool {
+  match item {
+    :phrase(_) => true
+    :group(_, items) => items is [only] and is_sole(only)
   }
 }
 

@@ -2,12 +2,13 @@
 
 import ./factoring
 import ./fragment { Fragment, Reading, SharedWords, unshared }
-import ./item { Conjunction, Item, phrases_of, sole_phrase }
+import ./grammar { Frame, is_outline_of }
+import ./item { Conjunction, Item, is_sole, phrases_of, sole_phrase }
 import ./language { Language }
 import ./names { touches_name }
 import ./options { Options }
 import ./plurals
-import ./punctuation { Member, readings_of }
+import ./punctuation { Member, fragments_of, readings_of }
 
 // A group's members, and the words that go once around them all.
 type Body {
@@ -20,16 +21,12 @@ fn Body.is_factored(self) -> Bool { not @beginning.is_empty() or not @ending.is_
 
 pub fn write(item: Item, is_nested: Bool, options: Options) -> Member {
   claim is_faithful(result.fragment, phrases_of(item), options)
+  claim is_outline_of(result.outline(), item, options.language)
 
   match item {
     :phrase(text) => Member { fragment: fragment.of_phrase(text) }
     :group(_, []) => Member { fragment: fragment.of_group("", fragment.empty()) }
-
-    // A group of one reads just as its item does.
-    :group(_, [only]) => {
-      member = write(only, is_nested, options)
-      Member { fragment: fragment.of_group("", member.fragment), has_opener: member.has_opener }
-    }
+    :group(_, [only]) => group_of_one(write(only, is_nested, options))
     :group(conjunction, items) => {
       // Words aren't shared across a nested group, whose edges they would blur, as in "the either
       // red or blue, and green team".
@@ -45,12 +42,23 @@ pub fn write(item: Item, is_nested: Bool, options: Options) -> Member {
   }
 }
 
+// A group of one reads just as its item does.
+fn group_of_one(only: Member) -> Member {
+  Member {
+    fragment: fragment.of_group("", only.fragment),
+    has_opener: only.has_opener,
+    parts: proof_only([only.outline()]),
+  }
+}
+
 fn write_each(items: [Item], options: Options) -> List<Member> {
   claim all_match(readings_of(result), items.flat_map(phrases_of), options)
+  claim are_written(result, items, options.language)
 
   var members = List<Member>()
   for index, item in items {
     invariant all_match(readings_of(members), items[..index].flat_map(phrases_of), options)
+    invariant are_written(members, items[..index], options.language)
 
     members.push(write(item, is_nested: true, options: options))
   }
@@ -60,7 +68,10 @@ fn write_each(items: [Item], options: Options) -> List<Member> {
 
 fn factor(items: [Item], phrases: [Text], conjunction: Conjunction, options: Options) -> Body {
   require items.size == phrases.size > 0
+  proved require every item in items { is_sole(item) }
   claim all_match(result.readings(), phrases, options)
+  claim are_written(result.members, items, options.language)
+  claim result.can_be_written(conjunction)
 
   cuts = factoring.find_cuts(phrases, options)
 
@@ -75,19 +86,22 @@ fn factor(items: [Item], phrases: [Text], conjunction: Conjunction, options: Opt
 
   Body {
     beginning: plurals.apply(cuts.beginning_of(phrases[0]), first_plural),
-    members: List.filled_by(items.size, index => Member {
-      fragment: write_own_part(items[index], cuts.own_part_of(phrases[index])),
-    }),
+    members: List.filled_by(
+      items.size,
+      index => write_own_part(items[index], cuts.own_part_of(phrases[index])),
+    ),
     ending: plurals.apply(cuts.ending_of(phrases[0]), last_plural),
   }
 }
 
 // Writes what's left of an item's sole phrase, with a span for each group of one around it.
-fn write_own_part(item: Item, own_part: Str) -> Fragment {
-  claim result.readings() == [unshared(own_part)]
+fn write_own_part(item: Item, own_part: Str) -> Member {
+  proved require is_sole(item)
+  claim result.fragment.readings() == [unshared(own_part)]
+  claim every language: Language { is_outline_of(result.outline(), item, language) }
 
-  :group(_, [only]) = item else return fragment.of_phrase(own_part)
-  fragment.of_group("", write_own_part(only, own_part))
+  :group(_, [only]) = item else return Member { fragment: fragment.of_phrase(own_part) }
+  group_of_one(write_own_part(only, own_part))
 }
 
 fn write_group(
@@ -96,7 +110,10 @@ fn write_group(
   is_nested: Bool,
   language: Language,
 ) -> Member {
+  proved require body.members.size > 1 and body.can_be_written(conjunction)
   claim result.fragment.readings() == body.readings()
+  claim result.parts == body.members.map(member => member.outline())
+  claim grammar.is_group(result.fragment, fragments_of(body.members), conjunction, language)
 
   patterns = match conjunction {
     :all_of => language.and_patterns
@@ -105,6 +122,13 @@ fn write_group(
 
   style = punctuation.choose(body.members, patterns, is_nested, language)
   list = punctuation.join(body.members, style, language)
+  spec frame = Frame {
+    pattern: style.pattern,
+    beginning: body.beginning.text,
+    series: list,
+    ending: body.ending.text,
+  }
+
   whole = if body.is_factored() {
     fragment.with_shared(body.beginning, list, body.ending)
   } else {
@@ -112,7 +136,14 @@ fn write_group(
   }
 
   opener = style.pattern.opener
-  Member { fragment: fragment.of_group(opener, whole), has_opener: not opener.is_blank() }
+  group = fragment.of_group(opener, whole)
+  prove grammar.is_pattern_for(frame.pattern, conjunction, language)
+  prove grammar.is_framed(group, frame, fragments_of(body.members), conjunction)
+  Member {
+    fragment: group,
+    has_opener: not opener.is_blank(),
+    parts: proof_only(body.members.map(member => member.outline())),
+  }
 }
 
 // Whether a fragment's spans spell out these phrases in order, with something left of each item, no
@@ -146,4 +177,16 @@ spec fn Body.readings(self) -> [Reading] {
     own_part: reading.own_part,
     ending: @ending.wording(),
   })
+}
+
+spec fn are_written(members: [Member], items: [Item], language: Language) -> Bool {
+  members.size == items.size
+    and every index, item in items { is_outline_of(members[index].outline(), item, language) }
+}
+
+spec fn Body.can_be_written(self, conjunction: Conjunction) -> Bool {
+  (not @is_factored() or readings_of(@members).size == @members.size)
+    and every words in [@beginning, @ending] {
+      words.singular is none or (conjunction == :all_of and words.text.size > 0)
+    }
 }

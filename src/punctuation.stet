@@ -1,6 +1,7 @@
 // Chooses what goes between a list's items. It has to be stronger than anything inside them.
 
-import ./fragment { Fragment, Reading }
+import ./fragment { Fragment, Reading, Span }
+import ./grammar { Outline, Slots }
 import ./language { Language, Pattern, Patterns }
 
 pub type Strength =
@@ -9,7 +10,11 @@ pub type Strength =
   | semicolons  // tea; milk, warmed; and soda
 
 // An item that has been written, and whether it begins with an opener such as "either".
-pub data Member { fragment: Fragment, has_opener: Bool = false }
+pub data Member {
+  fragment: Fragment,
+  has_opener: Bool = false,
+  parts: ProofOnly<List<Outline>> = proof_only([]),
+}
 
 // How one group is joined.
 pub data Style { strength: Strength, pattern: Pattern }
@@ -30,10 +35,14 @@ pub fn choose(members: [Member], patterns: Patterns, is_nested: Bool, language: 
 // Puts the separators between a group's members. The caller adds the opener.
 pub fn join(members: [Member], style: Style, language: Language) -> Fragment {
   claim result.readings() == readings_of(members)
+  claim grammar.is_series(result, fragments_of(members))
 
   var list = fragment.empty()
+  spec items = fragments_of(members)
+  spec var slots = Slots { spans: [] }
   for index, member in members {
     invariant list.readings() == readings_of(members[..index])
+    invariant grammar.are_in_slots(list, items[..index], slots.spans)
 
     if index > 0 {
       fragment.add_text(edit list, separator(style, index, members.size, language))
@@ -41,7 +50,9 @@ pub fn join(members: [Member], style: Style, language: Language) -> Fragment {
 
     is_bracketed = needs_brackets(member.fragment.text, language)
     if is_bracketed { fragment.add_text(edit list, language.open_bracket) }
+    spec start = list.text.size
     fragment.append(edit list, member.fragment)
+    spec slots = Slots { spans: slots.spans + [Span { start, end: list.text.size }] }
     if is_bracketed { fragment.add_text(edit list, language.close_bracket) }
   }
 
@@ -76,3 +87,7 @@ fn separator(style: Style, index: Int, count: Size, language: Language) -> Text 
 pub spec fn readings_of(members: [Member]) -> [Reading] {
   members.flat_map(member => member.fragment.readings())
 }
+
+pub spec fn fragments_of(members: [Member]) -> [Fragment] { members.map(member => member.fragment) }
+
+pub spec fn Member.outline(self) -> Outline { Outline { fragment: @fragment, parts: @parts } }

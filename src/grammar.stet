@@ -1,0 +1,172 @@
+// Says how a tree of items may be laid out in a text, for the claims on `join`. Nothing here runs,
+// and it calls none of the code that it judges.
+
+import ./fragment { Fragment, Placement, Shared, Span }
+import ./item { Conjunction, Item }
+import ./language { Language, Pattern }
+
+// Whether a fragment is a way to write an item. Which words a phrase keeps is left to
+// `layout.is_faithful`.
+pub spec fn is_written(list: Fragment, item: Item, language: Language) -> Bool {
+  any outline: Outline {
+    outline.fragment == list and is_outline_of(outline, item, language)
+  }
+}
+
+// An item as it's written by itself, and the same for each item inside it.
+pub spec data Outline { fragment: Fragment, parts: List<Outline> }
+
+pub spec fn is_outline_of(outline: Outline, item: Item, language: Language) -> Bool {
+  match item {
+    :phrase(_) => is_lone_phrase(outline.fragment)
+    :group(conjunction, items) => outline.parts.size == items.size
+      and every index, inner in items { is_outline_of(outline.parts[index], inner, language) }
+      and is_group(
+        outline.fragment,
+        outline.parts.map(part => part.fragment),
+        conjunction,
+        language,
+      )
+  }
+}
+
+pub spec fn is_lone_phrase(list: Fragment) -> Bool {
+  list.groups.size == 0
+    and list.phrases is [only]
+    and covers(only.span, 0, list.text.size)
+    and only.beginning is none
+    and only.ending is none
+}
+
+// A group's span comes first, and is the whole of its text.
+pub spec fn is_group(
+  list: Fragment,
+  items: [Fragment],
+  conjunction: Conjunction,
+  language: Language,
+) -> Bool {
+  opaque
+  if list.groups.size == 0 or not covers(list.groups[0], 0, list.text.size) { return false }
+  match items {
+    [] => list.text.size == 0 and list.phrases.size == 0 and list.groups.size == 1
+    [only] =>
+      list.text == only.text and list.phrases == only.phrases and list.groups[1..] == only.groups
+    else => any frame: Frame {
+      is_pattern_for(frame.pattern, conjunction, language)
+        and is_series(frame.series, items)
+        and is_framed(list, frame, items, conjunction)
+    }
+  }
+}
+
+// The pieces of "either the red or blue team" are its pattern's opener, "the ", the series "red or
+// blue", and " team".
+pub spec data Frame { pattern: Pattern, beginning: Text, series: Fragment, ending: Text }
+
+pub spec fn is_pattern_for(pattern: Pattern, conjunction: Conjunction, language: Language) -> Bool {
+  patterns = if conjunction == :all_of { language.and_patterns } else { language.or_patterns }
+  patterns.plain == pattern or patterns.nested_pair == pattern or patterns.nested_series == pattern
+}
+
+// Shared words stand right beside their series, and belong to every one of its items.
+pub spec fn is_framed(
+  list: Fragment,
+  frame: Frame,
+  items: [Fragment],
+  conjunction: Conjunction,
+) -> Bool {
+  series = frame.series
+  opener = frame.pattern.opener
+  start = opener.size + frame.beginning.size
+  end = start + series.text.size
+  is_factored = frame.beginning.size + frame.ending.size > 0
+  list.text == opener + frame.beginning + series.text + frame.ending
+    and list.groups.size == 1 + series.groups.size
+    and every index, group in series.groups { is_moved(list.groups[1 + index], group, start) }
+    and list.phrases.size == series.phrases.size
+    and every index, phrase in list.phrases {
+      if is_factored {
+        list.phrases.size == items.size
+          and is_moved(phrase.span, series.phrases[index].span, start)
+          and is_shared_at(phrase.beginning, opener.size, start, conjunction)
+          and is_shared_at(phrase.ending, end, list.text.size, conjunction)
+      } else {
+        is_placement_moved(phrase, series.phrases[index], start)
+      }
+    }
+}
+
+// Nothing is made plural under "or".
+spec fn is_shared_at(shared: Shared?, start: Int, end: Int, conjunction: Conjunction) -> Bool {
+  words = shared else return start == end
+  start < end
+    and covers(words.span, start, end)
+    and (conjunction == :all_of or words.singular is none)
+}
+
+// A series has its items in order, with their spans and no others.
+pub spec fn is_series(series: Fragment, items: [Fragment]) -> Bool {
+  opaque
+  any slots: Slots { are_in_slots(series, items, slots.spans) }
+}
+
+// Where each of a series' items is.
+pub spec data Slots { spans: List<Span> }
+
+pub spec fn are_in_slots(series: Fragment, items: [Fragment], slots: [Span]) -> Bool {
+  slots.size == items.size
+    and series.phrases.size == phrase_count(items)
+    and series.groups.size == group_count(items)
+    and every index in 1..slots.size { slots[index - 1].end <= slots[index].start }
+    and every index, item in items {
+      slot = slots[index]
+      slot.end <= series.text.size
+        and series.text.bytes[slot.start..slot.end] == item.text
+        and has_spans_of(
+          series,
+          item,
+          slot.start,
+          phrase_count(items[..index]),
+          group_count(items[..index]),
+        )
+    }
+}
+
+spec fn has_spans_of(
+  series: Fragment,
+  item: Fragment,
+  offset: Int,
+  first_phrase: Int,
+  first_group: Int,
+) -> Bool {
+  every index, phrase in item.phrases {
+    series.phrases.get(first_phrase + index) is some(moved)
+      and is_placement_moved(moved, phrase, offset)
+  }
+    and every index, group in item.groups {
+      series.groups.get(first_group + index) is some(moved) and is_moved(moved, group, offset)
+    }
+}
+
+spec fn phrase_count(items: [Fragment]) -> Int { items.sum(item => item.phrases.size) }
+
+spec fn group_count(items: [Fragment]) -> Int { items.sum(item => item.groups.size) }
+
+spec fn is_placement_moved(moved: Placement, phrase: Placement, offset: Int) -> Bool {
+  is_moved(moved.span, phrase.span, offset)
+    and is_shared_moved(moved.beginning, phrase.beginning, offset)
+    and is_shared_moved(moved.ending, phrase.ending, offset)
+}
+
+spec fn is_shared_moved(moved: Shared?, shared: Shared?, offset: Int) -> Bool {
+  words = shared else return moved is none
+  moved is some(found)
+    and is_moved(found.span, words.span, offset)
+    and found.singular == words.singular
+}
+
+spec fn is_moved(moved: Span, span: Span, offset: Int) -> Bool {
+  covers(moved, span.start + offset, span.end + offset)
+}
+
+spec fn covers(span: Span, start: Int, end: Int) -> Bool { span.start == start and span.end == end }
