@@ -54,6 +54,7 @@ pub fn join(item: Item, options: Options = Options {}) -> Fragment fails Problem
   claim if succeeds { layout.is_faithful(result, tree.phrases_of(item), options) }
 
   // At every depth, a group's shared words stand beside its items, and all of them share those.
+  // If any item has a comma, there's a semicolon between every two.
   claim if succeeds { grammar.is_written(result, item, options.language) }
 
   // Items are in the text in the order that they were given, between their shared words.

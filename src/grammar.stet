@@ -18,7 +18,8 @@ pub spec data Outline { fragment: Fragment, parts: List<Outline> }
 
 pub spec fn is_outline_of(outline: Outline, item: Item, language: Language) -> Bool {
   match item {
-    :phrase(_) => is_lone_phrase(outline.fragment)
+    :phrase(phrase) =>
+      is_lone_phrase(outline.fragment) and keeps_comma(outline.fragment.text, phrase, language)
     :group(conjunction, items) => outline.parts.size == items.size
       and every index, inner in items { is_outline_of(outline.parts[index], inner, language) }
       and is_group(
@@ -38,6 +39,11 @@ pub spec fn is_lone_phrase(list: Fragment) -> Bool {
     and only.ending is none
 }
 
+// A phrase that lost its comma to the shared words would no longer call for semicolons.
+pub spec fn keeps_comma(own_part: [u8], phrase: [u8], language: Language) -> Bool {
+  language.contains_comma(own_part) or not language.contains_comma(phrase)
+}
+
 // A group's span comes first, and is the whole of its text.
 pub spec fn is_group(
   list: Fragment,
@@ -53,7 +59,7 @@ pub spec fn is_group(
       list.text == only.text and list.phrases == only.phrases and list.groups[1..] == only.groups
     else => any frame: Frame {
       is_pattern_for(frame.pattern, conjunction, language)
-        and is_series(frame.series, items)
+        and is_series(frame.series, items, frame.pattern, language)
         and is_framed(list, frame, items, conjunction)
     }
   }
@@ -104,30 +110,72 @@ spec fn is_shared_at(shared: Shared?, start: Int, end: Int, conjunction: Conjunc
     and (conjunction == :all_of or words.singular is none)
 }
 
-// A series has its items in order, with their spans and no others.
-pub spec fn is_series(series: Fragment, items: [Fragment]) -> Bool {
+// A series has its items in order, with their spans and no others, and only punctuation besides.
+pub spec fn is_series(
+  series: Fragment,
+  items: [Fragment],
+  pattern: Pattern,
+  language: Language,
+) -> Bool {
   opaque
-  any slots: Slots { are_in_slots(series, items, slots.spans) }
+  any slots: Slots {
+    are_in_slots(series, items, slots.spans, language)
+      and are_separated(series.text, items, slots.spans, pattern, language)
+  }
 }
 
-// Where each of a series' items is.
+// Where each of a series' items is, with any brackets around it.
 pub spec data Slots { spans: List<Span> }
 
-pub spec fn are_in_slots(series: Fragment, items: [Fragment], slots: [Span]) -> Bool {
+// The mark between items is a semicolon if any of them has a comma, and otherwise a comma. Only a
+// comma may be left out, and only before the conjunction.
+pub spec fn are_separated(
+  text: [u8],
+  items: [Fragment],
+  slots: [Span],
+  pattern: Pattern,
+  language: Language,
+) -> Bool {
+  has_comma = has_any_comma(items, language)
+  mark = if has_comma { language.semicolon } else { language.comma }
+  every index in 1..slots.size {
+    between = text.slice(slots[index - 1].end, slots[index].start)
+    if index < items.size - 1 {
+      between == mark + language.space
+    } else {
+      between == mark + pattern.conjunction or (between == pattern.conjunction and not has_comma)
+    }
+  }
+}
+
+pub spec fn has_any_comma(items: [Fragment], language: Language) -> Bool {
+  any item in items { language.contains_comma(item.text) }
+}
+
+pub spec fn are_in_slots(
+  series: Fragment,
+  items: [Fragment],
+  slots: [Span],
+  language: Language,
+) -> Bool {
   slots.size == items.size
+    and (slots.first()?.start else 0) == 0
+    and (slots.last()?.end else 0) == series.text.size
     and series.phrases.size == phrase_count(items)
     and series.groups.size == group_count(items)
-    and every index in 1..slots.size { slots[index - 1].end <= slots[index].start }
     and every index, item in items {
       slot = slots[index]
-      slot.end <= series.text.size
-        and series.text.bytes[slot.start..slot.end] == item.text
+      is_bracketed = language.contains_semicolon(item.text)
+      open = if is_bracketed { language.open_bracket.bytes } else { [] }
+      close = if is_bracketed { language.close_bracket.bytes } else { [] }
+      earlier = items[..index]
+      series.text.bytes.slice(slot.start, slot.end) == open + item.text + close
         and has_spans_of(
           series,
           item,
-          slot.start,
-          phrase_count(items[..index]),
-          group_count(items[..index]),
+          slot.start + open.size,
+          phrase_count(earlier),
+          group_count(earlier),
         )
     }
 }

@@ -96,6 +96,10 @@ internal spec fn Language.contains_comma(self, text: [u8]) -> Bool {
   text.has(',') or text.contains(@comma)
 }
 
+internal spec fn Language.contains_semicolon(self, text: [u8]) -> Bool {
+  text.has(';') or text.contains(@semicolon)
+}
+
 internal spec fn Language.has_no_comma_before(self, text: [u8], end: Int) -> Bool {
   every at in 0..min(end, text.size) { text[at] != ',' and not appears_at(text, @comma, at) }
 }

@@ -68,7 +68,10 @@ fn write_each(items: [Item], options: Options) -> List<Member> {
 
 fn factor(items: [Item], phrases: [Text], conjunction: Conjunction, options: Options) -> Body {
   require items.size == phrases.size > 0
-  proved require every item in items { is_sole(item) }
+  proved require every index, item in items {
+    is_sole(item) and phrases_of(item) == [phrases[index]]
+  }
+
   claim all_match(result.readings(), phrases, options)
   claim are_written(result.members, items, options.language)
   claim result.can_be_written(conjunction)
@@ -98,7 +101,11 @@ fn factor(items: [Item], phrases: [Text], conjunction: Conjunction, options: Opt
 fn write_own_part(item: Item, own_part: Str) -> Member {
   proved require is_sole(item)
   claim result.fragment.readings() == [unshared(own_part)]
-  claim every language: Language { is_outline_of(result.outline(), item, language) }
+  claim every language: Language {
+    if phrases_of(item) is [phrase] and grammar.keeps_comma(own_part, phrase, language) {
+      is_outline_of(result.outline(), item, language)
+    }
+  }
 
   :group(_, [only]) = item else return Member { fragment: fragment.of_phrase(own_part) }
   group_of_one(write_own_part(only, own_part))
@@ -147,7 +154,7 @@ fn write_group(
 }
 
 // Whether a fragment's spans spell out these phrases in order, with something left of each item, no
-// name split, no item parted from its comma, and nothing changed in the text but a plural.
+// name split, and nothing changed in the text but a plural.
 pub spec fn is_faithful(list: Fragment, phrases: [Text], options: Options) -> Bool {
   all_match(list.readings(), phrases, options)
 }
@@ -164,8 +171,6 @@ spec fn matches(reading: Reading, phrase: [u8], options: Options) -> Bool {
     and (start < end or phrase.size == 0)
     and not touches_name(phrase, start, start, options.protected_names)
     and not touches_name(phrase, end, end, options.protected_names)
-    and (options.language.contains_comma(reading.own_part)
-      or not options.language.contains_comma(phrase))
     and plurals.can_be_written_as(reading.beginning.written, phrase, 0, start, options)
     and plurals.can_be_written_as(reading.ending.written, phrase, end, phrase.size, options)
 }

@@ -20,7 +20,7 @@ pub data Member {
 pub data Style { strength: Strength, pattern: Pattern }
 
 pub fn choose(members: [Member], patterns: Patterns, is_nested: Bool, language: Language) -> Style {
-  claim if members.any(member => member.fragment.text.has(',')) { result.strength == :semicolons }
+  claim (result.strength == :semicolons) == grammar.has_any_comma(fragments_of(members), language)
 
   strength = strength_for(members, language)
 
@@ -34,26 +34,29 @@ pub fn choose(members: [Member], patterns: Patterns, is_nested: Bool, language: 
 
 // Puts the separators between a group's members. The caller adds the opener.
 pub fn join(members: [Member], style: Style, language: Language) -> Fragment {
+  proved require (style.strength == :semicolons)
+    == grammar.has_any_comma(fragments_of(members), language)
   claim result.readings() == readings_of(members)
-  claim grammar.is_series(result, fragments_of(members))
+  claim grammar.is_series(result, fragments_of(members), style.pattern, language)
 
   var list = fragment.empty()
   spec items = fragments_of(members)
   spec var slots = Slots { spans: [] }
   for index, member in members {
     invariant list.readings() == readings_of(members[..index])
-    invariant grammar.are_in_slots(list, items[..index], slots.spans)
+    invariant grammar.are_in_slots(list, items[..index], slots.spans, language)
+    invariant grammar.are_separated(list.text, items, slots.spans, style.pattern, language)
 
     if index > 0 {
       fragment.add_text(edit list, separator(style, index, members.size, language))
     }
 
+    spec start = list.text.size
     is_bracketed = needs_brackets(member.fragment.text, language)
     if is_bracketed { fragment.add_text(edit list, language.open_bracket) }
-    spec start = list.text.size
     fragment.append(edit list, member.fragment)
-    spec slots = Slots { spans: slots.spans + [Span { start, end: list.text.size }] }
     if is_bracketed { fragment.add_text(edit list, language.close_bracket) }
+    spec slots = Slots { spans: slots.spans + [Span { start, end: list.text.size }] }
   }
 
   list
