@@ -9,6 +9,7 @@ import ./src/item as tree
 import ./src/language
 import ./src/layout
 import ./src/options as settings
+import ./src/plain_list
 import ./src/vocabulary
 
 pub type Item = tree.Item
@@ -57,6 +58,14 @@ pub fn join(item: Item, options: Options = Options {}) -> Fragment fails Problem
   // If any item has a comma, there's a semicolon between every two.
   claim if succeeds { grammar.is_written(result, item, options.language) }
 
+  // So in a plain list, no comma of an item's can be taken for the end of that item.
+  claim if succeeds and tree.is_plain_list(item) {
+    plain_list.sets_off_commas(result, tree.phrases_of(item), options.language)
+  }
+
+  // Nor does any item go without the words that another shares.
+  claim if succeeds and tree.is_plain_list(item) { plain_list.all_share_alike(result.phrases) }
+
   // Items are in the text in the order that they were given, between their shared words.
   claim if succeeds { fragment.are_in_order(result.phrases, result.text.size) }
 
@@ -74,5 +83,7 @@ pub fn join(item: Item, options: Options = Options {}) -> Fragment fails Problem
   }
 
   if tree.find_problem(item, is_nested: false) is some(problem) { fail problem }
-  layout.write(item, is_nested: false, options: options).fragment
+  list = layout.write(item, is_nested: false, options: options).fragment
+  proof plain_list.follows_from_grammar(list, item, options.language)
+  list
 }

@@ -196,7 +196,7 @@ spec fn has_spans_of(
     }
 }
 
-spec fn phrase_count(items: [Fragment]) -> Int { items.sum(item => item.phrases.size) }
+pub spec fn phrase_count(items: [Fragment]) -> Int { items.sum(item => item.phrases.size) }
 
 spec fn group_count(items: [Fragment]) -> Int { items.sum(item => item.groups.size) }
 

@@ -54,6 +54,12 @@ pub spec fn phrases_of(item: Item) -> [Text] {
   }
 }
 
+// Whether an item is a group with no others inside it.
+pub spec fn is_plain_list(item: Item) -> Bool {
+  item is :group(_, items) and every inner in items { inner is :phrase(_) }
+}
+
+// Whether an item is one phrase, inside any number of groups of one.
 pub spec fn is_sole(item: Item) -> Bool {
   match item {
     :phrase(_) => true
