@@ -1,7 +1,7 @@
 // Tries every way to group a few phrases, and checks that no two of them read the same.
 
 import conjoin { Item, Language, Options, all_of_items, english, join, one_of_items, phrase }
-import ./languages { german, japanese }
+import ./languages { german, japanese, wordy }
 
 // Returns every tree over these phrases in which each group has two items or more.
 fn groupings(phrases: [Text]) -> List<Item> {
@@ -44,7 +44,7 @@ test "no two groupings of seven phrases read the same" {
   expect trees.size == 24_850
   expect_all_differ(
     trees,
-    each(english, Language { ..english, has_serial_comma: true }, german, japanese),
+    each(english, Language { ..english, has_serial_comma: true }, german, japanese, wordy),
   )
 }
 
@@ -58,6 +58,24 @@ test "nor when any of four phrases have other separators of their own" {
   var phrases = List<Text>()
   for name in ["b", "c", "d", "e"] {
     phrases.push("{name}{each("", " and x", " or x", ", x", "; x")}")
+  }
+
+  expect_all_differ(groupings(phrases), english)
+}
+
+test "nor when phrases imitate the list's own openers and brackets" {
+  var phrases = List<Text>()
+  for name in ["b", "c", "d", "e"] {
+    phrases.push(each("either {name}", "both {name}", "({name}; x", "{name})"))
+  }
+
+  expect_all_differ(groupings(phrases), english)
+}
+
+test "nor when phrases repeat, or are what's left of others once words are shared" {
+  var phrases = List<Text>()
+  for _ in 0..4 {
+    phrases.push(each("red", "red team", "the red team", "the blue team"))
   }
 
   expect_all_differ(groupings(phrases), english)

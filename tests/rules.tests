@@ -1,7 +1,10 @@
 // Tries the rules in NOTES.md on generated input, by looking only at the text and its spans.
 
-import conjoin { Fragment, Item, Options, Shared, all_of, all_of_items, join, one_of_items, phrase }
+import conjoin {
+  Fragment, Item, Options, Shared, all_of, all_of_items, english, join, one_of_items, phrase,
+}
 import random { Rng }
+import ./languages { japanese, wordy }
 
 const pieces: List<Text> = [
   "the", "a", "to", "and", "or", "red", "blue", "team", "team", "New", "York", "Jean", "Luc", "2",
@@ -18,6 +21,9 @@ const gaps: List<Text> = [
   "-",
   "-",
   ", ",
+  "、",
+  " ، ",
+  " as well as ",
   "  ",
   "\u{a0}",
   " \u{a0} ",
@@ -65,10 +71,11 @@ fn as_read(list: Fragment, shared: Shared?) -> Text {
 }
 
 test "phrases can be read back in order, and names stay whole" (seed: u32) {
+  language = each(english, japanese, wordy)
   var rng = random.new(seed)
   for _ in 0..50 {
     var phrases = List<Text>()
-    list = join(random_item(edit rng, 3, edit phrases), options)
+    list = join(random_item(edit rng, 3, edit phrases), Options { ..options, language })
     expect list.restore() == phrases
     for index, placement in list.phrases {
       own_part = list.text_at(placement.span)
@@ -88,13 +95,15 @@ test "phrases can be read back in order, and names stay whole" (seed: u32) {
 }
 
 test "if any phrase has a comma, there's a semicolon between every two" (seed: u32) {
+  language = each(english, japanese, wordy)
   var rng = random.new(seed)
   for _ in 0..50 {
     var phrases = List<Text>()
-    list = join(random_item(edit rng, 0, edit phrases), options)
+    list = join(random_item(edit rng, 0, edit phrases), Options { ..options, language })
+    has_comma = phrases.any(text => text.has(',') or text.contains(language.comma))
     for index in 1..phrases.size {
       between = list.text[list.phrases[index - 1].span.end..list.phrases[index].span.start]
-      expect between.has(';') == phrases.any(text => text.has(','))
+      expect between.contains(language.semicolon) == has_comma
     }
   }
 }
