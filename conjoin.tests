@@ -16,3 +16,8 @@ test "spans count bytes" {
   expect list.phrases.map(phrase => (phrase.span.start, phrase.span.end)) == [(0, 4), (9, 14)]
   expect list.text_at(list.phrases[1].span) == "café"
 }
+
+test "a problem says what's wrong" {
+  expect "{Problem.blank_phrase}" == "a phrase is blank"
+  expect "{Problem.empty_group}" == "a group inside another has no items"
+}

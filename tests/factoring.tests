@@ -24,6 +24,7 @@ test "only whole words that are spelled the same are shared" {
 test "a phrase that another begins or ends with is left whole" {
   expect with_and(["ice cream", "vanilla ice cream"]) == "ice cream and vanilla ice cream"
   expect with_and(["ice cream cake", "ice cream"]) == "ice cream cake and ice cream"
+  expect with_and(["term plan", "long-term plan"]) == "term plan and long-term plan"
   expect with_and(["the red team", "the red team"]) == "the red team and the red team"
   expect with_and(["the team", "the red team"]) == "the team and red team"
 }
@@ -45,6 +46,12 @@ test "no item is left hanging" {
   expect with_and(["Ann: late", "Bob: late"]) == "Ann: late and Bob: late"
 }
 
+test "a conjunction at the edge of a phrase is neither shared nor left alone" {
+  expect with_or(["and red", "and blue"]) == "and red or and blue"
+  expect with_or(["logical and", "logical xor"]) == "logical and or logical xor"
+  expect with_or(["and gates", "xor gates"]) == "and gates or xor gates"
+}
+
 test "an ending is only shared if it follows each item in the same way" {
   expect with_or(["5 km", "50 km"]) == "5 or 50 km"
   expect with_or(["his car", "her car"]) == "his or her car"
@@ -61,6 +68,12 @@ test "nothing is cut inside brackets or quotation marks" {
   expect with_and(["“old red car”", "“old blue car”"]) == "“old red car” and “old blue car”"
   expect with_and(["'old red car'", "'old blue car'"]) == "'old red car' and 'old blue car'"
   expect with_or(["Ann's red car", "Ann's blue car"]) == "Ann's red or blue car"
+}
+
+test "no word with a bracket or a quotation mark is shared" {
+  mark = each("(", ")", "[", "<", ">", "\"", "`", "“", "”", "’")
+  expect with_and(["{mark}x red", "{mark}x blue"]) == "{mark}x red and {mark}x blue"
+  expect with_and(["red x{mark}", "blue x{mark}"]) == "red x{mark} and blue x{mark}"
 }
 
 test "only a lone, ordinary space is a place to cut" {

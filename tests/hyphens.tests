@@ -6,6 +6,7 @@ test "a shared last part leaves a hyphen on each item" {
     == "the 5-, 10- or 20-year plan"
   expect with_and(["mother-in-law", "father-in-law"]) == "mother- and father-in-law"
   expect with_and(["cafe\u{301}-style", "bistro-style"]) == "cafe\u{301}- and bistro-style"
+  expect with_and(["हिंदी-भाषी", "मराठी-भाषी"]) == "हिंदी- and मराठी-भाषी"
 }
 
 test "so does a shared first part" {
@@ -37,6 +38,10 @@ test "dates, codes and dashes aren't cut" {
 test "nor are numbers, paths, addresses or the names of files" {
   expect with_and(["twenty-one", "thirty-one"]) == "twenty-one and thirty-one"
   expect with_and(["twenty-one", "twenty-two"]) == "twenty-one and twenty-two"
+  expect with_and(["twenty-one-day", "thirty-one-day"]) == "twenty-one- and thirty-one-day"
+  expect with_and([`c:\web-old`, `c:\web-new`]) == `c:\web-old and c:\web-new`
+  expect with_and(["my_app-old", "my_app-new"]) == "my_app-old and my_app-new"
+  expect with_and(["mode=read-only", "mode=read-write"]) == "mode=read-only and mode=read-write"
   expect with_and(["logs/web-old", "logs/web-new"]) == "logs/web-old and logs/web-new"
   expect with_and(["ann@east-side", "bob@west-side"]) == "ann@east-side and bob@west-side"
   expect with_and(["old-notes.txt", "new-notes.txt"]) == "old-notes.txt and new-notes.txt"

@@ -1,6 +1,6 @@
 import conjoin {
-  Language, Options, Pattern, Patterns, all_of, all_of_items, english, join, one_of, one_of_items,
-  phrase,
+  Language, Options, Pattern, Patterns, Vocabulary, all_of, all_of_items, english, join, one_of,
+  one_of_items, phrase,
 }
 import ./helpers { with_and, with_or }
 
@@ -29,6 +29,17 @@ pub const japanese = Language {
 test "a nested pattern may change the conjunction" {
   meal = one_of_items([all_of(["Brot", "Suppe"]), phrase("Salat")])
   expect join(meal, Options { language: german }).text == "sowohl Brot als auch Suppe, oder Salat"
+}
+
+test "a pair's pattern isn't used for three" {
+  meal = one_of_items([phrase("Salat"), all_of(["Brot", "Suppe", "Obst"])])
+  expect join(meal, Options { language: german }).text == "Salat; oder Brot, Suppe und Obst"
+}
+
+test "a vocabulary matches in any case, beyond ASCII too" {
+  vocabulary = Vocabulary { numbers: ["fünf"] }
+  options = Options { language: Language { ..german, vocabulary } }
+  expect with_and(["FÜNF rote", "FÜNF blaue"], options) == "FÜNF rote und FÜNF blaue"
 }
 
 test "a plain pattern's opener is only for two items or more" {

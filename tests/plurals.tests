@@ -39,7 +39,7 @@ test "the noun is the one that the items describe" {
 }
 
 test "a noun that's the same thing for every item stays singular" {
-  owner = each("the", "our", "Ann's")
+  owner = each("the", "our", "Ann's", "Ann’s")
   expect with_and(["join {owner} team", "lead {owner} team"], nouns) == "join and lead {owner} team"
 }
 
@@ -52,6 +52,8 @@ test "a noun before numbers or names becomes plural" {
   expect with_and(["chapter 1 of Emma", "chapter 2 of Emma"], nouns) == "chapters 1 and 2 of Emma"
   expect with_and(["Lake Erie", "Lake Huron"], nouns) == "Lakes Erie and Huron"
   expect with_and(["chapter 1 notes", "chapter 2 notes"], nouns) == "chapter 1 and 2 notes"
+  expect with_and(["chapter 1 notes", "chapter 2 drafts"], nouns) == "chapter 1 notes and 2 drafts"
+  expect with_and(["team A-side", "team B-side"], nouns) == "team A- and B-side"
   expect with_and(["the team captain", "the team coach"], nouns) == "the team captain and coach"
 }
 
