@@ -238,9 +238,7 @@ fn shareable_suffix_size(phrase: Str, language: Language) -> Int {
 
 // Since no bracket or quotation mark is shared, no cut falls between a pair of them.
 fn is_shareable(word: Str, language: Language) -> Bool {
-  not words.has_bracket_or_quote(word)
-    and not language.is_compound(word)
-    and not language.is_conjunction(word)
+  not words.has_bracket_or_quote(word) and not language.is_conjunction(word)
 }
 
 // A phrase can lose bytes if the group's first phrase has the same ones, and no name is cut.
