@@ -52,7 +52,17 @@ pub fn join(item: Item, options: Options = Options {}) -> Fragment fails Problem
     if result.restore() returns phrases { phrases == tree.phrases_of(item) }
   }
 
+  // The text has each phrase's words unchanged, apart from a plural that the caller gave.
   claim if succeeds { layout.is_faithful(result, tree.phrases_of(item), options) }
+
+  // Whoever is named in a phrase can find their name, whole, in the text.
+  claim if succeeds {
+    every name in options.protected_names {
+      every given in tree.phrases_of(item) {
+        if given.bytes.contains(name) { result.text.bytes.contains(name) }
+      }
+    }
+  }
 
   // At every depth, a group's shared words stand beside its items, and all of them share those.
   // If any item has a comma, there's a semicolon between every two.
@@ -84,6 +94,7 @@ pub fn join(item: Item, options: Options = Options {}) -> Fragment fails Problem
 
   if tree.find_problem(item, is_nested: false) is some(problem) { fail problem }
   list = layout.write(item, is_nested: false, options: options).fragment
+  proof layout.names_reach_the_text(list, tree.phrases_of(item), options)
   proof plain_list.follows_from_grammar(list, item, options.language)
   list
 }

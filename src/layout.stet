@@ -1,5 +1,7 @@
 // Writes a tree of items, from the inside out, since a group's punctuation depends on its members'.
 
+part proofs/layout
+
 import ./factoring
 import ./fragment { Fragment, Reading, SharedWords, unshared }
 import ./grammar { Frame, is_outline_of }

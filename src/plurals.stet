@@ -134,3 +134,22 @@ spec fn Plural.is_allowed(self, phrase: [u8], start: Int, end: Int, options: Opt
       singular == phrase[from..to] and options.plurals.get(singular) == @form
     }
 }
+
+// A name is either before the plural or after it.
+pub proof fn name_survives(
+  written: [u8],
+  phrase: [u8],
+  start: Int,
+  end: Int,
+  name: Text,
+  at: Int,
+  options: Options,
+) {
+  require can_be_written_as(written, phrase, start, end, options)
+  require options.protected_names.has(name) and appears_at(phrase, name, at)
+  require start <= at and at + name.size <= end
+  claim written.contains(name)
+
+  prove appears_at(written, name, at - start)
+    or appears_at(written, name, written.size - (end - at))
+}
