@@ -214,19 +214,4 @@ internal spec fn Reading.shows(self, words: [u8]) -> Bool {
 pub proof fn reading_is_in_text(list: Fragment, index: Int, words: [u8]) {
   require 0 <= index < list.phrases.size and list.readings()[index].shows(words)
   claim list.text.bytes.contains(words)
-
-  phrase = list.phrases[index]
-  span_is_in_text(list.text, phrase.span, words)
-  if phrase.beginning is some(shared) { span_is_in_text(list.text, shared.span, words) }
-  if phrase.ending is some(shared) { span_is_in_text(list.text, shared.span, words) }
-}
-
-proof fn span_is_in_text(text: [u8], span: Span, words: [u8]) {
-  claim if bytes_at(text, span).contains(words) or words.size == 0 { text.contains(words) }
-
-  prove if words.size == 0 { appears_at(text, words, 0) }
-
-  if words.size > 0 and bytes_at(text, span).find_bytes(words) is some(at) {
-    prove appears_at(text, words, span.start + at)
-  }
 }

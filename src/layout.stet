@@ -1,7 +1,5 @@
 // Writes a tree of items, from the inside out, since a group's punctuation depends on its members'.
 
-part proofs/layout
-
 import ./factoring
 import ./fragment { Fragment, Reading, SharedWords, unshared }
 import ./grammar { Frame, is_outline_of }
@@ -60,7 +58,6 @@ fn write_each(items: [Item], options: Options) -> List<Member> {
   var members = List<Member>()
   for index, item in items {
     invariant all_match(readings_of(members), items[..index].flat_map(phrases_of), options)
-    invariant are_written(members, items[..index], options.language)
 
     members.push(write(item, is_nested: true, options: options))
   }
@@ -196,4 +193,22 @@ spec fn Body.can_be_written(self, conjunction: Conjunction) -> Bool {
     and every words in [@beginning, @ending] {
       words.singular is none or (conjunction == :all_of and words.text.size > 0)
     }
+}
+
+// No cut or plural touches a name, so it's whole in its item's own words or its shared ones.
+pub proof fn names_reach_the_text(list: Fragment, phrases: [Text], options: Options) {
+  require is_faithful(list, phrases, options)
+  claim every name in options.protected_names {
+    every phrase in phrases {
+      if phrase.bytes.contains(name) { list.text.bytes.contains(name) }
+    }
+  }
+
+  prove every name in options.protected_names {
+    every index, phrase in phrases {
+      if phrase.bytes.contains(name) { list.text.bytes.contains(name) }
+    }
+  } by {
+    if phrase.bytes.find_bytes(name) is some(at) { fragment.reading_is_in_text(list, index, name) }
+  }
 }

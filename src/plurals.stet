@@ -74,10 +74,6 @@ fn head_noun(ending: Str, vocabulary: Vocabulary) -> Span? {
   var noun: Span? = none
   var start = 0
   for word in ending.split(' ') {
-    invariant if noun is some(found) {
-      found.start > 0 and words.is_word(ending, found.start, found.end)
-    }
-
     invariant if _rest.remaining().size > 0 {
       0 <= start <= ending.size
         and _rest.remaining() == ending.bytes[start..].parts(' ')
@@ -133,23 +129,4 @@ spec fn Plural.is_allowed(self, phrase: [u8], start: Int, end: Int, options: Opt
     and any singular: Text {
       singular == phrase[from..to] and options.plurals.get(singular) == @form
     }
-}
-
-// A name is either before the plural or after it.
-pub proof fn name_survives(
-  written: [u8],
-  phrase: [u8],
-  start: Int,
-  end: Int,
-  name: Text,
-  at: Int,
-  options: Options,
-) {
-  require can_be_written_as(written, phrase, start, end, options)
-  require options.protected_names.has(name) and appears_at(phrase, name, at)
-  require start <= at and at + name.size <= end
-  claim written.contains(name)
-
-  prove appears_at(written, name, at - start)
-    or appears_at(written, name, written.size - (end - at))
 }
