@@ -79,7 +79,7 @@ fn beginning_size(phrases: [Text], stop: Stop, options: Options) -> Size {
 
   var limit = min(common, shareable_prefix_size(phrases[0], options.language))
   if stop == :preposition {
-    limit = min(limit, size_before_separators(phrases, options.language))
+    limit = size_before_separators(phrases, limit, options.language)
   }
 
   for size in reverse 1..=limit {
@@ -215,15 +215,31 @@ fn shareable_prefix_size(phrase: Str, language: Language) -> Int {
   size
 }
 
-// A separator may have spaces in it, as " as well as " does, so no one word need show it.
-fn size_before_separators(phrases: [Text], language: Language) -> Size {
+// Shortens a common beginning until no separator starts in it. A separator may have spaces, as
+// " as well as " does, so it can run on into words that only some of the phrases have.
+fn size_before_separators(phrases: [Text], size: Int, language: Language) -> Int {
   require not phrases.is_empty()
+  proved require every phrase in phrases { begin_alike(phrase, phrases[0], size) }
+  claim result <= size
   claim every phrase in phrases { language.has_no_comma_before(phrase, result) }
 
-  var size: Size = phrases[0].size
-  for phrase in phrases { size = min(size, language.size_before_separator(phrase)) }
+  separators = language.separators()
+  for at in 0..size {
+    invariant every phrase in phrases { language.has_no_comma_before(phrase, at) }
+
+    if separators.any(separator => starts_in_any(phrases, separator, at, size)) { return at }
+  }
 
   size
+}
+
+// The bytes in common rule out most places, with no need to look at every phrase.
+fn starts_in_any(phrases: [Text], separator: Str, at: Size, common: Size) -> Bool {
+  proved require every phrase in phrases { begin_alike(phrase, phrases[0], common) }
+  claim result == any phrase in phrases { appears_at(phrase, separator, at) }
+
+  separator.bytes.starts_with(phrases[0].bytes[at..common].first_items(separator.size))
+    and phrases.any(phrase => phrase.bytes[at..].starts_with(separator))
 }
 
 fn shareable_suffix_size(phrase: Str, language: Language) -> Int {

@@ -58,27 +58,19 @@ internal fn Language.is_compound(self, text: Str) -> Bool {
   @has_comma(text) or @has_semicolon(text) or @has_conjunction(text)
 }
 
-// How many bytes of text come before any separator of its own.
-internal fn Language.size_before_separator(self, text: Str) -> Size {
-  claim @has_no_comma_before(text, result)
-
-  comma = min(size_before(text, ","), size_before(text, @comma))
-  semicolon = min(size_before(text, ";"), size_before(text, @semicolon))
-  conjunction = min(@and_patterns.size_before(text), @or_patterns.size_before(text))
-  min(comma, min(semicolon, conjunction))
+// Everything that makes text compound.
+internal fn Language.separators(self) -> List<Str> {
+  var separators: List<Str> = [",", ";", @comma, @semicolon]
+  separators.append(@and_patterns.conjunctions())
+  separators.append(@or_patterns.conjunctions())
+  separators
 }
 
-fn Patterns.size_before(self, text: Str) -> Size {
-  var size = size_before(text, @plain.conjunction)
-  if @nested_pair is some(pair) { size = min(size, size_before(text, pair.conjunction)) }
-  if @nested_series is some(series) { size = min(size, size_before(text, series.conjunction)) }
-  size
-}
-
-fn size_before(text: Str, part: Str) -> Size {
-  claim every at in 0..result { not appears_at(text, part, at) }
-
-  text.bytes.find_bytes(part) else text.size
+fn Patterns.conjunctions(self) -> List<Str> {
+  var conjunctions: List<Str> = [@plain.conjunction]
+  if @nested_pair is some(pair) { conjunctions.push(pair.conjunction) }
+  if @nested_series is some(series) { conjunctions.push(series.conjunction) }
+  conjunctions
 }
 
 fn Patterns.appears_in(self, text: Str) -> Bool {
