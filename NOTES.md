@@ -4,6 +4,7 @@
 - Should a noun be shared when no plural was given for it? Today it is, as in "the red and blue team", since the package can't tell a noun from any other word.
 - Should words be shared across a nested group? Today a group is only factored if each of its items is a single phrase, since shared words would blur an inner group's edges.
 - Does the comma in "1,000" call for semicolons? Today it does, as SPEC.md makes no exception. So does a comma in a list of just two.
+- Should a language be refused if its "and" and "or" are the same, or its comma and semicolon? Today it's accepted, though rule 6 may not hold for it.
 
 ## Rules that must always hold
 1. Putting the shared words back on each item gives my phrases, exactly and in their order.
@@ -17,7 +18,7 @@
 - Phrases are never trimmed, reordered or merged. Shared words, names and nouns match byte for byte, and a name also matches inside a longer word.
 - A phrase is only cut at a lone ASCII space, or at an ASCII hyphen between a letter or digit and a letter. Numbers, paths, addresses and file names aren't cut at their hyphens.
 - The longest beginning is shared first, and then the longest ending. Neither is shared if it would be the whole of a phrase, as with "ice cream" and "vanilla ice cream".
-- Brackets, quotation marks, commas, semicolons and conjunctions are never shared.
+- Brackets, quotation marks, commas, semicolons and conjunctions are never shared, even those with spaces in them, such as "as well as".
 - A shared beginning stops before a count or a negation: "a red and a blue car", "is not red or not blue".
 - An ending isn't cut off just after an article, a conjunction or a colon. Nor is it shared if only some items would have a preposition, or only some would end with a number or a word of the vocabulary.
 - A hyphenated first part is only shared if each item is left with one word that doesn't end in a hyphen.
@@ -26,5 +27,5 @@
 - A blank plural counts as none, so its noun is written as it was given.
 - In English, a nested "or" opens with "either", and a nested "and" of two with "both".
 - An item with its own conjunction puts a comma before the list's conjunction, unless it's last and has an opener.
-- An item with a semicolon goes in brackets, and has no opener. Its span leaves the brackets out, while a group's span includes its opener and shared words.
-- An empty list gives empty text.
+- An item with a semicolon goes in brackets. A nested list that's separated by semicolons uses the plain pattern, so in English it has no opener. An item's span leaves the brackets out, while a group's span includes its opener and shared words.
+- An empty list gives empty text, even if its pattern has an opener.

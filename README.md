@@ -70,19 +70,24 @@ fn main() {
 A language can also have its own comma, semicolon, spacing and brackets (src/language.stet). Its vocabulary lists the few words that affect sharing (src/vocabulary.stet). The package knows no other grammar, so it works best on phrases that are built alike, and doesn't make verbs or adjectives agree with a plural.
 
 ## What's proved, and what's tested
-Proved of `join`, for any items and options:
+Proved of `join`, for any items and options, at every depth of nesting:
 - It fails exactly when a phrase is blank or a nested group is empty.
 - Putting the shared words back on each item gives the original phrases, in their original order. Where a noun was made plural, this uses the singular wording that the result keeps beside its span.
-- Every span lies inside the text, and no phrase's span is empty.
-- Nothing is factored unless every phrase in the group has it.
-- No protected name is split between an item and its shared words.
+- The text has each phrase's words unchanged, except that one whole word of a shared beginning or ending may be replaced by the plural that you gave for it. That never happens to the words that an "or" group shares.
+- Items are in the text in the order that you gave them. Their spans aren't empty, and overlap neither each other nor any shared words.
+- Nothing is factored unless every phrase in the group has it. All of the group's items then have the same shared words, which stand just before its first item and just after its last, outside any brackets.
+- No protected name is split or made plural, and each one that a phrase has is whole in the text.
+- A list is separated by semicolons exactly when one of its items has a comma, whether that's ASCII or the language's own. A nested list's commas count, and a phrase that has a comma still has one after it's factored.
+- Nothing stands between a list's items but the language's separators, with a conjunction of the right kind before the last. In a list of two or more, an item is in brackets exactly when it has a semicolon.
+- Each group has a span, in the order that they open, which covers just its opener, its shared words and its list.
 
-It's also proved that semicolons are chosen when an item, as written, has a comma, and that each such separator starts with the language's semicolon. That commas stay with their items, and that those separators reach the text, is only tested.
+The claims are on `join` in conjoin.stet, and src/grammar.stet defines the layout that they allow.
 
 These are only tested:
-- Different groupings read differently. Every grouping of seven phrases is tried, with four sets of patterns.
-- Which words are worth sharing, which noun becomes plural, and that a protected name never does.
-- What a group's span covers.
+- Different groupings read differently. Every grouping of seven phrases is tried with five sets of patterns, and every grouping of four or five that have separators, openers or shared words of their own.
+- Which words are worth sharing, and which noun becomes plural. The proofs would also allow a list that shared nothing, or an item that was left with only a space.
+- Which of a language's patterns a group gets, and so its opener, and when a comma comes before the conjunction.
+- Which of the two problems a failure names, and that `all_of` and the other builders make the items that they should.
 - That `join` and `restore` return, and don't panic. The proofs are about calls that return, and each cut is checked at run time to fall between characters.
 
 A list of a million phrases takes about a second. Time also grows with phrases times protected names, and with the square of the depth of nesting, which is limited only by the stack. 10,000 levels take under two seconds.
