@@ -35,6 +35,13 @@ test "a count stays with its item" {
   expect with_and(["with a red car", "with a blue car"]) == "with a red and a blue car"
 }
 
+test "so does a count that has a hyphen or a sign, or that only one item has" {
+  expect with_and(["twenty-one red cars", "twenty-one blue cars"])
+    == "twenty-one red and twenty-one blue cars"
+  expect with_and(["$5 for Ann", "$5 for Bob"]) == "$5 for Ann and $5 for Bob"
+  expect with_and(["2 new files", "old files"]) == "2 new files and old files"
+}
+
 test "a negation stays with its item" {
   expect with_or(["is not red", "is not blue"]) == "is not red or not blue"
   expect with_and(["didn’t build", "didn’t run"]) == "didn’t build and didn’t run"
