@@ -1,0 +1,27 @@
+// A list can restore to its phrases and still tell a reader something else. These tests try each
+// way that it could, over all the spellings and places that a word of that kind can have.
+
+import conjoin { all_of, join }
+
+// Returns the words that each phrase keeps for itself.
+fn own_parts(phrases: [Text]) -> List<Text> {
+  list = join(all_of(phrases))
+  list.phrases.map(placement => Text(list.text_at(placement.span)))
+}
+
+fn each_count() -> Text {
+  if each(true, false) {
+    return each("", "$", "€", "+", "-", "~", "≥") + each("7", "2.5", ".5", "1/2", "½", "٣", "3-4")
+  }
+
+  each("zero", "both", "either", "nine", "twenty-one", "Ninety-Nine")
+}
+
+test "a count is never left to cover another item" {
+  count = each_count()
+  lead_in = each("", "with ")
+  expect own_parts(["{lead_in}{count} red cars", "{lead_in}{count} blue cars"])
+    == ["{count} red", "{count} blue"]
+  expect own_parts(["{lead_in}{count} red cars", "{lead_in}blue cars"])
+    == ["{count} red cars", "blue cars"]
+}
