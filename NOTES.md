@@ -19,8 +19,8 @@
 - A phrase is only cut at a lone ASCII space, or at an ASCII hyphen between a letter or digit and a letter. Numbers, paths, addresses and file names aren't cut at their hyphens.
 - The longest beginning is shared first, and then the longest ending. Neither is shared if it would be the whole of a phrase, as with "ice cream" and "vanilla ice cream".
 - Brackets, quotation marks, commas, semicolons and conjunctions are never shared, even those with spaces in them, such as "as well as".
-- A shared beginning stops before a count or a negation: "a red and a blue car", "is not red or not blue".
-- An ending isn't cut off just after an article, a conjunction or a colon. Nor is it shared if only some items would have a preposition, or only some would end with a number or a word of the vocabulary.
+- A shared beginning stops before a count or a negation: "a red and a blue car", "is not red or not blue". A count may have signs or hyphens, as "$5" and "twenty-one" do.
+- An ending isn't cut off just after an article, a conjunction or a colon. Nor is it shared if only some items would have a preposition or a count, or only some would end with a number or a word of the vocabulary.
 - A hyphenated first part is only shared if each item is left with one word that doesn't end in a hyphen.
 - If any phrase has a comma, a semicolon or a conjunction, its group shares only a beginning that ends with a preposition.
 - Under "and", the noun that becomes plural is the last whole word of the shared ending before any article, determiner, preposition, count or possessive. If there's no such word, it's the last word of the shared beginning, when each item is one word that starts with a digit or a capital ("chapters 1 and 2"). No noun is made plural after a word such as "a", or under "or".

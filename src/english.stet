@@ -25,11 +25,12 @@ pub const english = Language {
       "of", "off", "on", "onto", "outside", "over", "per", "since", "through", "to", "toward",
       "under", "until", "via", "with", "within", "without",
     ],
-    singulars: ["1", "a", "an", "another", "each", "every", "one", "that", "this"],
+    singulars: ["1", "a", "an", "another", "each", "either", "every", "one", "that", "this"],
     numbers: [
-      "two", "three", "four", "five", "six", "seven", "eight", "nine", "ten", "eleven", "twelve",
-      "thirteen", "fourteen", "fifteen", "sixteen", "seventeen", "eighteen", "nineteen", "twenty",
-      "thirty", "forty", "fifty", "sixty", "seventy", "eighty", "ninety",
+      "zero", "one", "two", "three", "four", "five", "six", "seven", "eight", "nine", "ten",
+      "eleven", "twelve", "thirteen", "fourteen", "fifteen", "sixteen", "seventeen", "eighteen",
+      "nineteen", "twenty", "thirty", "forty", "fifty", "sixty", "seventy", "eighty", "ninety",
+      "both",
     ],
     negations: [
       "aren't", "can't", "cannot", "couldn't", "didn't", "doesn't", "don't", "hadn't", "hasn't",

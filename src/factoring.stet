@@ -184,19 +184,21 @@ fn can_hang_hyphen(phrase: Str, at: Int, language: Language) -> Bool {
     and not words.is_code(words.first(phrase[at..]))
 }
 
-// An ending has to follow each item in the same way. It doesn't in "2 and 2 old files", or in "the
-// captain of the red and blue team".
+// An ending has to follow each item in the same way. It doesn't in "2 and 2 old files", in "2 new
+// and old files", or in "the captain of the red and blue team".
 fn are_parallel(phrases: [Text], cuts: Cuts, language: Language) -> Bool {
   first = shape_of(cuts.own_part_of(phrases[0]), language.vocabulary)
   phrases.all(phrase => shape_of(cuts.own_part_of(phrase), language.vocabulary) == first)
 }
 
-type Shape { has_preposition: Bool, ends_with_function_word: Bool }
+type Shape { has_preposition: Bool, has_count: Bool, ends_with_function_word: Bool }
 
 fn shape_of(own_part: Str, vocabulary: Vocabulary) -> Shape {
+  own_words = own_part.split(' ').list()
   last = words.last(own_part)
   Shape {
-    has_preposition: own_part.split(' ').any(word => vocabulary.is_preposition(word)),
+    has_preposition: own_words.any(word => vocabulary.is_preposition(word)),
+    has_count: own_words.any(word => vocabulary.is_number(word) or vocabulary.is_singular(word)),
     ends_with_function_word: not last.has('-')
       and (vocabulary.starts_noun_phrase(last) or vocabulary.is_negation(last)),
   }

@@ -18,7 +18,7 @@ pub data Vocabulary {
   // noun after one is made plural.
   singulars: List<Text> = [],
 
-  // Numbers that are spelled out. No shared beginning has one of these either.
+  // Numbers that are spelled out, which may be joined by hyphens. No shared beginning has these.
   numbers: List<Text> = [],
 
   // Words such as "not", and first parts such as "non". No shared beginning has these.
@@ -31,8 +31,13 @@ internal fn Vocabulary.is_preposition(self, word: Str) -> Bool { is_listed(word,
 
 internal fn Vocabulary.is_singular(self, word: Str) -> Bool { is_listed(word, @singulars) }
 
+// "Twenty-one" and "3-4" are numbers, but "5-year" isn't.
+internal fn Vocabulary.is_number(self, word: Str) -> Bool {
+  word.trim_prefix("-").split('-').all(part => words.is_numeral(part) or is_listed(part, @numbers))
+}
+
 internal fn Vocabulary.is_count(self, word: Str) -> Bool {
-  words.starts_with_digit(word) or @is_singular(word) or is_listed(word, @numbers)
+  words.is_numeral(word) or @is_singular(word) or @is_number(word)
 }
 
 internal fn Vocabulary.is_negation(self, word: Str) -> Bool {

@@ -38,6 +38,12 @@ pub fn first_part(text: Str) -> Str { text.cut_in(part_ends).0 }
 // Returns what follows the last space.
 pub fn last(text: Str) -> Str { text.cut_last(' ').1 else text }
 
+// Whether a word starts with a number, after any signs, as "7th", "$5" and "½" do.
+pub fn is_numeral(word: Str) -> Bool {
+  (_, unsigned) = unicode.split_prefix_where(word, unicode.is_punctuation_or_symbol)
+  first_char(unsigned) is some(c) and unicode.category(c) is :decimal_number | :other_number
+}
+
 pub fn starts_with_digit(word: Str) -> Bool { first_char(word) is some(c) and unicode.is_digit(c) }
 
 pub fn starts_with_capital(word: Str) -> Bool {
