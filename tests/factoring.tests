@@ -42,6 +42,18 @@ test "so does a count that has a hyphen or a sign, or that only one item has" {
   expect with_and(["2 new files", "old files"]) == "2 new files and old files"
 }
 
+test "a number of several parts isn't cut in two" {
+  expect with_or(["1 1/2 cups", "2 1/2 cups"]) == "1 1/2 or 2 1/2 cups"
+  expect with_or(["10 000 km", "20 000 km"]) == "10 000 or 20 000 km"
+  expect with_or(["one-third", "one-half"]) == "one-third or one-half"
+}
+
+test "what only follows a number can still be shared" {
+  expect with_or(["May 1 2020", "May 2 2020"]) == "May 1 or 2 2020"
+  expect with_or(["2 5-year plans", "3 5-year plans"]) == "2 or 3 5-year plans"
+  expect with_or(["$5 each", "$6 each"]) == "$5 or $6 each"
+}
+
 test "a negation stays with its item" {
   expect with_or(["is not red", "is not blue"]) == "is not red or not blue"
   expect with_and(["didn’t build", "didn’t run"]) == "didn’t build and didn’t run"
