@@ -16,7 +16,7 @@
 
 ## Other rules
 - Phrases are never trimmed, reordered or merged. Shared words, names and nouns match byte for byte, and a name also matches inside a longer word.
-- A phrase is only cut at a lone ASCII space, or at an ASCII hyphen between a letter or digit and a letter. Numbers, paths, addresses and file names aren't cut at their hyphens.
+- A phrase is only cut at a lone ASCII space, or at an ASCII hyphen between a letter or digit and a letter. Numbers, paths, addresses and file names aren't cut at their hyphens. Nor is a number cut at a space, as in "10 000", "1 1/2" or "twenty one".
 - The longest beginning is shared first, and then the longest ending. Neither is shared if it would be the whole of a phrase, as with "ice cream" and "vanilla ice cream".
 - Brackets, quotation marks, commas, semicolons and conjunctions are never shared, even those with spaces in them, such as "as well as".
 - A shared beginning stops before a count or a negation: "a red and a blue car", "is not red or not blue". A count may have signs or hyphens, as "$5" and "twenty-one" do.

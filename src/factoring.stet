@@ -45,9 +45,10 @@ pub fn find_cuts(phrases: [Text], options: Options) -> Cuts {
   cuts = Cuts { beginning, ending: ending_size(phrases, beginning, options) }
 
   // "State-owned and -run" reads well, but "state-owned bank and -run school" doesn't, and nor does
-  // "two-year- and -month-old".
+  // "two-year- and -month-old" or "one-third and -half".
   own_parts = phrases.map(phrase => Text(cuts.own_part_of(phrase)))
   if own_parts.any(part => part.has(' ') or part.ends_with("-")) { return cuts }
+  if options.language.vocabulary.is_number(words.first_part(own_parts[0])) { return cuts }
   first_part = beginning_size(own_parts, :hyphenated_part, options)
   prove every index, phrase in phrases {
     can_lose_beginning(phrase, beginning + first_part, phrases[0], options.protected_names)
@@ -169,10 +170,12 @@ fn can_start_ending(phrase: Str, beginning: Size, at: Int, options: Options) -> 
   reads_well and not splits_name(phrase, at, options.protected_names)
 }
 
-// An item can't be left hanging, as it is in "in the and on a house" or "Ann: and Bob: late".
+// An item can't be left hanging, as it is in "in the and on a house" or "Ann: and Bob: late". Nor
+// can it be left with part of a number, as it is in "1 or 2 1/2 cups".
 fn can_end_item(phrase: Str, at: Int, language: Language) -> Bool {
   if not words.is_gap(phrase, at) { return false }
   word = words.last(phrase[..at])
+  if language.vocabulary.are_one_number(word, words.first(phrase[at + 1..])) { return false }
   not (word.ends_with(":") or language.is_conjunction(word) or language.vocabulary.is_article(word))
 }
 

@@ -36,6 +36,12 @@ internal fn Vocabulary.is_number(self, word: Str) -> Bool {
   word.trim_prefix("-").split('-').all(part => words.is_numeral(part) or is_listed(part, @numbers))
 }
 
+// Whether two words in a row are parts of the same number.
+internal fn Vocabulary.are_one_number(self, word: Str, next: Str) -> Bool {
+  @is_number(word)
+    and if words.is_numeral(next) { words.continues_numeral(next) } else { @is_number(next) }
+}
+
 internal fn Vocabulary.is_count(self, word: Str) -> Bool {
   words.is_numeral(word) or @is_singular(word) or @is_number(word)
 }

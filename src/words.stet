@@ -44,6 +44,16 @@ pub fn is_numeral(word: Str) -> Bool {
   first_char(unsigned) is some(c) and unicode.category(c) is :decimal_number | :other_number
 }
 
+// Whether a word starts with a fraction or a group of three digits, as in "1 1/2" or "10 000".
+pub fn continues_numeral(word: Str) -> Bool {
+  (digits, rest) = unicode.split_prefix_where(word, unicode.is_digit)
+  if digits.is_empty() {
+    return first_char(word) is some(c) and unicode.category(c) == :other_number
+  }
+
+  digits.char_count() == 3 or rest.starts_with("/")
+}
+
 pub fn starts_with_digit(word: Str) -> Bool { first_char(word) is some(c) and unicode.is_digit(c) }
 
 pub fn starts_with_capital(word: Str) -> Bool {

@@ -51,6 +51,7 @@ test "a number of several parts isn't cut in two" {
 test "what only follows a number can still be shared" {
   expect with_or(["May 1 2020", "May 2 2020"]) == "May 1 or 2 2020"
   expect with_or(["2 5-year plans", "3 5-year plans"]) == "2 or 3 5-year plans"
+  expect with_or(["ten one-km races", "twenty one-km races"]) == "ten or twenty one-km races"
   expect with_or(["$5 each", "$6 each"]) == "$5 or $6 each"
 }
 

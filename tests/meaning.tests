@@ -29,8 +29,13 @@ test "a count is never left to cover another item" {
 test "each item keeps the whole of its number" {
   gap = each(" ", "-")
   (first, second) = each(("10", "20"), ("$1", "$2"), ("1 200", "3 200"), ("twenty", "thirty"))
-  rest = each("000", "500.25", "1/2", "½", "one", "five")
-  (lead_in, unit) = (each("", "about "), each("", " km", "-km race"))
+  (rest, unit) = if each(true, false) {
+    (each("000", "500.25", "1/2", "½"), each("", " km", "-km race"))
+  } else {
+    (each("one", "five"), each("", " km"))
+  }
+
+  lead_in = each("", "about ")
   numbers: List<Text> = ["{first}{gap}{rest}", each("{second}{gap}{rest}", "{first}{gap}ninth")]
   parts = own_parts(numbers.map(number => "{lead_in}{number}{unit}"))
   expect parts[0].contains(numbers[0]) and parts[1].contains(numbers[1])
