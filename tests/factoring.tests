@@ -61,6 +61,16 @@ test "a negation stays with its item" {
   expect with_and(["non-smoking", "non-drinking"]) == "non-smoking and non-drinking"
 }
 
+test "a negation doesn't spread to the next item" {
+  expect with_or(["has never failed", "has passed"]) == "has never failed or has passed"
+  expect with_or(["with no sugar", "with milk"]) == "with no sugar or with milk"
+  expect with_or(["needn't build", "needn't run"]) == "needn't build or needn't run"
+  expect with_or(["with sugar", "without sugar"]) == "with or without sugar"
+  expect with_or(["red cars do not stop", "old blue cars do not stop"])
+    == "red or old blue cars do not stop"
+  expect with_or(["the non-smoking rooms", "the family rooms"]) == "the non-smoking or family rooms"
+}
+
 test "no item is left hanging" {
   expect with_and(["in the house", "on a house"]) == "in the house and on a house"
   expect with_and(["Ann: late", "Bob: late"]) == "Ann: late and Bob: late"
