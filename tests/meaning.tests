@@ -40,3 +40,27 @@ test "each item keeps the whole of its number" {
   parts = own_parts(numbers.map(number => "{lead_in}{number}{unit}"))
   expect parts[0].contains(numbers[0]) and parts[1].contains(numbers[1])
 }
+
+// A reader carries a negation on to the next item, unless that starts afresh or has its own.
+test "an item that follows a negation isn't negated by it" {
+  negation = each(
+    "not",
+    "NOT",
+    "never",
+    "no",
+    "without",
+    "nowhere",
+    "needn't",
+    "shan’t",
+    "mightn't",
+    "ain't",
+  )
+  (lead_in, ending) = (each("", "it is ", "for "), each("", " today"))
+  negated = "{lead_in}{each("", "still ")}{negation} red{each("", " or pink")}{ending}"
+  plain = "{lead_in}blue{each("", " but {negation} green")}{ending}"
+  other = "{lead_in}white{ending}"
+  expect own_parts([negated, plain])[1] == plain
+  expect own_parts([other, negated, plain])[2] == plain
+  expect own_parts([negated, plain, negated])[1] == plain
+  expect own_parts([negated, negated.replace("red", "blue")])[1].contains(negation)
+}
