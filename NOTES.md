@@ -20,6 +20,7 @@
 - The longest beginning is shared first, and then the longest ending. Neither is shared if it would be the whole of a phrase, as with "ice cream" and "vanilla ice cream".
 - Brackets, quotation marks, commas, semicolons and conjunctions are never shared, even those with spaces in them, such as "as well as".
 - A shared beginning stops before a count or a negation: "a red and a blue car", "is not red or not blue". A count may have signs or hyphens, as "$5" and "twenty-one" do.
+- A group shares nothing if that would leave an item with a negation, and the next without one just as early: "with no sugar or with milk".
 - An ending isn't cut off just after an article, a conjunction or a colon. Nor is it shared if only some items would have a preposition or a count, or only some would end with a number or a word of the vocabulary.
 - A hyphenated first part is only shared if each item is left with one word that doesn't end in a hyphen.
 - If any phrase has a comma, a semicolon or a conjunction, its group shares only a beginning that ends with a preposition.

@@ -33,9 +33,10 @@ pub const english = Language {
       "both",
     ],
     negations: [
-      "aren't", "can't", "cannot", "couldn't", "didn't", "doesn't", "don't", "hadn't", "hasn't",
-      "haven't", "isn't", "mustn't", "neither", "never", "no", "nobody", "non", "none", "not",
-      "nothing", "shouldn't", "wasn't", "weren't", "without", "won't", "wouldn't",
+      "ain't", "aren't", "can't", "cannot", "couldn't", "didn't", "doesn't", "don't", "hadn't",
+      "hasn't", "haven't", "isn't", "mightn't", "mustn't", "needn't", "neither", "never", "no",
+      "nobody", "non", "none", "not", "nothing", "nowhere", "shan't", "shouldn't", "wasn't",
+      "weren't", "without", "won't", "wouldn't",
     ],
   },
 }

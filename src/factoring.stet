@@ -11,6 +11,8 @@ import ./words
 // How many bytes come off the beginning and the ending of each phrase.
 pub data Cuts { beginning: Size, ending: Size }
 
+const no_cuts = Cuts { beginning: 0, ending: 0 }
+
 pub fn Cuts.beginning_of(self, phrase: Str) -> Str { phrase[..@beginning] }
 
 pub fn Cuts.own_part_of(self, phrase: Str) -> Str { phrase[@beginning..phrase.size - @ending] }
@@ -34,21 +36,25 @@ pub fn find_cuts(phrases: [Text], options: Options) -> Cuts {
     }
   }
 
+  vocabulary = options.language.vocabulary
+
   // "Albany, New York" and "Buffalo, New York" would be garbled by sharing "York". So phrases with
   // a structure of their own share only a lead-in, such as "flights to".
   if phrases.any(phrase => options.language.is_compound(phrase)) {
-    return Cuts { beginning: beginning_size(phrases, :preposition, options), ending: 0 }
+    lead_in = Cuts { beginning: beginning_size(phrases, :preposition, options), ending: 0 }
+    return if spreads_negation(phrases, lead_in, vocabulary) { no_cuts } else { lead_in }
   }
 
   // The beginning goes first, or "the team" and "the red team" would give "the and the red team".
   beginning = beginning_size(phrases, :word, options)
   cuts = Cuts { beginning, ending: ending_size(phrases, beginning, options) }
+  if spreads_negation(phrases, cuts, vocabulary) { return no_cuts }
 
   // "State-owned and -run" reads well, but "state-owned bank and -run school" doesn't, and nor does
   // "two-year- and -month-old" or "one-third and -half".
   own_parts = phrases.map(phrase => Text(cuts.own_part_of(phrase)))
   if own_parts.any(part => part.has(' ') or part.ends_with("-")) { return cuts }
-  if options.language.vocabulary.is_number(words.first_part(own_parts[0])) { return cuts }
+  if vocabulary.is_number(words.first_part(own_parts[0])) { return cuts }
   first_part = beginning_size(own_parts, :hyphenated_part, options)
   prove every index, phrase in phrases {
     can_lose_beginning(phrase, beginning + first_part, phrases[0], options.protected_names)
@@ -205,6 +211,24 @@ fn shape_of(own_part: Str, vocabulary: Vocabulary) -> Shape {
     ends_with_function_word: not last.has('-')
       and (vocabulary.starts_noun_phrase(last) or vocabulary.is_negation(last)),
   }
+}
+
+// Whether one item's negation would seem to cover the next, as in "with no sugar or milk". It
+// doesn't if the next has one of its own just as early.
+fn spreads_negation(phrases: [Text], cuts: Cuts, vocabulary: Vocabulary) -> Bool {
+  places = phrases.map(phrase => find_negation(cuts.own_part_of(phrase), vocabulary))
+  for index in 1..places.size {
+    earlier = places[index - 1] else continue
+    later = places[index] else return true
+    if later > earlier { return true }
+  }
+
+  false
+}
+
+// Counts the words before a negation. One such as "non-smoking" covers only itself.
+fn find_negation(own_part: Str, vocabulary: Vocabulary) -> Int? {
+  own_part.split(' ').list().find_where(word => not word.has('-') and vocabulary.is_negation(word))
 }
 
 // A count stays with its item, since "2 new and 2 old files" aren't "2 new and old files". So does
