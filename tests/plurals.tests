@@ -43,6 +43,18 @@ test "a noun that's the same thing for every item stays singular" {
   expect with_and(["join {owner} team", "lead {owner} team"], nouns) == "join and lead {owner} team"
 }
 
+test "nor is a noun plural just after each item's preposition, or just before a possessive" {
+  options = Options { plurals: Map.of_pairs([("work", "works"), ("team", "teams")]) }
+  expect with_and(["to work", "from work"], options) == "to and from work"
+  expect with_and(["the old team captain's hat", "the new team captain's hat"], options)
+    == "the old and new team captain's hat"
+}
+
+test "the end of a hyphenated word isn't taken for a preposition" {
+  expect with_and(["the check-in team", "the sign-in team"], nouns)
+    == "the check- and sign-in teams"
+}
+
 test "a noun stays singular after a word that means one" {
   expect with_and(["a red team", "an orange team"], nouns) == "a red and an orange team"
   expect with_and(["1 red team", "1 blue team"], nouns) == "1 red and 1 blue team"
