@@ -1,7 +1,7 @@
 // A list can restore to its phrases and still tell a reader something else. These tests try each
 // way that it could, over all the spellings and places that a word of that kind can have.
 
-import conjoin { all_of, join }
+import conjoin { Options, all_of, english, join }
 
 // Returns the words that each phrase keeps for itself.
 fn own_parts(phrases: [Text]) -> List<Text> {
@@ -63,4 +63,30 @@ test "an item that follows a negation isn't negated by it" {
   expect own_parts([other, negated, plain])[2] == plain
   expect own_parts([negated, plain, negated])[1] == plain
   expect own_parts([negated, negated.replace("red", "blue")])[1].contains(negation)
+}
+
+// Every word is given a plural, so this returns whichever ones the package takes for the noun.
+fn words_made_plural(phrases: [Text]) -> List<Text> {
+  words = phrases[0].split(' ').map(word => Text(word))
+  options = Options { plurals: Map.of(words, word => (word, "{word}+")) }
+  text = join(all_of(phrases), options).text
+  words.filter(word => text.split(' ').has("{word}+"))
+}
+
+test "only a noun that the items describe is made plural" {
+  prepositions = english.vocabulary.prepositions
+  preposition = prepositions[each(0..prepositions.size)]
+  noun = "{each("", "high ")}school{each("", " in town")}"
+  expect words_made_plural(["old {noun}", "new {noun}"]) == ["school"]
+  expect words_made_plural(["his {noun}", "her {noun}"]) == ["school"]
+  expect words_made_plural(["walk-{preposition} {noun}", "drive-{preposition} {noun}"])
+    == ["school"]
+  expect words_made_plural(["walk to {noun}", "drive {preposition} {noun}"]).is_empty()
+}
+
+test "no word before a possessive is made plural" {
+  owned = "{each("", "team ", "chess team ")}captain{each("'", "’")}s hat"
+  (first, second) = each(("old", "new"), ("round 1", "round 2"), ("first-year", "second-year"))
+  expect words_made_plural(["{first} {owned}", "{second} {owned}"])
+    .all(word => word.starts_with("captain"))
 }
