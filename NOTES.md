@@ -24,7 +24,7 @@
 - An ending isn't cut off just after an article, a conjunction or a colon. Nor is it shared if only some items would have a preposition or a count, or only some would end with a number or a word of the vocabulary.
 - A hyphenated first part is only shared if each item is left with one word that doesn't end in a hyphen.
 - If any phrase has a comma, a semicolon or a conjunction, its group shares only a beginning that ends with a preposition.
-- Under "and", the noun that becomes plural is the last whole word of the shared ending before any article, determiner, preposition, count or possessive. If there's no such word, it's the last word of the shared beginning, when each item is one word that starts with a digit or a capital ("chapters 1 and 2"). No noun is made plural after a word such as "a", or under "or".
+- Under "and", the noun that becomes plural is the last whole word of the shared ending before any article, determiner, preposition or count, and no later than a possessive. If there's no such word, it's the last word of the shared beginning, when each item is one word that starts with a digit or a capital ("chapters 1 and 2"). No noun is made plural after a word such as "a", after an item that ends with a preposition ("to and from work"), or under "or".
 - A blank plural counts as none, so its noun is written as it was given.
 - In English, a nested "or" opens with "either", and a nested "and" of two with "both".
 - An item with its own conjunction puts a comma before the list's conjunction, unless it's last and has an opener.

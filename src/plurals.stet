@@ -26,10 +26,13 @@ pub fn find_in_ending(phrases: [Text], cuts: Cuts, options: Options) -> Plural? 
     }
   }
 
+  vocabulary = options.language.vocabulary
   ending = cuts.ending_of(phrases[0])
-  noun = try head_noun(ending, options.language.vocabulary)
+  noun = try head_noun(ending, vocabulary)
   form = try plural_of(ending[noun.start..noun.end], options)
   for phrase in phrases {
+    // The items of "to and from work" don't describe the work.
+    if vocabulary.is_preposition(words.last(cuts.own_part_of(phrase))) { return none }
     start = phrase.size - cuts.ending
     if not can_be_plural(phrase, start + noun.start, start + noun.end, options) { return none }
   }
@@ -65,7 +68,8 @@ fn plural_of(singular: Str, options: Options) -> Text? {
 }
 
 // Returns the last whole word before another noun phrase starts. An ending such as " of the team"
-// has none, since its team is the same for every item.
+// has none, since its team is the same for every item. A possessive is the last word of its noun
+// phrase, so the noun of " team captain's hat" is "captain's".
 fn head_noun(ending: Str, vocabulary: Vocabulary) -> Span? {
   claim if result is some(found) {
     found.start > 0 and words.is_word(ending, found.start, found.end)
@@ -80,10 +84,13 @@ fn head_noun(ending: Str, vocabulary: Vocabulary) -> Span? {
         and (start == 0 or ending[start - 1] == ' ')
     }
 
-    if vocabulary.starts_noun_phrase(word) or words.has_apostrophe(word) { break }
-
     // What comes before the first space is only part of a hyphenated word.
-    if start > 0 and not word.is_empty() { noun = Span { start, end: start + word.size } }
+    if start > 0 and not word.is_empty() {
+      if vocabulary.starts_noun_phrase(word) { break }
+      noun = Span { start, end: start + word.size }
+    }
+
+    if words.has_apostrophe(word) { break }
     start += word.size + 1
   }
 
