@@ -112,7 +112,7 @@ test "only a lone, ordinary space is a place to cut" {
 }
 
 test "no item is left with only an invisible character" {
-  blank = each("\u{a0}", "\u{200b}")
+  blank = each("\u{a0}", "\u{200b}", "\u{200e}")
   expect with_and(["by bus", "by {blank}"]) == "by bus and by {blank}"
 }
 
