@@ -2,6 +2,7 @@
 // way that it could, over all the spellings and places that a word of that kind can have.
 
 import conjoin { Options, all_of, english, join }
+import unicode
 
 // Returns the words that each phrase keeps for itself.
 fn own_parts(phrases: [Text]) -> List<Text> {
@@ -89,4 +90,16 @@ test "no word before a possessive is made plural" {
   (first, second) = each(("old", "new"), ("round 1", "round 2"), ("first-year", "second-year"))
   expect words_made_plural(["{first} {owned}", "{second} {owned}"])
     .all(word => word.starts_with("captain"))
+}
+
+test "no invisible character counts as a word, or hides one" {
+  for code in 0..0x11_0000 {
+    c = Char.of(u32(code)) else continue
+    if "{c}".is_blank() { continue }
+    if unicode.is_default_ignorable(c) or unicode.category(c) == :control {
+      expect own_parts(["by bus", "by {c}{c}"])[1] == "by {c}{c}"
+      expect own_parts(["red bus", "{c}{c} bus"])[1] == "{c}{c} bus"
+      expect own_parts(["by {c}bus{c} now", "by {c}car{c} now"])[1] == "{c}car{c}"
+    }
+  }
 }
