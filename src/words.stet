@@ -9,8 +9,8 @@ const code_marks = ascii_set("/\\@_=")
 pub fn is_gap(phrase: Str, at: Int) -> Bool {
   0 < at < phrase.size - 1
     and phrase[at] == ' '
-    and is_visible(last_char(phrase[..at]))
-    and is_visible(first_char(phrase[at + 1..]))
+    and is_visible(last_char(unicode.split_suffix_where(phrase[..at], is_hidden).0))
+    and is_visible(first_char(unicode.split_prefix_where(phrase[at + 1..], is_hidden).1))
 }
 
 // Whether the byte at this position is a hyphen that can be left hanging, as in "10- and 20-year".
@@ -78,6 +78,11 @@ pub fn has_bracket_or_quote(word: Str) -> Bool {
 }
 
 fn is_visible(found: Char?) -> Bool { found is some(c) and not "{c}".is_blank() }
+
+// A character such as a direction mark is neither a word nor a space.
+fn is_hidden(c: Char) -> Bool {
+  (unicode.is_default_ignorable(c) or unicode.category(c) == :control) and not "{c}".is_blank()
+}
 
 fn is_apostrophe(c: Char) -> Bool { c is '\'' | '’' }
 
