@@ -88,3 +88,22 @@ test "so does a conjunction of several words" {
   expect with_or(phrases, Options { language: wordy })
     == "go by bus {conjunction} on foot ، or else bus {conjunction} on skis"
 }
+
+// Most of its conjunctions always have a comma before them.
+pub const czech = Language {
+  and_patterns: Patterns {
+    plain: Pattern { conjunction: " a " },
+    nested_pair: Pattern { opener: "jak ", conjunction: ", tak " },
+  },
+  or_patterns: Patterns {
+    plain: Pattern { conjunction: ", nebo " },
+    nested_pair: Pattern { opener: "buď ", conjunction: ", nebo " },
+  },
+}
+
+test "a conjunction's own comma gives way to the list's mark" {
+  options = Options { language: czech }
+  expect with_or(["sůl", "olej"], options) == "sůl, nebo olej"
+  expect with_or(["sůl a pepř", "olej"], options) == "sůl a pepř, nebo olej"
+  expect with_or(["Paris, Texas", "Řím"], options) == "Paris, Texas; nebo Řím"
+}
