@@ -143,8 +143,18 @@ pub spec fn are_separated(
     if index < items.size - 1 {
       between == mark + language.space
     } else {
-      between == mark + pattern.conjunction or (between == pattern.conjunction and not has_comma)
+      between == mark + after_mark(pattern.conjunction, language)
+        or (between == pattern.conjunction and not has_comma)
     }
+  }
+}
+
+// A mark takes the place of a conjunction's own comma, unless that would leave no conjunction.
+spec fn after_mark(conjunction: Str, language: Language) -> Str {
+  if conjunction.strip_prefix(language.comma) is some(rest) and not rest.is_blank() {
+    rest
+  } else {
+    conjunction
   }
 }
 

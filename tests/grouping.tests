@@ -1,7 +1,7 @@
-// Tries every way to group a few phrases, and checks that no two of them read the same.
+// Tries every way to group a few phrases, and checks that each has its own, clean punctuation.
 
 import conjoin { Item, Language, Options, all_of_items, english, join, one_of_items, phrase }
-import ./languages { german, japanese, wordy }
+import ./languages { czech, german, japanese, wordy }
 
 // Returns every tree over these phrases in which each group has two items or more.
 fn groupings(phrases: [Text]) -> List<Item> {
@@ -44,7 +44,7 @@ test "no two groupings of seven phrases read the same" {
   expect trees.size == 24_850
   expect_all_differ(
     trees,
-    each(english, Language { ..english, has_serial_comma: true }, german, japanese, wordy),
+    each(english, Language { ..english, has_serial_comma: true }, czech, german, japanese, wordy),
   )
 }
 
@@ -79,4 +79,14 @@ test "nor when phrases repeat, or are what's left of others once words are share
   }
 
   expect_all_differ(groupings(phrases), english)
+}
+
+test "no grouping puts two marks in a row" {
+  language = each(english, czech, german, japanese, wordy)
+  options = Options { language: Language { ..language, has_serial_comma: each(false, true) } }
+  marks = [language.comma, language.semicolon]
+  for tree in groupings(["b", "c", "d, x", "e", "f"]) {
+    text = join(tree, options).text
+    expect marks.all(first => marks.all(second => not text.contains(first + second)))
+  }
 }
