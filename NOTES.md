@@ -28,5 +28,6 @@
 - A blank plural counts as none, so its noun is written as it was given.
 - In English, a nested "or" opens with "either", and a nested "and" of two with "both".
 - An item with its own conjunction puts a comma before the list's conjunction, unless it's last and has an opener.
+- If a conjunction starts with the language's comma, as ", nebo " does, the list's own comma or semicolon takes that comma's place.
 - An item with a semicolon goes in brackets. A nested list that's separated by semicolons uses the plain pattern, so in English it has no opener. An item's span leaves the brackets out, while a group's span includes its opener and shared words.
 - An empty list gives empty text, even if its pattern has an opener.

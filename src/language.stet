@@ -6,7 +6,7 @@ import ./vocabulary { Vocabulary }
 pub type Joint = Text where not it.is_blank(), "can't be blank"
 
 // One way to join items, such as "either " and " or ". Each part has its own spaces, since
-// languages differ on those.
+// languages differ on those. A conjunction that always follows a comma can start with it.
 pub data Pattern { opener: Text = "", conjunction: Joint }
 
 // The ways to say "and", or to say "or". A pattern that's left out falls back on the plain one.
@@ -48,7 +48,7 @@ internal fn Language.has_semicolon(self, text: Str) -> Bool {
 }
 
 internal fn Language.has_conjunction(self, text: Str) -> Bool {
-  @and_patterns.appears_in(text) or @or_patterns.appears_in(text)
+  @and_patterns.appears_in(text, @comma) or @or_patterns.appears_in(text, @comma)
 }
 
 internal fn Language.is_conjunction(self, word: Str) -> Bool { @has_conjunction(" {word} ") }
@@ -61,22 +61,28 @@ internal fn Language.is_compound(self, text: Str) -> Bool {
 // Everything that makes text compound.
 internal fn Language.separators(self) -> List<Str> {
   var separators: List<Str> = [",", ";", @comma, @semicolon]
-  separators.append(@and_patterns.conjunctions())
-  separators.append(@or_patterns.conjunctions())
+  separators.append(@and_patterns.conjunctions(@comma))
+  separators.append(@or_patterns.conjunctions(@comma))
   separators
 }
 
-fn Patterns.conjunctions(self) -> List<Str> {
-  var conjunctions: List<Str> = [@plain.conjunction]
-  if @nested_pair is some(pair) { conjunctions.push(pair.conjunction) }
-  if @nested_series is some(series) { conjunctions.push(series.conjunction) }
+fn Patterns.conjunctions(self, comma: Str) -> List<Str> {
+  var conjunctions: List<Str> = [@plain.bare_conjunction(comma)]
+  if @nested_pair is some(pair) { conjunctions.push(pair.bare_conjunction(comma)) }
+  if @nested_series is some(series) { conjunctions.push(series.bare_conjunction(comma)) }
   conjunctions
 }
 
-fn Patterns.appears_in(self, text: Str) -> Bool {
-  text.contains(@plain.conjunction)
-    or (@nested_pair is some(pair) and text.contains(pair.conjunction))
-    or (@nested_series is some(series) and text.contains(series.conjunction))
+fn Patterns.appears_in(self, text: Str, comma: Str) -> Bool {
+  text.contains(@plain.bare_conjunction(comma))
+    or (@nested_pair is some(pair) and text.contains(pair.bare_conjunction(comma)))
+    or (@nested_series is some(series) and text.contains(series.bare_conjunction(comma)))
+}
+
+// Returns the conjunction without the comma that it may start with, unless that's all that it is.
+internal fn Pattern.bare_conjunction(self, comma: Str) -> Str {
+  bare = @conjunction.strip_prefix(comma) else return @conjunction
+  if bare.is_blank() { @conjunction } else { bare }
 }
 
 internal fn Patterns.nested(self, count: Size) -> Pattern {

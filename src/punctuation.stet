@@ -84,7 +84,8 @@ fn separator(style: Style, index: Int, count: Size, language: Language) -> Text 
   mark = if style.strength == :semicolons { language.semicolon } else { language.comma }
   if index < count - 1 { return mark + language.space }
   is_marked = style.strength != :plain or (language.has_serial_comma and count > 2)
-  if is_marked { mark + style.pattern.conjunction } else { style.pattern.conjunction }
+  if not is_marked { return style.pattern.conjunction }
+  mark + style.pattern.bare_conjunction(language.comma)
 }
 
 pub spec fn readings_of(members: [Member]) -> [Reading] {

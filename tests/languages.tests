@@ -107,3 +107,8 @@ test "a conjunction's own comma gives way to the list's mark" {
   expect with_or(["sůl a pepř", "olej"], options) == "sůl a pepř, nebo olej"
   expect with_or(["Paris, Texas", "Řím"], options) == "Paris, Texas; nebo Řím"
 }
+
+test "such a conjunction is noticed in a phrase without its comma" {
+  expect with_and(["sůl nebo pepř", "sůl nebo olej"], Options { language: czech })
+    == "sůl nebo pepř, a sůl nebo olej"
+}
