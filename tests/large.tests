@@ -13,6 +13,11 @@ test "phrases of 100,000 words are factored" {
   expect list.text == "{filler}x and y {filler}z"
 }
 
+test "a file's name with a million hyphens is left whole" {
+  stem = "b-".repeat(1_000_000)
+  expect join(all_of(["{stem}x.txt", "{stem}y.txt"])).text == "{stem}x.txt and {stem}y.txt"
+}
+
 test "groups can be nested 1,000 deep" {
   var item = phrase("x")
   for _ in 0..1000 { item = one_of_items([item, phrase("y")]) }
