@@ -18,6 +18,15 @@ test "a file's name with a million hyphens is left whole" {
   expect join(all_of(["{stem}x.txt", "{stem}y.txt"])).text == "{stem}x.txt and {stem}y.txt"
 }
 
+// Work that grew with the square of a phrase's size would run out of time here.
+test "a long phrase takes little time, however many places it can't be cut at" {
+  filler = each("b-", "one-", "the ", "000 ", "b  ", "\u{200e} ").repeat(250_000)
+  (before, after) = each((filler, ""), ("", filler))
+  code = each("", ".txt")
+  phrases: List<Text> = ["{before}x{after}z{code}", "{before}y{after}z{code}"]
+  expect join(all_of(phrases)).restore() == phrases
+}
+
 test "groups can be nested 1,000 deep" {
   var item = phrase("x")
   for _ in 0..1000 { item = one_of_items([item, phrase("y")]) }
