@@ -53,7 +53,10 @@ pub fn find_cuts(phrases: [Text], options: Options) -> Cuts {
   // "State-owned and -run" reads well, but "state-owned bank and -run school" doesn't, and nor does
   // "two-year- and -month-old" or "one-third and -half".
   own_parts = phrases.map(phrase => Text(cuts.own_part_of(phrase)))
-  if own_parts.any(part => part.has(' ') or part.ends_with("-")) { return cuts }
+  if own_parts.any(part => part.has(' ') or part.ends_with("-") or words.is_code(part)) {
+    return cuts
+  }
+
   if vocabulary.is_number(words.first_part(own_parts[0])) { return cuts }
   first_part = beginning_size(own_parts, :hyphenated_part, options)
   prove every index, phrase in phrases {
@@ -110,7 +113,15 @@ fn ending_size(phrases: [Text], beginning: Size, options: Options) -> Size {
   if is_whole_phrase(neighbors) { return 0 }
 
   limit = min(common, shareable_suffix_size(phrases[0], options.language))
+  var is_in_code = false
   for size in reverse 1..=limit {
+    // A word is only searched once, however many hyphens it has.
+    at = phrases[0].size - size
+    if size == limit or phrases[0][at - 1] == ' ' {
+      is_in_code = phrases.any(phrase => words.is_code(words.around(phrase, phrase.size - size)))
+    }
+
+    if is_in_code and phrases[0][at] != ' ' { continue }
     if phrases.all(phrase => can_start_ending(phrase, beginning, phrase.size - size, options)) {
       return if are_parallel(phrases, Cuts { beginning, ending: size }, options.language) {
         size
@@ -189,8 +200,6 @@ fn can_end_item(phrase: Str, at: Int, language: Language) -> Bool {
 fn can_hang_hyphen(phrase: Str, at: Int, language: Language) -> Bool {
   words.is_hyphen(phrase, at)
     and not language.vocabulary.is_count(words.first_part(phrase[at + 1..]))
-    and not words.is_code(words.last(phrase[..at]))
-    and not words.is_code(words.first(phrase[at..]))
 }
 
 // An ending has to follow each item in the same way. It doesn't in "2 and 2 old files", in "2 new

@@ -25,9 +25,15 @@ pub fn is_hyphen(phrase: Str, at: Int) -> Bool {
 
 // Whether a word looks like a path, an address or a file's name, which is no use in pieces.
 pub fn is_code(word: Str) -> Bool {
-  word.find_in(code_marks) is not none
-    or (word.cut_last('.').1 is some(extension) and extension.bytes.any(byte => byte.is_letter()))
+  word.find_in(code_marks) is not none or word.split('-').any(has_extension)
 }
+
+fn has_extension(name: Str) -> Bool {
+  name.cut_last('.').1 is some(extension) and extension.bytes.any(byte => byte.is_letter())
+}
+
+// Returns the word that this position is in, or just after.
+pub fn around(text: Str, at: Int) -> Str { first(text[at - last(text[..at]).size..]) }
 
 // Returns what comes before the first space.
 pub fn first(text: Str) -> Str { text.cut(' ').0 }

@@ -45,5 +45,9 @@ test "nor are numbers, paths, addresses or the names of files" {
   expect with_and(["logs/web-old", "logs/web-new"]) == "logs/web-old and logs/web-new"
   expect with_and(["ann@east-side", "bob@west-side"]) == "ann@east-side and bob@west-side"
   expect with_and(["old-notes.txt", "new-notes.txt"]) == "old-notes.txt and new-notes.txt"
+  expect with_and(["a.txt read-only", "b.txt read-only"]) == "a.txt and b.txt read-only"
+  expect with_and(["Ann: my-notes.txt", "Bob: my-notes.txt"])
+    == "Ann: my-notes.txt and Bob: my-notes.txt"
+  expect with_and(["old-style a.txt", "new-style a.txt"]) == "old- and new-style a.txt"
   expect with_and(["2.5-inch", "3.5-inch"]) == "2.5- and 3.5-inch"
 }
