@@ -71,7 +71,7 @@ A language can also have its own comma, semicolon, spacing and brackets (src/lan
 
 ## What's proved, and what's tested
 Proved of `join`, for any items and options, at every depth of nesting:
-- It fails exactly when a phrase is blank or a nested group is empty.
+- It fails exactly when a phrase is blank or a nested group is empty, and the problem that it names is one that the item has.
 - Putting the shared words back on each item gives the original phrases, in their original order. Where a noun was made plural, this uses the singular wording that the result keeps beside its span.
 - The text has each phrase's words unchanged, except that one whole word of a shared beginning or ending may be replaced by the plural that you gave for it. That never happens to the words that an "or" group shares.
 - Items are in the text in the order that you gave them. Their spans aren't empty, and overlap neither each other nor any shared words.
@@ -81,13 +81,13 @@ Proved of `join`, for any items and options, at every depth of nesting:
 - Nothing stands between a list's items but the language's separators, with a conjunction of the right kind before the last. In a list of two or more, an item is in brackets exactly when it has a semicolon.
 - Each group has a span, in the order that they open, which covers just its opener, its shared words and its list.
 
-The claims are on `join` in conjoin.stet, and src/grammar.stet defines the layout that they allow.
+`all_of` and `one_of` are proved to group just your phrases, in order, under the right conjunction. The claims are in conjoin.stet, and src/grammar.stet defines the layout that they allow.
 
 These are only tested:
 - Different groupings read differently. Every grouping of seven phrases is tried with five sets of patterns, and every grouping of four or five that have separators, openers or shared words of their own.
 - Which words are worth sharing, and which noun becomes plural. The proofs would also allow a list that shared nothing, or an item that was left with only a space.
 - Which of a language's patterns a group gets, and so its opener, and when a comma comes before the conjunction.
-- Which of the two problems a failure names, and that `all_of` and the other builders make the items that they should.
+- That `all_of_items` and `one_of_items` keep the nested groups that they're given.
 - That `join` and `restore` return, and don't panic. The proofs are about calls that return, and each cut is checked at run time to fall between characters.
 
 A list of a million phrases takes about a second. Time also grows with phrases times protected names, and with the square of the depth of nesting, which is limited only by the stack. 10,000 levels take under two seconds.

@@ -34,10 +34,20 @@ pub const english: Language = built_in.english
 pub fn phrase(text: Str) -> Item { :phrase(text) }
 
 // Groups phrases under "and".
-pub fn all_of(phrases: [Text]) -> Item { all_of_items(phrases.map(text => phrase(text))) }
+pub fn all_of(phrases: [Text]) -> Item {
+  claim result is :group(:all_of, _) and tree.is_plain_list(result)
+  claim tree.phrases_of(result) == phrases
+
+  all_of_items(phrases.map(text => phrase(text)))
+}
 
 // Groups phrases under "or".
-pub fn one_of(phrases: [Text]) -> Item { one_of_items(phrases.map(text => phrase(text))) }
+pub fn one_of(phrases: [Text]) -> Item {
+  claim result is :group(:one_of, _) and tree.is_plain_list(result)
+  claim tree.phrases_of(result) == phrases
+
+  one_of_items(phrases.map(text => phrase(text)))
+}
 
 // Groups items under "and". Each may be a phrase or another group.
 pub fn all_of_items(take items: List<Item>) -> Item { :group(:all_of, items) }
@@ -48,6 +58,8 @@ pub fn one_of_items(take items: List<Item>) -> Item { :group(:one_of, items) }
 // Writes an item as a sentence fragment. An empty list gives empty text.
 pub fn join(item: Item, options: Options = Options {}) -> Fragment fails Problem {
   claim succeeds == tree.is_complete(item, is_nested: false)
+  claim if fails :blank_phrase { tree.has_blank_phrase(item) }
+  claim if fails :empty_group { tree.has_empty_group(item, is_nested: false) }
   claim if succeeds {
     if result.restore() returns phrases { phrases == tree.phrases_of(item) }
   }

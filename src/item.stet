@@ -20,6 +20,8 @@ Problem is Shown {
 // Returns the first reason that an item can't be written, if there is one.
 pub fn find_problem(item: Item, is_nested: Bool) -> Problem? {
   claim (result is none) == is_complete(item, is_nested)
+  claim if result is some(:blank_phrase) { has_blank_phrase(item) }
+  claim if result is some(:empty_group) { has_empty_group(item, is_nested) }
 
   match item {
     :phrase(text) => if text.is_blank() { return :blank_phrase }
@@ -73,4 +75,16 @@ pub spec fn is_complete(item: Item, is_nested: Bool) -> Bool {
     :group(_, items) => (items.size > 0 or not is_nested)
       and every inner in items { is_complete(inner, true) }
   }
+}
+
+pub spec fn has_blank_phrase(item: Item) -> Bool {
+  match item {
+    :phrase(text) => text.is_blank()
+    :group(_, items) => any inner in items { has_blank_phrase(inner) }
+  }
+}
+
+pub spec fn has_empty_group(item: Item, is_nested: Bool) -> Bool {
+  :group(_, items) = item else return false
+  (is_nested and items.size == 0) or any inner in items { has_empty_group(inner, true) }
 }
