@@ -4,11 +4,35 @@ import conjoin {
   Fragment, Item, Options, Shared, all_of, all_of_items, english, join, one_of_items, phrase,
 }
 import random { Rng }
-import ./languages { japanese, wordy }
+import ./languages { czech, japanese, wordy }
 
 const pieces: List<Text> = [
-  "the", "a", "to", "and", "or", "red", "blue", "team", "team", "New", "York", "Jean", "Luc", "2",
-  "thé", "thè", "赤", "(old)", "Ann’s", "x:", "x;",
+  "the",
+  "a",
+  "to",
+  "and",
+  "or",
+  "red",
+  "blue",
+  "team",
+  "team",
+  "New",
+  "York",
+  "Jean",
+  "Luc",
+  "2",
+  "thé",
+  "thè",
+  "赤",
+  "(old)",
+  "Ann’s",
+  "x:",
+  "x;",
+  "not",
+  "€5",
+  "½",
+  "é.txt",
+  "\u{200e}",
 ]
 
 const gaps: List<Text> = [
@@ -71,7 +95,7 @@ fn as_read(list: Fragment, shared: Shared?) -> Text {
 }
 
 test "phrases can be read back in order, and names stay whole" (seed: u32) {
-  language = each(english, japanese, wordy)
+  language = each(english, czech, japanese, wordy)
   var rng = random.new(seed)
   for _ in 0..50 {
     var phrases = List<Text>()
@@ -95,7 +119,7 @@ test "phrases can be read back in order, and names stay whole" (seed: u32) {
 }
 
 test "if any phrase has a comma, there's a semicolon between every two" (seed: u32) {
-  language = each(english, japanese, wordy)
+  language = each(english, czech, japanese, wordy)
   var rng = random.new(seed)
   for _ in 0..50 {
     var phrases = List<Text>()
