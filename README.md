@@ -73,7 +73,7 @@ A language can also have its own comma, semicolon, spacing and brackets (src/lan
 Proved of `join`, for any items and options, at every depth of nesting:
 - It fails exactly when a phrase is blank or a nested group is empty, and the problem that it names is one that the item has.
 - Putting the shared words back on each item gives the original phrases, in their original order. Where a noun was made plural, this uses the singular wording that the result keeps beside its span.
-- The text has each phrase's words unchanged, except that one whole word of a shared beginning or ending may be replaced by the plural that you gave for it. That never happens to the words that an "or" group shares.
+- The text has each phrase's words unchanged, except that one whole word of a shared beginning, and one of a shared ending, may be replaced by the plural that you gave for it. That never happens to the words that an "or" group shares.
 - Items are in the text in the order that you gave them. Their spans aren't empty, and overlap neither each other nor any shared words.
 - Nothing is factored unless every phrase in the group has it. All of the group's items then have the same shared words, which stand just before its first item and just after its last, outside any brackets.
 - No protected name is split or made plural, and each one that a phrase has is whole in the text.
@@ -84,10 +84,10 @@ Proved of `join`, for any items and options, at every depth of nesting:
 `all_of` and `one_of` are proved to group just your phrases, in order, under the right conjunction. The claims are in conjoin.stet, and src/grammar.stet defines the layout that they allow.
 
 These are only tested:
-- Different groupings read differently. Every grouping of seven phrases is tried with five sets of patterns, and every grouping of four or five that have separators, openers or shared words of their own.
-- Which words are worth sharing, and which noun becomes plural. The proofs would also allow a list that shared nothing, or an item that was left with only a space.
+- Different groupings read differently. Every grouping of seven phrases is tried with six sets of patterns, and every grouping of four or five that have separators, openers or shared words of their own.
+- Which words are worth sharing, and which noun becomes plural. The proofs would also allow a list that shared nothing, an item that was left with only a space, or a list that a reader would misread. tests/meaning.tests tries counts, numbers of several parts, negations, plurals and invisible characters.
 - Which of a language's patterns a group gets, and so its opener, and when a comma comes before the conjunction.
 - That `all_of_items` and `one_of_items` keep the nested groups that they're given.
 - That `join` and `restore` return, and don't panic. The proofs are about calls that return, and each cut is checked at run time to fall between characters.
 
-A list of a million phrases takes about a second. Time also grows with phrases times protected names, and with the square of the depth of nesting, which is limited only by the stack. 10,000 levels take under two seconds.
+A list of a million phrases takes about a second. Time also grows with phrases times protected names, so 8,000 of each take as long. It grows with the square of the depth of nesting too, so 10,000 levels take about two seconds. Depth has no limit, and a tree that overflows the stack panics, so bound any that comes from outside.
