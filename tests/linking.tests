@@ -1,0 +1,31 @@
+import conjoin { Options, all_of, join }
+import ./helpers { with_and, with_or }
+
+const nouns = Options { plurals: Map.of_pairs([("team", "teams")]) }
+
+test "a phrase isn't cut beside an ampersand, which isn't shared" {
+  expect with_and(["Sales & Marketing", "Product Marketing"])
+    == "Sales & Marketing and Product Marketing"
+  expect with_and(["Health & Safety", "Health Insurance"]) == "Health & Safety and Health Insurance"
+  expect with_and(["Research & Development", "Sales & Development"])
+    == "Research & Development and Sales & Development"
+}
+
+test "nor is it cut beside a dash, a conjunction with capitals or a word that English lists" {
+  expect with_and(["Leeds - North", "Far North"]) == "Leeds - North and Far North"
+  expect with_and(["Terms And Conditions", "Weather Conditions"])
+    == "Terms And Conditions and Weather Conditions"
+  expect with_or(["cheap but slow", "very slow"]) == "cheap but slow or very slow"
+}
+
+test "words further from a linking word are still shared" {
+  list = join(all_of(["the Sales & Marketing team", "the Product Marketing team"]), nouns)
+  expect list.text == "the Sales & Marketing and Product Marketing teams"
+  expect list.phrases.map(placement => Text(list.text_at(placement.span)))
+    == ["Sales & Marketing", "Product Marketing"]
+}
+
+test "part of a longer word isn't a linking word" {
+  word = each("R&D", "C++", "I/O", "debut", "gover\u{ad}nor", "Andes", "all-but")
+  expect with_and(["{word} team", "sales team"], nouns) == "{word} and sales teams"
+}
