@@ -1,12 +1,13 @@
 // A list can restore to its phrases and still tell a reader something else. These tests try each
 // way that it could, over all the spellings and places that a word of that kind can have.
 
-import conjoin { Options, all_of, english, join }
+import conjoin { Language, Options, all_of, english, join }
 import unicode
+import ./languages { czech, german, japanese }
 
 // Returns the words that each phrase keeps for itself.
-fn own_parts(phrases: [Text]) -> List<Text> {
-  list = join(all_of(phrases))
+fn own_parts(phrases: [Text], language: Language = english) -> List<Text> {
+  list = join(all_of(phrases), Options { language })
   list.phrases.map(placement => Text(list.text_at(placement.span)))
 }
 
@@ -64,6 +65,60 @@ test "an item that follows a negation isn't negated by it" {
   expect own_parts([other, negated, plain])[2] == plain
   expect own_parts([negated, plain, negated])[1] == plain
   expect own_parts([negated, negated.replace("red", "blue")])[1].contains(negation)
+}
+
+// Puts a linking word at every place in one or both of two phrases that differ in one word. Each
+// item has to reach from that word to those beside any linking word, and no further.
+fn expect_kept_with_neighbors(link: Str, language: Language, before: Str = " ", after: Str = " ") {
+  var rows = List<List<Text>>(), first = 3, last = 3
+  for own_word in ["x", "y"] {
+    var row: List<Text> = ["b ", "c ", "d ", "{own_word} ", "e ", "f ", "g "]
+    if each(true, false) {
+      place = each(0..=7)
+      if place == 0 {
+        row[0] = "{link}{after}{row[0]}"
+      } else {
+        row[place - 1] = "{row[place - 1].trim()}{before}{link}{after}"
+      }
+
+      first = min(first, max(place - 1, 0))
+      last = max(last, min(place, 6))
+    }
+
+    rows.push(row)
+  }
+
+  expect own_parts(rows.map(row => Text(row.join("").trim())), language)
+    == rows.map(row => Text(row[first..last + 1].join("").trim()))
+}
+
+test "a sign that links words stays with them, in every language" {
+  expect_kept_with_neighbors(each("&", "+", "/", "-", "–", "—"), each(english, german, japanese))
+}
+
+test "so does a language's own linking word, with any capitals" {
+  (language, word) = each(
+    (english, "and"),
+    (english, "or"),
+    (english, "and/or"),
+    (english, "nor"),
+    (english, "but"),
+    (german, "oder"),
+    (czech, "nebo"),
+    (czech, "tak"),
+  )
+  link = each(
+    word.upper_ascii(),
+    word[..1].upper_ascii() + word[1..],
+    word[..1] + word[1..].upper_ascii(),
+  )
+  expect_kept_with_neighbors(link, language)
+}
+
+test "no kind of space or invisible character hides a linking word" {
+  mark = each("", "\u{200e}", "\u{2060}")
+  (before, after) = each((" ", " "), ("\u{a0}", " "), (" ", "\u{a0}"), ("\u{2009}", "\t"))
+  expect_kept_with_neighbors("{mark}{each("–", "nor")}{mark}", english, before, after)
 }
 
 // Every word is given a plural, so this returns whichever ones the package takes for the noun.
