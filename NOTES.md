@@ -6,7 +6,7 @@
 - Does the comma in "1,000" call for semicolons? Today it does, as SPEC.md makes no exception. So does a comma in a list of just two.
 - Should a language be refused if its "and" and "or" are the same, or its comma and semicolon? Today it's accepted, though rule 6 may not hold for it. So is one whose conjunction is only its comma, which can give "a、、b".
 - Should items be reordered, or set apart in some other way, when a negation still seems to spread with nothing shared? Today "not red" and "blue" give "not red or blue".
-- Should "&", "nor", "but" and a capital "AND" count as conjunctions in a phrase, and another script's comma as a comma? Today they don't, so you get "salt & pepper and vinegar".
+- Should another script's comma count as a comma? Today it doesn't.
 - Which other numbers should stay whole? Today you get "2 and 3 million", "twenty- and thirty-first" and "555 and 556 1234", unless they're protected names.
 - Should phrases with markup be understood? Today they're plain text, so "*not*" isn't a negation, and can be shared.
 - Should a phrase that's only direction marks or control characters be refused as blank? Today it's written.
@@ -20,21 +20,23 @@
 4. A protected name is never split or altered.
 5. When an item contains a comma, its list uses semicolons.
 6. Two different groupings of the same phrases never read the same. A group of one reads as its item does, and doesn't count.
+7. No linking word is shared, or parted from the words beside it.
 
 ## Other rules
 - Phrases are never trimmed, reordered or merged. Shared words, names and nouns match byte for byte, and a name also matches inside a longer word.
 - A phrase is only cut at a lone ASCII space, or at an ASCII hyphen between a letter or digit and a letter. Numbers, paths, addresses and file names aren't cut at their hyphens. Nor is a number cut at a space, as in "10 000", "1 1/2" or "twenty one".
 - The longest beginning is shared first, and then the longest ending. Neither is shared if it would be the whole of a phrase, as with "ice cream" and "vanilla ice cream".
 - Brackets, quotation marks, commas, semicolons and conjunctions are never shared, even those with spaces in them, such as "as well as".
+- A linking word may have any kind of space beside it, and invisible characters at its edges. One that touches anything else, as in "R&D" or "cheap—but", is part of a longer word.
 - A shared beginning stops before a count or a negation: "a red and a blue car", "is not red or not blue". A count may have signs or hyphens, as "$5" and "twenty-one" do.
 - A group shares nothing if that would leave an item with a negation, and the next without one just as early: "with no sugar or with milk".
 - An ending isn't cut off just after an article, a conjunction or a colon. Nor is it shared if only some items would have a preposition or a count, or only some would end with a number or a word of the vocabulary.
 - A hyphenated first part is only shared if each item is left with one word that doesn't end in a hyphen.
-- If any phrase has a comma, a semicolon or a conjunction, its group shares only a beginning that ends with a preposition.
+- If any phrase has a comma, a semicolon or a conjunction that's spelled as in its pattern, its group shares only a beginning that ends with a preposition.
 - Under "and", the noun that becomes plural is the last whole word of the shared ending before any article, determiner, preposition or count, and no later than a possessive. If there's no such word, it's the last word of the shared beginning, when each item is one word that starts with a digit or a capital ("chapters 1 and 2"). No noun is made plural after a word such as "a", after an item that ends with a preposition ("to and from work"), or under "or".
 - A blank plural counts as none, so its noun is written as it was given.
 - In English, a nested "or" opens with "either", and a nested "and" of two with "both".
-- An item with its own conjunction puts a comma before the list's conjunction, unless it's last and has an opener.
+- An item with its own conjunction, spelled as in its pattern, puts a comma before the list's conjunction, unless it's last and has an opener.
 - If a conjunction starts with the language's comma, as ", nebo " does, the list's own comma or semicolon takes that comma's place.
 - An item with a semicolon goes in brackets. A nested list that's separated by semicolons uses the plain pattern, so in English it has no opener. An item's span leaves the brackets out, while a group's span includes its opener and shared words.
 - An empty list gives empty text, even if its pattern has an opener.

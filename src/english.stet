@@ -38,5 +38,6 @@ pub const english = Language {
       "nobody", "non", "none", "not", "nothing", "nowhere", "shan't", "shouldn't", "wasn't",
       "weren't", "without", "won't", "wouldn't",
     ],
+    linking_words: ["and/or", "but", "nor"],
   },
 }

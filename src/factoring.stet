@@ -2,6 +2,7 @@
 // read well if they're only said once. A space goes with the shared words, and a hyphen stays with
 // each item.
 
+import unicode
 import ./language { Language }
 import ./names { splits_name, touches_name }
 import ./options { Options }
@@ -177,7 +178,9 @@ fn can_stop_beginning(phrase: Str, at: Int, stop: Stop, options: Options) -> Boo
 }
 
 fn can_start_item(phrase: Str, at: Int, language: Language) -> Bool {
-  words.is_gap(phrase, at - 1) and not language.is_conjunction(words.first(phrase[at..]))
+  words.is_gap(phrase, at - 1)
+    and not language.is_conjunction(words.first(phrase[at..]))
+    and not language.is_linking_word(words.before_any_space(phrase[at..]))
 }
 
 fn can_start_ending(phrase: Str, beginning: Size, at: Int, options: Options) -> Bool {
@@ -191,6 +194,7 @@ fn can_start_ending(phrase: Str, beginning: Size, at: Int, options: Options) -> 
 // can it be left with part of a number, as it is in "1 or 2 1/2 cups".
 fn can_end_item(phrase: Str, at: Int, language: Language) -> Bool {
   if not words.is_gap(phrase, at) { return false }
+  if language.is_linking_word(words.after_any_space(phrase[..at])) { return false }
   word = words.last(phrase[..at])
   if language.vocabulary.are_one_number(word, words.first(phrase[at + 1..])) { return false }
   not (word.ends_with(":") or language.is_conjunction(word) or language.vocabulary.is_article(word))
@@ -290,9 +294,12 @@ fn shareable_suffix_size(phrase: Str, language: Language) -> Int {
   size
 }
 
-// Since no bracket or quotation mark is shared, no cut falls between a pair of them.
+// Since no bracket or quotation mark is shared, no cut falls between a pair of them. And since no
+// linking word is shared, a cut need only look for one on the item's side.
 fn is_shareable(word: Str, language: Language) -> Bool {
-  not words.has_bracket_or_quote(word) and not language.is_conjunction(word)
+  not words.has_bracket_or_quote(word)
+    and not language.is_conjunction(word)
+    and not unicode.words(word).any(part => language.is_linking_word(part))
 }
 
 // A phrase can lose bytes if the group's first phrase has the same ones, and no name is cut.

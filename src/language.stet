@@ -1,6 +1,7 @@
 // What the package needs to know about a language.
 
 import ./vocabulary { Vocabulary }
+import ./words
 
 // Text that stands between items. If it were blank, they would run together.
 pub type Joint = Text where not it.is_blank(), "can't be blank"
@@ -53,6 +54,16 @@ internal fn Language.has_conjunction(self, text: Str) -> Bool {
 
 internal fn Language.is_conjunction(self, word: Str) -> Bool { @has_conjunction(" {word} ") }
 
+// Whether a word ties together the words on each side of it. That alone doesn't make a phrase
+// compound.
+internal fn Language.is_linking_word(self, word: Str) -> Bool {
+  visible = words.trim_invisible(word)
+  visible is "&" | "+" | "/" | "-" | "–" | "—"
+    or @vocabulary.linking_words.any(listed => words.match_in_any_case(visible, listed))
+    or @and_patterns.joins_with(visible, @comma)
+    or @or_patterns.joins_with(visible, @comma)
+}
+
 // Whether text has separators of its own, which a reader could take for the list's.
 internal fn Language.is_compound(self, text: Str) -> Bool {
   @has_comma(text) or @has_semicolon(text) or @has_conjunction(text)
@@ -71,6 +82,16 @@ fn Patterns.conjunctions(self, comma: Str) -> List<Str> {
   if @nested_pair is some(pair) { conjunctions.push(pair.bare_conjunction(comma)) }
   if @nested_series is some(series) { conjunctions.push(series.bare_conjunction(comma)) }
   conjunctions
+}
+
+fn Patterns.joins_with(self, word: Str, comma: Str) -> Bool {
+  @plain.joins_with(word, comma)
+    or (@nested_pair is some(pair) and pair.joins_with(word, comma))
+    or (@nested_series is some(series) and series.joins_with(word, comma))
+}
+
+fn Pattern.joins_with(self, word: Str, comma: Str) -> Bool {
+  words.match_in_any_case(word, words.trim_invisible(@bare_conjunction(comma)))
 }
 
 fn Patterns.appears_in(self, text: Str, comma: Str) -> Bool {

@@ -23,6 +23,10 @@ pub data Vocabulary {
 
   // Words such as "not", and first parts such as "non". No shared beginning has these.
   negations: List<Text> = [],
+
+  // Single words such as "but", which are never shared or parted from the words beside them. The
+  // language's conjunctions and signs such as "&" needn't be listed.
+  linking_words: List<Text> = [],
 }
 
 internal fn Vocabulary.is_article(self, word: Str) -> Bool { is_listed(word, @articles) }

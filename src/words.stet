@@ -44,6 +44,24 @@ pub fn first_part(text: Str) -> Str { text.cut_in(part_ends).0 }
 // Returns what follows the last space.
 pub fn last(text: Str) -> Str { text.cut_last(' ').1 else text }
 
+// Returns what comes before the first space of any kind, such as a no-break space.
+pub fn before_any_space(text: Str) -> Str {
+  unicode.split_prefix_where(text, c => not c.is_space()).0
+}
+
+// Returns what follows the last space of any kind.
+pub fn after_any_space(text: Str) -> Str {
+  unicode.split_suffix_where(text, c => not c.is_space()).1
+}
+
+pub fn trim_invisible(word: Str) -> Str { unicode.trim_where(word, is_invisible) }
+
+// In capitals, "außer" is "AUSSER". `fold_full` knows that, but would double the time of a join.
+pub fn match_in_any_case(word: Str, listed: Str) -> Bool {
+  if listed.is_ascii() { return word.equals_no_case_ascii(listed) }
+  unicode.equals_no_case(word, listed) or (listed.contains("ß") and word == unicode.upper(listed))
+}
+
 // Whether a word starts with a number, after any signs, as "7th", "$5" and "½" do.
 pub fn is_numeral(word: Str) -> Bool {
   (_, unsigned) = unicode.split_prefix_where(word, unicode.is_punctuation_or_symbol)
@@ -83,12 +101,14 @@ pub fn has_bracket_or_quote(word: Str) -> Bool {
   false
 }
 
-fn is_visible(found: Char?) -> Bool { found is some(c) and not "{c}".is_blank() }
+fn is_visible(found: Char?) -> Bool { found is some(c) and not is_invisible(c) }
+
+fn is_invisible(c: Char) -> Bool {
+  c.is_space() or unicode.is_default_ignorable(c) or unicode.category(c) == :control
+}
 
 // A character such as a direction mark is neither a word nor a space.
-fn is_hidden(c: Char) -> Bool {
-  (unicode.is_default_ignorable(c) or unicode.category(c) == :control) and not "{c}".is_blank()
-}
+fn is_hidden(c: Char) -> Bool { is_invisible(c) and not "{c}".is_blank() }
 
 fn is_apostrophe(c: Char) -> Bool { c is '\'' | '’' }
 

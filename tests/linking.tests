@@ -1,5 +1,6 @@
-import conjoin { Options, all_of, join }
+import conjoin { Language, Options, Vocabulary, all_of, join }
 import ./helpers { with_and, with_or }
+import ./languages { german }
 
 const nouns = Options { plurals: Map.of_pairs([("team", "teams")]) }
 
@@ -28,4 +29,22 @@ test "words further from a linking word are still shared" {
 test "part of a longer word isn't a linking word" {
   word = each("R&D", "C++", "I/O", "debut", "gover\u{ad}nor", "Andes", "all-but")
   expect with_and(["{word} team", "sales team"], nouns) == "{word} and sales teams"
+}
+
+test "a linking word calls for no comma, and a lead-in stops short of one" {
+  link = each("&", "And", "but")
+  expect with_or(["salt {link} pepper", "oil"]) == "salt {link} pepper or oil"
+  expect with_or(["by bus to {link} from Rome", "by bus to Paris, Texas"])
+    == "by bus to {link} from Rome; or bus to Paris, Texas"
+}
+
+test "a language may list its own linking words, and doesn't get English's" {
+  vocabulary = Vocabulary { linking_words: [each("außer", "Außer")] }
+  options = Options { language: Language { ..german, vocabulary } }
+  link = each("außer", "Außer", "AUSSER")
+  expect with_or(["alle {link} Ann", "nur Ann"], options) == "alle {link} Ann oder nur Ann"
+
+  // The last of these is only part of a conjunction.
+  word = each("but", "And", "Auch")
+  expect with_or(["{word} Ann", "nur Ann"], options) == "{word} oder nur Ann"
 }

@@ -48,6 +48,8 @@ const gaps: List<Text> = [
   "、",
   " ، ",
   " as well as ",
+  " & ",
+  "\u{a0}– ",
   "  ",
   "\u{a0}",
   " \u{a0} ",
