@@ -3,6 +3,7 @@
 
 import conjoin { Language, Options, all_of, english, join }
 import unicode
+import ./helpers { with_or }
 import ./languages { czech, german, japanese }
 
 // Returns the words that each phrase keeps for itself.
@@ -11,21 +12,38 @@ fn own_parts(phrases: [Text], language: Language = english) -> List<Text> {
   list.phrases.map(placement => Text(list.text_at(placement.span)))
 }
 
-fn each_count() -> Text {
+fn each_number() -> Text {
   if each(true, false) {
     return each("", "$", "€", "+", "-", "~", "≥") + each("7", "2.5", ".5", "1/2", "½", "٣", "3-4")
   }
 
-  each("zero", "both", "either", "nine", "twenty-one", "Ninety-Nine")
+  each("zero", "both", "nine", "twenty-one", "Ninety-Nine")
 }
 
 test "a count is never left to cover another item" {
-  count = each_count()
+  count = if each(true, false) { each_number() } else { "either" }
   lead_in = each("", "with ")
   expect own_parts(["{lead_in}{count} red cars", "{lead_in}{count} blue cars"])
     == ["{count} red", "{count} blue"]
   expect own_parts(["{lead_in}{count} red cars", "{lead_in}blue cars"])
     == ["{count} red cars", "blue cars"]
+}
+
+test "a number anywhere in an ending is said for each item under \"and\", and once under \"or\"" {
+  before = each(" ", " won ", "-led team won about ")
+  ending = "{before}{each_number()}{each("", " games", " 2026", " games in 2026")}"
+  phrases: List<Text> = ["the red{ending}", "the blue{ending}"]
+  expect own_parts(phrases) == phrases
+  expect with_or(phrases).count(ending) == 1
+}
+
+test "only four plain digits that come last are taken for a year" {
+  number =
+    each("2026", "0000", "999", "20260", "$2026", "$202", "2026.", "20.6", "-2026", "٢٠٢٦", "٢٦")
+  after = each("", " ", " times", " 2027")
+  phrases: List<Text> = ["Ann won {number}{after}", "Bob won {number}{after}"]
+  is_year = number is "2026" | "0000" and after.is_blank()
+  expect own_parts(phrases) == if is_year { ["Ann", "Bob"] } else { phrases }
 }
 
 test "each item keeps the whole of its number" {
