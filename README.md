@@ -48,6 +48,8 @@ fn main() {
 ## What stays with its item
 A linking word is never shared, and no phrase is cut at the space on either side of one, so you get "the Sales & Marketing and Product Marketing teams". The linking words are "&", "+", "/", "-", "–" and "—" standing alone, the language's one-word conjunctions with any capitals, and its vocabulary's `linking_words` in any case. English lists "and/or", "nor" and "but". Only a conjunction that's spelled as in its pattern calls for an extra comma, as in "salt and pepper, and oil".
 
+Under "and", a group shares nothing if the ending that it would share has a number, so you get "Ann paid $5 and Bob paid $5", but "Ann or Bob paid $5". "$5" and "two" are numbers, and "5-year" isn't. Four plain digits as the last word are taken for a year, as in "3 and 4 March 2026".
+
 ## Another language
 Only the two plain patterns are required.
 
@@ -88,7 +90,7 @@ Proved of `join`, for any items and options, at every depth of nesting:
 
 These are only tested:
 - Different groupings read differently. Every grouping of seven phrases is tried with six sets of patterns, and every grouping of four or five that have separators, openers or shared words of their own.
-- Which words are worth sharing, and which noun becomes plural. The proofs would also allow a list that shared nothing, an item that was left with only a space, or a list that a reader would misread. tests/meaning.tests tries counts, numbers of several parts, negations, linking words, plurals and invisible characters.
+- Which words are worth sharing, and which noun becomes plural. The proofs would also allow a list that shared nothing, an item that was left with only a space, or a list that a reader would misread. tests/meaning.tests tries counts, amounts, numbers of several parts, negations, linking words, plurals and invisible characters.
 - Which of a language's patterns a group gets, and so its opener, and when a comma comes before the conjunction.
 - That `all_of_items` and `one_of_items` keep the nested groups that they're given.
 - That `join` and `restore` return, and don't panic. The proofs are about calls that return, and each cut is checked at run time to fall between characters.

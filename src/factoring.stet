@@ -3,6 +3,7 @@
 // each item.
 
 import unicode
+import ./item { Conjunction }
 import ./language { Language }
 import ./names { splits_name, touches_name }
 import ./options { Options }
@@ -20,7 +21,7 @@ pub fn Cuts.own_part_of(self, phrase: Str) -> Str { phrase[@beginning..phrase.si
 
 pub fn Cuts.ending_of(self, phrase: Str) -> Str { phrase[phrase.size - @ending..] }
 
-pub fn find_cuts(phrases: [Text], options: Options) -> Cuts {
+pub fn find_cuts(phrases: [Text], conjunction: Conjunction, options: Options) -> Cuts {
   require not phrases.is_empty()
   claim every phrase in phrases {
     can_lose_beginning(phrase, result.beginning, phrases[0], options.protected_names)
@@ -50,6 +51,11 @@ pub fn find_cuts(phrases: [Text], options: Options) -> Cuts {
   beginning = beginning_size(phrases, :word, options)
   cuts = Cuts { beginning, ending: ending_size(phrases, beginning, options) }
   if spreads_negation(phrases, cuts, vocabulary) { return no_cuts }
+
+  // In "Ann and Bob paid $5", ten dollars read as five.
+  if conjunction == :all_of and has_amount(cuts.ending_of(phrases[0]), vocabulary) {
+    return no_cuts
+  }
 
   // "State-owned and -run" reads well, but "state-owned bank and -run school" doesn't, and nor does
   // "two-year- and -month-old" or "one-third and -half".
@@ -242,6 +248,13 @@ fn spreads_negation(phrases: [Text], cuts: Cuts, vocabulary: Vocabulary) -> Bool
 // Counts the words before a negation. One such as "non-smoking" covers only itself.
 fn find_negation(own_part: Str, vocabulary: Vocabulary) -> Int? {
   own_part.split(' ').list().find_where(word => not word.has('-') and vocabulary.is_negation(word))
+}
+
+// Every number is taken for an amount, apart from a year that comes last.
+fn has_amount(ending: Str, vocabulary: Vocabulary) -> Bool {
+  var shared = ending.split(' ').filter(word => not word.is_empty())
+  if shared.last() is some(last) and words.looks_like_year(last) { _ = shared.pop() }
+  shared.any(word => vocabulary.is_number(word))
 }
 
 // A count stays with its item, since "2 new and 2 old files" aren't "2 new and old files". So does

@@ -75,7 +75,7 @@ fn factor(items: [Item], phrases: [Text], conjunction: Conjunction, options: Opt
   claim are_written(result.members, items, options.language)
   claim result.can_be_written(conjunction)
 
-  cuts = factoring.find_cuts(phrases, options)
+  cuts = factoring.find_cuts(phrases, conjunction, options)
 
   // "The red or blue team" is still one team.
   (first_plural, last_plural) = match conjunction {

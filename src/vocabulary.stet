@@ -18,7 +18,8 @@ pub data Vocabulary {
   // noun after one is made plural.
   singulars: List<Text> = [],
 
-  // Numbers that are spelled out, which may be joined by hyphens. No shared beginning has these.
+  // Numbers that are spelled out, which may be joined by hyphens. No shared beginning has these,
+  // and nor does an ending that's shared under "and".
   numbers: List<Text> = [],
 
   // Words such as "not", and first parts such as "non". No shared beginning has these.

@@ -78,6 +78,10 @@ pub fn continues_numeral(word: Str) -> Bool {
   digits.char_count() == 3 or rest.starts_with("/")
 }
 
+pub fn looks_like_year(word: Str) -> Bool {
+  word.size == 4 and word.bytes.all(byte => byte.is_digit())
+}
+
 pub fn starts_with_digit(word: Str) -> Bool { first_char(word) is some(c) and unicode.is_digit(c) }
 
 pub fn starts_with_capital(word: Str) -> Bool {
