@@ -1,5 +1,7 @@
 // The phrases that a caller passes in, and how they're grouped.
 
+import ./words
+
 // "And" is all_of, and "or" is one_of.
 pub type Conjunction = all_of | one_of
 
@@ -71,7 +73,7 @@ pub spec fn is_sole(item: Item) -> Bool {
 
 pub spec fn is_complete(item: Item, is_nested: Bool) -> Bool {
   match item {
-    :phrase(text) => not text.is_blank()
+    :phrase(text) => not words.shows_nothing(text)
     :group(_, items) => (items.size > 0 or not is_nested)
       and every inner in items { is_complete(inner, true) }
   }
@@ -79,7 +81,7 @@ pub spec fn is_complete(item: Item, is_nested: Bool) -> Bool {
 
 pub spec fn has_blank_phrase(item: Item) -> Bool {
   match item {
-    :phrase(text) => text.is_blank()
+    :phrase(text) => words.shows_nothing(text)
     :group(_, items) => any inner in items { has_blank_phrase(inner) }
   }
 }

@@ -132,7 +132,7 @@ spec fn Plural.is_allowed(self, phrase: [u8], start: Int, end: Int, options: Opt
   to <= end
     and words.is_word(phrase, from, to)
     and not touches_name(phrase, from, to, options.protected_names)
-    and not @form.is_blank()
+    and not words.shows_nothing(@form)
     and any singular: Text {
       singular == phrase[from..to] and options.plurals.get(singular) == @form
     }

@@ -147,3 +147,11 @@ pub spec fn is_word(text: [u8], start: Int, end: Int) -> Bool {
     and (end == text.size or text[end] == ' ')
     and every at in start..end { text[at] != ' ' }
 }
+
+// Whether a reader would see only a gap where this text is.
+pub spec fn shows_nothing(text: Str) -> Bool {
+  text.is_blank()
+    or text.chars.all(
+      c => c.is_space() or unicode.is_default_ignorable(c) or unicode.category(c) == :control
+    )
+}

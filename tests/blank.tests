@@ -1,4 +1,5 @@
-import conjoin { Options, all_of, join }
+import conjoin { Options, all_of, all_of_items, join, one_of_items, phrase }
+import unicode
 import ./helpers { with_and }
 
 test "an empty name in direction marks is refused as blank" {
@@ -12,4 +13,28 @@ test "a name in direction marks is written as it was given" {
 test "an invisible plural doesn't drop its noun" {
   options = Options { plurals: Map.of_pairs([("team", "\u{2068}\u{2069}")]) }
   expect with_and(["the red team", "the blue team"], options) == "the red and blue team"
+}
+
+test "a phrase is refused exactly when all of its characters are invisible" {
+  options = Options {}
+  for code in 0..0x11_0000 {
+    c = Char.of(u32(code)) else continue
+    item = phrase("\u{2068}{c} {c}\u{2069}")
+    if "{c}".is_blank() or unicode.is_default_ignorable(c) or unicode.category(c) == :control {
+      expect join(item, options) fails :blank_phrase
+    } else {
+      expect join(item, options) succeeds
+    }
+  }
+}
+
+test "an invisible phrase is refused at any depth, and in any place" {
+  var item = phrase(each("\u{200e}", "\u{ad}\u{a0}\u{7}\u{200b}"))
+  for _ in 0..each(0..4) {
+    var items = List.filled(each(0..3), phrase("tea"))
+    items.insert(each(0..=items.size), item)
+    item = if each(true, false) { all_of_items(items) } else { one_of_items(items) }
+  }
+
+  expect join(item) fails :blank_phrase
 }
