@@ -9,7 +9,6 @@
 - Should another script's comma count as a comma? Today it doesn't.
 - Which other numbers should stay whole? Today you get "2 and 3 million", "twenty- and thirty-first" and "555 and 556 1234", unless they're protected names.
 - Should phrases with markup be understood? Today they're plain text, so "*not*" isn't a negation, and can be shared.
-- Should a phrase that's only direction marks or control characters be refused as blank? Today it's written.
 - Should nesting have a limit, with a failure of its own? Today 20,000 levels take over ten seconds, and a million overflow the stack.
 - Will callers pass many thousands of protected names? Today each is tried at every cut, where an index of them would be faster.
 
@@ -22,6 +21,7 @@
 6. Two different groupings of the same phrases never read the same. A group of one reads as its item does, and doesn't count.
 7. No linking word is shared, or parted from the words beside it.
 8. An "and" list never shares a word that it recognizes as a number, apart from a final year.
+9. No item of a list is invisible.
 
 ## Other rules
 - Phrases are never trimmed, reordered or merged. Shared words, names and nouns match byte for byte, and a name also matches inside a longer word.
@@ -36,7 +36,7 @@
 - A hyphenated first part is only shared if each item is left with one word that doesn't end in a hyphen.
 - If any phrase has a comma, a semicolon or a conjunction that's spelled as in its pattern, its group shares only a beginning that ends with a preposition.
 - Under "and", the noun that becomes plural is the last whole word of the shared ending before any article, determiner, preposition or count, and no later than a possessive. If there's no such word, it's the last word of the shared beginning, when each item is one word that starts with a digit or a capital ("chapters 1 and 2"). No noun is made plural after a word such as "a", after an item that ends with a preposition ("to and from work"), or under "or".
-- A blank plural counts as none, so its noun is written as it was given.
+- A blank or invisible plural counts as none, so its noun is written as it was given.
 - In English, a nested "or" opens with "either", and a nested "and" of two with "both".
 - An item with its own conjunction, spelled as in its pattern, puts a comma before the list's conjunction, unless it's last and has an opener.
 - If a conjunction starts with the language's comma, as ", nebo " does, the list's own comma or semicolon takes that comma's place.

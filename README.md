@@ -29,7 +29,7 @@ fn main() {
 }
 ```
 
-`all_of` and `one_of` group phrases under "and" and "or". `all_of_items` and `one_of_items` do the same for items, each of which is a `phrase` or another group. `join` fails with `:blank_phrase` for a blank phrase, and with `:empty_group` for an empty group inside another. demo/main.stet is a longer example, which uses the spans to put items in bold.
+`all_of` and `one_of` group phrases under "and" and "or". `all_of_items` and `one_of_items` do the same for items, each of which is a `phrase` or another group. `join` fails with `:blank_phrase` for a blank phrase, and with `:empty_group` for an empty group inside another. A phrase is blank if it has only spaces and invisible characters, such as direction marks, soft hyphens and control characters. demo/main.stet is a longer example, which uses the spans to put items in bold.
 
 | Option | What it does |
 |-|-|
@@ -90,7 +90,7 @@ Proved of `join`, for any items and options, at every depth of nesting:
 
 These are only tested:
 - Different groupings read differently. Every grouping of seven phrases is tried with six sets of patterns, and every grouping of four or five that have separators, openers or shared words of their own.
-- Which words are worth sharing, and which noun becomes plural. The proofs would also allow a list that shared nothing, an item that was left with only a space, or a list that a reader would misread. tests/meaning.tests tries counts, amounts, numbers of several parts, negations, linking words, plurals and invisible characters.
+- Which words are worth sharing, and which noun becomes plural. The proofs would also allow a list that shared nothing, an item that was left with nothing visible once words were shared, or a list that a reader would misread. tests/meaning.tests tries counts, amounts, numbers of several parts, negations, linking words, plurals and invisible characters.
 - Which of a language's patterns a group gets, and so its opener, and when a comma comes before the conjunction.
 - That `all_of_items` and `one_of_items` keep the nested groups that they're given.
 - That `join` and `restore` return, and don't panic. The proofs are about calls that return, and each cut is checked at run time to fall between characters.

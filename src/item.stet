@@ -26,7 +26,7 @@ pub fn find_problem(item: Item, is_nested: Bool) -> Problem? {
   claim if result is some(:empty_group) { has_empty_group(item, is_nested) }
 
   match item {
-    :phrase(text) => if text.is_blank() { return :blank_phrase }
+    :phrase(text) => if words.looks_blank(text) { return :blank_phrase }
     :group(_, items) => {
       if is_nested and items.is_empty() { return :empty_group }
       for inner in items {

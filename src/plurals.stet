@@ -64,7 +64,7 @@ pub fn find_in_beginning(phrases: [Text], cuts: Cuts, options: Options) -> Plura
 // A blank plural counts as none, since writing it would drop the noun.
 fn plural_of(singular: Str, options: Options) -> Text? {
   form = try options.plurals.get(singular)
-  if form.is_blank() { none } else { form }
+  if words.looks_blank(form) { none } else { form }
 }
 
 // Returns the last whole word before another noun phrase starts. An ending such as " of the team"

@@ -54,6 +54,19 @@ pub fn after_any_space(text: Str) -> Str {
   unicode.split_suffix_where(text, c => not c.is_space()).1
 }
 
+// Unlike `is_blank`, this knows direction marks, soft hyphens and control characters.
+pub fn looks_blank(text: Str) -> Bool {
+  claim result == shows_nothing(text)
+
+  for c in text.chars {
+    invariant shows_nothing(text) == shows_nothing(_rest)
+
+    if not is_invisible(c) { return false }
+  }
+
+  true
+}
+
 pub fn trim_invisible(word: Str) -> Str { unicode.trim_where(word, is_invisible) }
 
 // In capitals, "außer" is "AUSSER". `fold_full` knows that, but would double the time of a join.
@@ -108,7 +121,8 @@ pub fn has_bracket_or_quote(word: Str) -> Bool {
 fn is_visible(found: Char?) -> Bool { found is some(c) and not is_invisible(c) }
 
 fn is_invisible(c: Char) -> Bool {
-  c.is_space() or unicode.is_default_ignorable(c) or unicode.category(c) == :control
+  is_control = c is '\u{0}'..='\u{1f}' | '\u{7f}'..='\u{9f}'
+  is_control or c.is_space() or unicode.is_default_ignorable(c)
 }
 
 // A character such as a direction mark is neither a word nor a space.
@@ -148,10 +162,12 @@ pub spec fn is_word(text: [u8], start: Int, end: Int) -> Bool {
     and every at in start..end { text[at] != ' ' }
 }
 
-// Whether a reader would see only a gap where this text is.
-pub spec fn shows_nothing(text: Str) -> Bool {
-  text.is_blank()
-    or text.chars.all(
-      c => c.is_space() or unicode.is_default_ignorable(c) or unicode.category(c) == :control
-    )
+// Whether text has only spaces, control characters and those that Unicode says aren't drawn.
+pub spec fn shows_nothing(text: [u8]) -> Bool {
+  every code in utf8_chars(text) {
+    is_blank_char(code)
+      or code < 0x20
+      or 0x7f <= code <= 0x9f
+      or unicode.is_default_ignorable_spec(code)
+  }
 }

@@ -1,7 +1,8 @@
 // Tries the rules in NOTES.md on generated input, by looking only at the text and its spans.
 
 import conjoin {
-  Fragment, Item, Options, Shared, all_of, all_of_items, english, join, one_of_items, phrase,
+  Fragment, Item, Language, Options, Shared, all_of, all_of_items, english, join, one_of_items,
+  phrase,
 }
 import random { Rng }
 import ./languages { czech, japanese, wordy }
@@ -90,6 +91,19 @@ fn random_item(edit rng: Rng, depth: Int, edit phrases: List<Text>) -> Item {
   if rng.below(2) == 0 { all_of_items(items) } else { one_of_items(items) }
 }
 
+// The generator's only invisible character, apart from spaces, is a direction mark.
+fn is_invisible(text: Str) -> Bool { text.replace("\u{200e}", "").is_blank() }
+
+// Returns none if any of the item's phrases is invisible, having checked that it's refused.
+fn join_visible(item: Item, phrases: [Text], language: Language) -> Fragment? {
+  if not phrases.any(text => is_invisible(text)) {
+    return join(item, Options { ..options, language })
+  }
+
+  expect join(item, Options { ..options, language }) fails :blank_phrase
+  none
+}
+
 // Returns shared words as a reader sees them, with the one plural undone.
 fn as_read(list: Fragment, shared: Shared?) -> Text {
   words = shared else return ""
@@ -101,7 +115,8 @@ test "phrases can be read back in order, and names stay whole" (seed: u32) {
   var rng = random.new(seed)
   for _ in 0..50 {
     var phrases = List<Text>()
-    list = join(random_item(edit rng, 3, edit phrases), Options { ..options, language })
+    item = random_item(edit rng, 3, edit phrases)
+    list = join_visible(item, phrases, language) else continue
     expect list.restore() == phrases
     for index, placement in list.phrases {
       own_part = list.text_at(placement.span)
@@ -111,7 +126,7 @@ test "phrases can be read back in order, and names stay whole" (seed: u32) {
         as_read(list, placement.ending),
       ]
       expect parts.join("") == phrases[index]
-      expect not own_part.is_blank()
+      expect not is_invisible(own_part)
       expect index == 0 or list.phrases[index - 1].span.end < placement.span.start
       for name in names {
         expect parts.sum(part => part.count(name)) == phrases[index].count(name)
@@ -125,7 +140,8 @@ test "if any phrase has a comma, there's a semicolon between every two" (seed: u
   var rng = random.new(seed)
   for _ in 0..50 {
     var phrases = List<Text>()
-    list = join(random_item(edit rng, 0, edit phrases), Options { ..options, language })
+    item = random_item(edit rng, 0, edit phrases)
+    list = join_visible(item, phrases, language) else continue
     has_comma = phrases.any(text => text.has(',') or text.contains(language.comma))
     for index in 1..phrases.size {
       between = list.text[list.phrases[index - 1].span.end..list.phrases[index].span.start]
@@ -140,7 +156,7 @@ test "an \"and\" list has each number and linking word as often as its phrases d
   for _ in 0..50 {
     var phrases = List<Text>()
     _ = random_item(edit rng, 0, edit phrases)
-    list = join(all_of(phrases), Options { ..options, language })
+    list = join_visible(all_of(phrases), phrases, language) else continue
     for word in ["2", "€5", "½", "&"] {
       expect list.text.count(word) >= phrases.sum(text => " {text} ".count(" {word} "))
     }
