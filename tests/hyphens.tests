@@ -51,3 +51,18 @@ test "nor are numbers, paths, addresses or the names of files" {
   expect with_and(["old-style a.txt", "new-style a.txt"]) == "old- and new-style a.txt"
   expect with_and(["2.5-inch", "3.5-inch"]) == "2.5- and 3.5-inch"
 }
+
+test "a path isn't cut at a hyphen even if it's the only one in its group" {
+  expect with_and(["docs/user-guide", "style-guide"]) == "docs/user-guide and style-guide"
+  expect with_and(["style-guide", "docs/user-guide"]) == "style-guide and docs/user-guide"
+}
+
+test "nor is a lone address or file name, wherever it stands and whichever part it would share" {
+  code = each("docs/user", `docs\user`, "ann@home", "my_user", "mode=user", "user.txt")
+  (before, after) = each(("", "-guide"), ("guide-", ""))
+  var names: List<Text> = ["{before}style{after}", "{before}field{after}"]
+  names.insert(each(0..=2), "{before}{code}{after}")
+  (lead_in, ending) = (each("", "the "), each("", " page"))
+  expect with_and(names.map(name => "{lead_in}{name}{ending}"))
+    == "{lead_in}{names[0]}, {names[1]} and {names[2]}{ending}"
+}
