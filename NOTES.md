@@ -1,17 +1,5 @@
 # Notes
 
-## Open questions
-- Should a noun be shared when no plural was given for it? Today it is, as in "the red and blue team", since the package can't tell a noun from any other word.
-- Should words be shared across a nested group? Today a group is only factored if each of its items is a single phrase, since shared words would blur an inner group's edges.
-- Does the comma in "1,000" call for semicolons? Today it does, as SPEC.md makes no exception. So does a comma in a list of just two.
-- Should a language be refused if its "and" and "or" are the same, or its comma and semicolon? Today it's accepted, though rule 6 may not hold for it. So is one whose conjunction is only its comma, which can give "a、、b".
-- Should items be reordered, or set apart in some other way, when a negation still seems to spread with nothing shared? Today "not red" and "blue" give "not red or blue".
-- Should another script's comma count as a comma? Today it doesn't.
-- Which other numbers should stay whole? Today you get "2 and 3 million", "twenty- and thirty-first" and "555 and 556 1234", unless they're protected names.
-- Should phrases with markup be understood? Today they're plain text, so "*not*" isn't a negation, and can be shared.
-- Should nesting have a limit, with a failure of its own? Today 20,000 levels take over ten seconds, and a million overflow the stack.
-- Will callers pass many thousands of protected names? Today each is tried at every cut, where an index of them would be faster.
-
 ## Rules that must always hold
 1. Putting the shared words back on each item gives my phrases, exactly and in their order.
 2. Every span lies inside the text, and points at its item's words.

@@ -72,11 +72,20 @@ fn main() {
 }
 ```
 
-A language can also have its own comma, semicolon, spacing and brackets (src/language.stet). Its vocabulary lists the few words that affect sharing (src/vocabulary.stet). The package knows no other grammar, so it works best on phrases that are built alike, and doesn't make verbs or adjectives agree with a plural.
+A language can also have its own comma, semicolon, spacing and brackets (src/language.stet). Make sure that its marks differ from each other, and its "and" from its "or". A language in which they coincide is accepted, but its groupings may read the same. Its vocabulary lists the few words that affect sharing (src/vocabulary.stet). The package knows no other grammar, so it works best on phrases that are built alike, and doesn't make verbs or adjectives agree with a plural.
+
+## Limits
+- The package can't tell an amount from a label or a year. So "Ann paid 1500" and "Bob paid 1500" give "Ann and Bob paid 1500", while "Ann in room 5 and Bob in room 5" shares nothing.
+- A number is only recognized at the start of a phrase or after an ordinary space, and with nothing before it but signs. One that follows a direction mark or a no-break space can still be shared, and so can a word that the vocabulary doesn't list, such as "dozen".
+- Some numbers are cut, as in "2 and 3 million" and "twenty- and thirty-first". Make phone numbers protected names.
+- A noun is shared even if it has no plural. Words aren't shared across a nested group.
+- Every comma calls for semicolons, even in "1,000" or in a list of two. Only the ASCII comma and the language's own count.
+- Items are never reordered, so "not red" and "blue" give "not red or blue".
+- Phrases are plain text, with no markup, so "\*not\*" isn't a negation.
 
 ## What's proved, and what's tested
 Proved of `join`, for any items and options, at every depth of nesting:
-- It fails exactly when a phrase is blank or a nested group is empty, and the problem that it names is one that the item has.
+- It fails exactly when a phrase has only spaces and invisible characters, or a nested group is empty, and the problem that it names is one that the item has.
 - Putting the shared words back on each item gives the original phrases, in their original order. Where a noun was made plural, this uses the singular wording that the result keeps beside its span.
 - The text has each phrase's words unchanged, except that one whole word of a shared beginning, and one of a shared ending, may be replaced by the plural that you gave for it. That never happens to the words that an "or" group shares.
 - Items are in the text in the order that you gave them. Their spans aren't empty, and overlap neither each other nor any shared words.
@@ -91,6 +100,7 @@ Proved of `join`, for any items and options, at every depth of nesting:
 These are only tested:
 - Different groupings read differently. Every grouping of seven phrases is tried with six sets of patterns, and every grouping of four or five that have separators, openers or shared words of their own.
 - Which words are worth sharing, and which noun becomes plural. The proofs would also allow a list that shared nothing, an item that was left with nothing visible once words were shared, or a list that a reader would misread. tests/meaning.tests tries counts, amounts, numbers of several parts, negations, linking words, plurals and invisible characters.
+- That no linking word is shared or parted from its neighbors, that an "and" list shares no number but a final year, and that no path, address or file name is cut at a hyphen.
 - Which of a language's patterns a group gets, and so its opener, and when a comma comes before the conjunction.
 - That `all_of_items` and `one_of_items` keep the nested groups that they're given.
 - That `join` and `restore` return, and don't panic. The proofs are about calls that return, and each cut is checked at run time to fall between characters.
