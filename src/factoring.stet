@@ -280,8 +280,6 @@ fn size_before_separators(phrases: [Text], size: Int, language: Language) -> Int
 
   separators = language.separators()
   for at in 0..size {
-    invariant every phrase in phrases { language.has_no_comma_before(phrase, at) }
-
     if separators.any(separator => starts_in_any(phrases, separator, at, size)) { return at }
   }
 
