@@ -3,13 +3,15 @@
 ## Rules that must always hold
 1. Putting the shared words back on each item gives my phrases, exactly and in their order.
 2. Every span lies inside the text, and points at its item's words.
-3. Nothing is factored unless every item in the group shares it, and no item is left with nothing.
+3. Nothing is factored unless every item in the group, or in the run, shares it, and no item is left with nothing.
 4. A protected name is never split or altered.
-5. When an item contains a comma, its list uses semicolons.
-6. Two different groupings of the same phrases never read the same. A group of one reads as its item does, and doesn't count.
+5. When an item contains a comma, its list uses semicolons. A run is one item of the list around it.
+6. Two different groupings of the same phrases never read the same. A group of one reads as its item does, and doesn't count. The one exception is that a run may read like a group that I nested under the same conjunction.
 7. No linking word is shared, or parted from the words beside it.
 8. An "and" list never shares a word that it recognizes as a number, apart from a final year.
 9. No item of a list is invisible.
+10. Runs never blur the meaning. If two groupings of the same phrases read the same, they differ only in nesting "and" directly within "and", or "or" within "or".
+11. Every run is two or more neighboring phrases of one of my groups, which all share the same words. Its span covers no other phrase.
 
 ## Other rules
 - Phrases are never trimmed, reordered or merged. Shared words, names and nouns match byte for byte, and a name also matches inside a longer word.
@@ -30,3 +32,13 @@
 - If a conjunction starts with the language's comma, as ", nebo " does, the list's own comma or semicolon takes that comma's place.
 - An item with a semicolon goes in brackets. A nested list that's separated by semicolons uses the plain pattern, so in English it has no opener. An item's span leaves the brackets out, while a group's span includes its opener and shared words.
 - An empty list gives empty text, even if its pattern has an opener.
+
+## Other rules, for runs
+- Runs are only gathered if the option is on, and then at every depth and in every language.
+- A main word is any word or hyphenated part that isn't one of the language's articles, determiners or prepositions. Any kind of space ends one, and invisible characters neither make one nor hide one.
+- A group that shares a main word as a whole has no runs. In any other, a run starts at the first two neighbors from the left that would share a main word as a list of their own.
+- A run takes each next phrase so long as its first two and last two phrases, counting the new one, would share exactly the same beginning and ending. Those are the words that it shares. The search resumes at the first item that it didn't take.
+- A nested group is never part of a run, and nor is a phrase with a comma, a semicolon or a conjunction that's spelled as in its pattern. A group of one counts as its item.
+- In a group with runs, only the runs share words. Within a run, the rules above for a group hold, under the conjunction of the group that it's in.
+- A run that's first in its group, or that shares a beginning, uses the plain pattern. Any other uses the pattern of a nested group of its size.
+- A group chooses its pattern by the number of items that it was given. For a serial comma, a run counts as one item.
