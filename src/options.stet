@@ -9,4 +9,8 @@ pub data Options {
 
   // Names that are never split or made plural, wherever they appear with exactly this spelling.
   protected_names: List<Text> = [],
+
+  // Whether neighbors share words when their whole group can't, as in "red and white wine, and
+  // tea".
+  gathers_runs: Bool = false,
 }

@@ -59,4 +59,11 @@ internal fn Vocabulary.starts_noun_phrase(self, word: Str) -> Bool {
   @is_article(word) or is_listed(word, @determiners) or @is_preposition(word) or @is_count(word)
 }
 
+// Whether a word or a hyphenated part says enough for neighbors that share it to make a run.
+internal fn Vocabulary.is_main_word(self, word: Str) -> Bool {
+  visible = words.trim_invisible(word)
+  if visible.is_empty() { return false }
+  not (@is_article(visible) or is_listed(visible, @determiners) or @is_preposition(visible))
+}
+
 fn is_listed(word: Str, list: [Text]) -> Bool { list.has(unicode.lower(word)) }
