@@ -25,6 +25,9 @@ pub type Fragment {
 
   // One for each group, in the order that they open, so a group comes before those inside it.
   pub readonly groups: List<Span> = [],
+
+  // One for each run, in the text's order.
+  pub readonly runs: List<Span> = [],
 }
   claim are_in_order(@phrases, @text.size)
   claim every group in @groups { group.end <= @text.size }
@@ -77,6 +80,7 @@ pub fn append(edit fragment: Fragment, other: Fragment) {
   add_text(edit fragment, other.text)
   fragment.phrases.append(other.phrases.map(phrase => phrase.shifted(offset)))
   fragment.groups.append(other.groups.map(group => group.shifted(offset)))
+  fragment.runs.append(other.runs.map(run => run.shifted(offset)))
 }
 
 // Puts an opener before a list, and records the two as one group.
@@ -86,6 +90,13 @@ pub fn of_group(opener: Str, list: Fragment) -> Fragment {
   var group = Fragment { text: opener }
   append(edit group, list)
   group.groups.insert(0, Span { start: 0, end: group.text.size })
+  group
+}
+
+// Records a group's own span as a run's, since the caller gave no such group.
+pub fn as_run(take group: Fragment) -> Fragment {
+  span = group.groups.remove(0)
+  group.runs = [span]
   group
 }
 

@@ -1,6 +1,6 @@
 // Writes a tree of items, from the inside out, since a group's punctuation depends on its members'.
 
-import ./factoring
+import ./factoring { Cuts }
 import ./fragment { Fragment, Reading, SharedWords, unshared }
 import ./grammar { Frame, is_outline_of }
 import ./item { Conjunction, Item, is_sole, phrases_of, sole_phrase }
@@ -9,6 +9,7 @@ import ./names { touches_name }
 import ./options { Options }
 import ./plurals
 import ./punctuation { Member, fragments_of, readings_of }
+import ./runs { Run }
 
 // A group's members, and the words that go once around them all.
 type Body {
@@ -28,16 +29,8 @@ pub fn write(item: Item, is_nested: Bool, options: Options) -> Member {
     :group(_, []) => Member { fragment: fragment.of_group("", fragment.empty()) }
     :group(_, [only]) => group_of_one(write(only, is_nested, options))
     :group(conjunction, items) => {
-      // Words aren't shared across a nested group, whose edges they would blur, as in "the either
-      // red or blue, and green team".
-      phrases = items.filter_map(sole_phrase)
-      body = if phrases.size == items.size {
-        factor(items, phrases, conjunction, options)
-      } else {
-        Body { members: write_each(items, options) }
-      }
-
-      write_group(body, conjunction, is_nested, options.language)
+      body = write_body(items, conjunction, options)
+      write_group(body, items.size, conjunction, is_nested, options.language)
     }
   }
 }
@@ -51,21 +44,76 @@ fn group_of_one(only: Member) -> Member {
   }
 }
 
-fn write_each(items: [Item], options: Options) -> List<Member> {
+fn write_body(items: [Item], conjunction: Conjunction, options: Options) -> Body {
+  // Words aren't shared across a nested group, whose edges they would blur, as in "the either red
+  // or blue, and green team".
+  phrases = items.filter_map(sole_phrase)
+  if phrases.size < items.size {
+    return Body { members: write_each(items, conjunction, options) }
+  }
+
+  cuts = factoring.find_cuts(phrases, conjunction, options)
+  vocabulary = options.language.vocabulary
+  if options.gathers_runs and not runs.shares_main_word(phrases[0], cuts, vocabulary) {
+    members = write_each(items, conjunction, options)
+
+    // Each run leaves fewer members, but one that took every item would just be the group itself.
+    if 1 < members.size < items.size { return Body { members } }
+  }
+
+  factor(items, phrases, cuts, conjunction, options)
+}
+
+// Returns a member for each run, and for each item that isn't in one.
+fn write_each(items: [Item], conjunction: Conjunction, options: Options) -> List<Member> {
   claim all_match(readings_of(result), items.flat_map(phrases_of), options)
   claim are_written(result, items, options.language)
 
-  var members = List<Member>()
-  for index, item in items {
-    invariant all_match(readings_of(members), items[..index].flat_map(phrases_of), options)
+  var members = List<Member>(), done = 0
+  while done < items.size {
+    invariant all_match(readings_of(members), items[..done].flat_map(phrases_of), options)
 
-    members.push(write(item, is_nested: true, options: options))
+    if runs.find_at_start(items[done..], conjunction, options) is some(run) {
+      end = done + run.phrases.size
+      members.push(write_run(items[done..end], run, conjunction, options, is_first: done == 0))
+      done = end
+    } else {
+      members.push(write(items[done], is_nested: true, options: options))
+      done += 1
+    }
   }
 
   members
 }
 
-fn factor(items: [Item], phrases: [Text], conjunction: Conjunction, options: Options) -> Body {
+fn write_run(
+  items: [Item],
+  run: Run,
+  conjunction: Conjunction,
+  options: Options,
+  is_first: Bool,
+) -> Member {
+  body = factor(items, run.phrases, run.cuts, conjunction, options)
+
+  // Where a reader can already see the run start, it has no need of an opener such as "both".
+  is_start_clear = is_first or not body.beginning.is_empty()
+  group = write_group(
+    body,
+    items.size,
+    conjunction,
+    is_nested: not is_start_clear,
+    language: options.language,
+  )
+  Member { ..group, fragment: fragment.as_run(group.fragment) }
+}
+
+fn factor(
+  items: [Item],
+  phrases: [Text],
+  cuts: Cuts,
+  conjunction: Conjunction,
+  options: Options,
+) -> Body {
   require items.size == phrases.size > 0
   proved require every index, item in items {
     is_sole(item) and phrases_of(item) == [phrases[index]]
@@ -74,8 +122,6 @@ fn factor(items: [Item], phrases: [Text], conjunction: Conjunction, options: Opt
   claim all_match(result.readings(), phrases, options)
   claim are_written(result.members, items, options.language)
   claim result.can_be_written(conjunction)
-
-  cuts = factoring.find_cuts(phrases, conjunction, options)
 
   // "The red or blue team" is still one team.
   (first_plural, last_plural) = match conjunction {
@@ -112,6 +158,7 @@ fn write_own_part(item: Item, own_part: Str) -> Member {
 
 fn write_group(
   body: Body,
+  item_count: Size,
   conjunction: Conjunction,
   is_nested: Bool,
   language: Language,
@@ -126,7 +173,7 @@ fn write_group(
     :one_of => language.or_patterns
   }
 
-  style = punctuation.choose(body.members, patterns, is_nested, language)
+  style = punctuation.choose(body.members, item_count, patterns, is_nested, language)
   list = punctuation.join(body.members, style, language)
   spec frame = Frame {
     pattern: style.pattern,

@@ -10,7 +10,6 @@ pub data Options {
   // Names that are never split or made plural, wherever they appear with exactly this spelling.
   protected_names: List<Text> = [],
 
-  // Whether neighbors share words when their whole group can't, as in "red and white wine, and
-  // tea".
+  // Whether neighbors share words that their group can't, as in "red and white wine, and tea".
   gathers_runs: Bool = false,
 }

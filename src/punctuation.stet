@@ -9,7 +9,7 @@ pub type Strength =
   | commas      // tea, gin and tonic, and soda
   | semicolons  // tea; milk, warmed; and soda
 
-// An item that has been written, and whether it begins with an opener such as "either".
+// An item or a run that has been written, and whether it begins with an opener such as "either".
 pub data Member {
   fragment: Fragment,
   has_opener: Bool = false,
@@ -19,7 +19,14 @@ pub data Member {
 // How one group is joined.
 pub data Style { strength: Strength, pattern: Pattern }
 
-pub fn choose(members: [Member], patterns: Patterns, is_nested: Bool, language: Language) -> Style {
+// A run is one member, but the pattern goes by how many items the group was given.
+pub fn choose(
+  members: [Member],
+  item_count: Size,
+  patterns: Patterns,
+  is_nested: Bool,
+  language: Language,
+) -> Style {
   claim (result.strength == :semicolons) == grammar.has_any_comma(fragments_of(members), language)
 
   strength = strength_for(members, language)
@@ -28,7 +35,7 @@ pub fn choose(members: [Member], patterns: Patterns, is_nested: Bool, language: 
   needs_opener = is_nested and strength != :semicolons
   Style {
     strength,
-    pattern: if needs_opener { patterns.nested(members.size) } else { patterns.plain },
+    pattern: if needs_opener { patterns.nested(item_count) } else { patterns.plain },
   }
 }
 

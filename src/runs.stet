@@ -38,7 +38,7 @@ fn simple_phrase(item: Item, language: Language) -> Text? {
   if language.is_compound(phrase) { none } else { phrase }
 }
 
-fn shares_main_word(phrase: Str, cuts: Cuts, vocabulary: Vocabulary) -> Bool {
+pub fn shares_main_word(phrase: Str, cuts: Cuts, vocabulary: Vocabulary) -> Bool {
   has_main_word(cuts.beginning_of(phrase), vocabulary)
     or has_main_word(cuts.ending_of(phrase), vocabulary)
 }
