@@ -94,7 +94,7 @@ fn beginning_size(phrases: [Text], stop: Stop, options: Options) -> Size {
   common = common_prefix_size(phrases)
   if is_whole_phrase(phrases.map(phrase => phrase.get(common))) { return 0 }
 
-  var limit = min(common, shareable_prefix_size(phrases[0], options.language))
+  var limit = shareable_prefix_size(phrases[0], common, options.language)
   if stop == :preposition {
     limit = size_before_separators(phrases, limit, options.language)
   }
@@ -119,7 +119,7 @@ fn ending_size(phrases: [Text], beginning: Size, options: Options) -> Size {
   neighbors = phrases.map(phrase => phrase.bytes[beginning..phrase.size - common].last())
   if is_whole_phrase(neighbors) { return 0 }
 
-  limit = min(common, shareable_suffix_size(phrases[0], options.language))
+  limit = shareable_suffix_size(phrases[0], common, options.language)
   var is_in_code = false
   for size in reverse 1..=limit {
     // A word is only searched once, however many hyphens it has.
@@ -259,15 +259,15 @@ fn has_amount(ending: Str, vocabulary: Vocabulary) -> Bool {
 
 // A count stays with its item, since "2 new and 2 old files" aren't "2 new and old files". So does
 // a negation, since "not red or not blue" isn't "not red or blue".
-fn shareable_prefix_size(phrase: Str, language: Language) -> Int {
+fn shareable_prefix_size(phrase: Str, common: Size, language: Language) -> Int {
   var size = 0
   for word in phrase.split(' ') {
-    if not is_shareable(word, language) { break }
+    if size >= common or not is_shareable(word, language) { break }
     if language.vocabulary.is_count(word) or language.vocabulary.is_negation(word) { break }
     size += word.size + 1
   }
 
-  size
+  min(size, common)
 }
 
 // Shortens a common beginning until no separator starts in it. A separator may have spaces, as
@@ -295,14 +295,14 @@ fn starts_in_any(phrases: [Text], separator: Str, at: Size, common: Size) -> Boo
     and phrases.any(phrase => phrase.bytes[at..].starts_with(separator))
 }
 
-fn shareable_suffix_size(phrase: Str, language: Language) -> Int {
+fn shareable_suffix_size(phrase: Str, common: Size, language: Language) -> Int {
   var size = 0
   for word in reverse phrase.split(' ').list() {
-    if not is_shareable(word, language) { break }
+    if size >= common or not is_shareable(word, language) { break }
     size += word.size + 1
   }
 
-  size
+  min(size, common)
 }
 
 // Since no bracket or quotation mark is shared, no cut falls between a pair of them. And since no

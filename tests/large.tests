@@ -7,6 +7,15 @@ test "a list of 100,000 phrases is factored" {
   expect list.restore() == phrases
 }
 
+// Work that grew with the square of the runs' length or number would run out of time here.
+test "100,000 phrases are gathered into runs, however long those are" {
+  run_size = each(2, 50_000)
+  phrases = List.filled_by(100_000, number => "x{number} team{number / run_size}")
+  list = join(all_of(phrases), Options { gathers_runs: true })
+  expect list.runs.size == 100_000 / run_size
+  expect list.restore() == phrases
+}
+
 test "phrases of 100,000 words are factored" {
   filler = "word ".repeat(50_000)
   list = join(all_of(["{filler}x {filler}z", "{filler}y {filler}z"]))
