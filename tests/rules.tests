@@ -95,12 +95,17 @@ fn random_item(edit rng: Rng, depth: Int, edit phrases: List<Text>) -> Item {
 fn is_invisible(text: Str) -> Bool { text.replace("\u{200e}", "").is_blank() }
 
 // Returns none if any of the item's phrases is invisible, having checked that it's refused.
-fn join_visible(item: Item, phrases: [Text], language: Language) -> Fragment? {
+fn join_visible(
+  item: Item,
+  phrases: [Text],
+  language: Language,
+  gathers_runs: Bool = false,
+) -> Fragment? {
   if not phrases.any(text => is_invisible(text)) {
-    return join(item, Options { ..options, language })
+    return join(item, Options { ..options, language, gathers_runs })
   }
 
-  expect join(item, Options { ..options, language }) fails :blank_phrase
+  expect join(item, Options { ..options, language, gathers_runs }) fails :blank_phrase
   none
 }
 
@@ -112,11 +117,12 @@ fn as_read(list: Fragment, shared: Shared?) -> Text {
 
 test "phrases can be read back in order, and names stay whole" (seed: u32) {
   language = each(english, czech, japanese, wordy)
+  gathers_runs = each(false, true)
   var rng = random.new(seed)
   for _ in 0..50 {
     var phrases = List<Text>()
     item = random_item(edit rng, 3, edit phrases)
-    list = join_visible(item, phrases, language) else continue
+    list = join_visible(item, phrases, language, gathers_runs) else continue
     expect list.restore() == phrases
     for index, placement in list.phrases {
       own_part = list.text_at(placement.span)

@@ -142,3 +142,23 @@ test "a run is written in the language's own patterns" {
   expect with_and(["the red team", "the blue team", "Ann"], Options { ..options, language: wordy })
     == "the red as well as blue teams ، as well as Ann"
 }
+
+// Each four that are judged share "go" and no ending. All seven together would also share "z 5",
+// and since that has a number, they would share nothing.
+const alike_by_fours: List<Text> = [
+  "go up to x y of z 5",
+  "go far x y of z 5",
+  "go x y of z 5",
+  "go Big x y of z 5",
+  "go x y of z 5",
+  "go back x y of z 5",
+  "go box y of z 5",
+]
+
+test "a run shares the words that it was judged to, but is never the whole of its group" {
+  with_name = Options { ..options, protected_names: ["Big x y of"] }
+  expect with_and(alike_by_fours + ["Ann"], with_name).count("go ") == 1
+
+  list = join(all_of(alike_by_fours), with_name)
+  expect list.text.count("go ") == 7 and list.runs.is_empty()
+}
