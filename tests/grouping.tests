@@ -2,6 +2,7 @@
 
 import conjoin { Item, Language, Options, all_of_items, english, join, one_of_items, phrase }
 import ./languages { czech, german, japanese, wordy }
+import ./run_model { with_runs_nested }
 
 // Returns every tree over these phrases in which each group has two items or more.
 fn groupings(phrases: [Text]) -> List<Item> {
@@ -89,4 +90,54 @@ test "no grouping puts two marks in a row" {
     text = join(tree, options).text
     expect marks.all(first => marks.all(second => not text.contains(first + second)))
   }
+}
+
+// Undoes any nesting of "and" directly within "and", or of "or" within "or".
+fn flattened(item: Item) -> Item {
+  :group(conjunction, items) = item else return item
+  var flat = List<Item>()
+  for inner in items.map(flattened) {
+    if inner is :group(kind, nested) and kind == conjunction {
+      flat.extend(nested)
+    } else {
+      flat.push(inner)
+    }
+  }
+
+  :group(conjunction, flat)
+}
+
+fn expect_only_runs_read_alike(trees: [Item], language: Language) {
+  options = Options { language, gathers_runs: true }
+  var seen = Map<Text, Item>()
+  for tree in trees {
+    earlier = seen.get_or_insert(join(tree, options).text, tree)
+    if earlier == tree { continue }
+    expect flattened(earlier) == flattened(tree)
+    expect with_runs_nested(earlier, options) == with_runs_nested(tree, options)
+  }
+}
+
+test "a run only reads like a group that's nested under the same conjunction" {
+  phrases = each(
+    "b tea/c tea/d tea/e tea/f tea/g tea",
+    "go b/go c/go d/go e/go f/go g",
+    "b tea/c tea/go d/go e/f jam/g jam",
+    "b/c tea/d tea/e/f jam/g jam",
+    "b/c/d tea/e tea/f tea/g",
+    "b/go c/go d/e tea/f tea/g",
+  )
+  expect_only_runs_read_alike(
+    groupings(phrases.split('/').map(text => Text(text))),
+    each(english, Language { ..english, has_serial_comma: true }, czech, german, japanese, wordy),
+  )
+}
+
+test "that holds when phrases repeat, or imitate a run or its opener" {
+  var phrases = List<Text>()
+  for _ in 0..4 {
+    phrases.push(each("b", "b tea", "go b", "b and b tea", "both b tea", "either b tea"))
+  }
+
+  expect_only_runs_read_alike(groupings(phrases), english)
 }
