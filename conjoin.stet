@@ -80,13 +80,17 @@ pub fn join(item: Item, options: Options = Options {}) -> Fragment fails Problem
   // If any item has a comma, there's a semicolon between every two.
   claim if succeeds { grammar.is_written(result, item, options.language) }
 
+  claim if succeeds and not options.gathers_runs { result.runs.is_empty() }
+
   // So in a plain list, no comma of an item's can be taken for the end of that item.
   claim if succeeds and tree.is_plain_list(item) {
     plain_list.sets_off_commas(result, tree.phrases_of(item), options.language)
   }
 
-  // Nor does any item go without the words that another shares.
-  claim if succeeds and tree.is_plain_list(item) { plain_list.all_share_alike(result.phrases) }
+  // Nor does any item go without the words that another shares, unless those are a run's.
+  claim if succeeds and tree.is_plain_list(item) and result.runs.is_empty() {
+    plain_list.all_share_alike(result.phrases)
+  }
 
   // Items are in the text in the order that they were given, between their shared words.
   claim if succeeds { fragment.are_in_order(result.phrases, result.text.size) }

@@ -23,20 +23,7 @@ pub fn Cuts.ending_of(self, phrase: Str) -> Str { phrase[phrase.size - @ending..
 
 pub fn find_cuts(phrases: [Text], conjunction: Conjunction, options: Options) -> Cuts {
   require not phrases.is_empty()
-  claim every phrase in phrases {
-    can_lose_beginning(phrase, result.beginning, phrases[0], options.protected_names)
-  }
-
-  claim every phrase in phrases {
-    can_lose_ending(phrase, result.ending, phrases[0], options.protected_names)
-  }
-
-  claim every phrase in phrases { leaves_something(phrase, result.beginning + result.ending) }
-  claim every phrase in phrases {
-    if options.language.contains_comma(phrase) {
-      options.language.contains_comma(phrase.bytes[result.beginning..phrase.size - result.ending])
-    }
-  }
+  claim every phrase in phrases { can_be_cut(phrase, result, phrases[0], options) }
 
   vocabulary = options.language.vocabulary
 
@@ -311,6 +298,15 @@ fn is_shareable(word: Str, language: Language) -> Bool {
   not words.has_bracket_or_quote(word)
     and not language.is_conjunction(word)
     and not unicode.words(word).any(part => language.is_linking_word(part))
+}
+
+// Whether a phrase can lose both ends, and keep some words and any comma that it has.
+pub spec fn can_be_cut(phrase: [u8], cuts: Cuts, first: [u8], options: Options) -> Bool {
+  can_lose_beginning(phrase, cuts.beginning, first, options.protected_names)
+    and can_lose_ending(phrase, cuts.ending, first, options.protected_names)
+    and leaves_something(phrase, cuts.beginning + cuts.ending)
+    and (not options.language.contains_comma(phrase)
+      or options.language.contains_comma(phrase[cuts.beginning..phrase.size - cuts.ending]))
 }
 
 // A phrase can lose bytes if the group's first phrase has the same ones, and no name is cut.

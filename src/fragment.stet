@@ -210,6 +210,10 @@ spec fn Placement.precedes(self, later: Placement) -> Bool {
     and (@shares_words_with(later) or @outer_end() <= later.outer_start())
 }
 
+internal spec fn Placement.shares_something(self) -> Bool {
+  @beginning is not none or @ending is not none
+}
+
 internal spec fn Placement.shares_words_with(self, other: Placement) -> Bool {
   @beginning == other.beginning and @ending == other.ending
 }

@@ -13,26 +13,36 @@ pub spec fn is_written(list: Fragment, item: Item, language: Language) -> Bool {
   }
 }
 
-// An item as it's written by itself, and the same for each item inside it.
-pub spec data Outline { fragment: Fragment, parts: List<Outline> }
+// An item or a run as it's written by itself, and the same for each one inside it.
+pub spec data Outline { fragment: Fragment, parts: List<Outline>, is_run: Bool }
+
+// The outlines of the items that a group was given, whether or not they're in runs.
+pub spec fn items_of(parts: [Outline]) -> [Outline] {
+  parts.flat_map(part => if part.is_run { part.parts } else { [part] })
+}
+
+pub spec fn fragments_of(parts: [Outline]) -> [Fragment] { parts.map(part => part.fragment) }
 
 pub spec fn is_outline_of(outline: Outline, item: Item, language: Language) -> Bool {
   match item {
     :phrase(phrase) =>
       is_lone_phrase(outline.fragment) and keeps_comma(outline.fragment.text, phrase, language)
-    :group(conjunction, items) => outline.parts.size == items.size
-      and every index, inner in items { is_outline_of(outline.parts[index], inner, language) }
-      and is_group(
-        outline.fragment,
-        outline.parts.map(part => part.fragment),
-        conjunction,
-        language,
-      )
+    :group(conjunction, items) => items_of(outline.parts).size == items.size
+      and every index, inner in items {
+        is_outline_of(items_of(outline.parts)[index], inner, language)
+      }
+      and every part in outline.parts {
+        if part.is_run {
+          is_run(part.fragment, fragments_of(part.parts), conjunction, language)
+        }
+      }
+      and is_group(outline.fragment, fragments_of(outline.parts), conjunction, language)
   }
 }
 
 pub spec fn is_lone_phrase(list: Fragment) -> Bool {
   list.groups.size == 0
+    and list.runs.size == 0
     and list.phrases is [only]
     and covers(only.span, 0, list.text.size)
     and only.beginning is none
@@ -54,15 +64,42 @@ pub spec fn is_group(
   opaque
   if list.groups.size == 0 or not covers(list.groups[0], 0, list.text.size) { return false }
   match items {
-    [] => list.text.size == 0 and list.phrases.size == 0 and list.groups.size == 1
-    [only] =>
-      list.text == only.text and list.phrases == only.phrases and list.groups[1..] == only.groups
+    [] => list.text.size == 0
+      and list.phrases.size == 0
+      and list.groups.size == 1
+      and list.runs.size == 0
+    [only] => list.text == only.text
+      and list.phrases == only.phrases
+      and list.groups[1..] == only.groups
+      and list.runs == only.runs
     else => any frame: Frame {
       is_pattern_for(frame.pattern, conjunction, language)
         and is_series(frame.series, items, frame.pattern, language)
         and is_framed(list, frame, items, conjunction)
     }
   }
+}
+
+// A run is a group of phrases that share words and have no comma. Its span is listed with the
+// runs'.
+pub spec fn is_run(
+  list: Fragment,
+  items: [Fragment],
+  conjunction: Conjunction,
+  language: Language,
+) -> Bool {
+  opaque
+  items.size >= 2
+    and every item in items { item.phrases.size == 1 }
+    and not has_any_comma(items, language)
+    and every phrase in list.phrases { phrase.shares_something() }
+    and any group: Fragment {
+      is_group(group, items, conjunction, language)
+        and list.text == group.text
+        and list.phrases == group.phrases
+        and list.runs.size == 1
+        and list.runs + list.groups == group.groups
+    }
 }
 
 // The pieces of "either the red or blue team" are its pattern's opener, "the ", the series "red or
@@ -89,6 +126,8 @@ pub spec fn is_framed(
   list.text == opener + frame.beginning + series.text + frame.ending
     and list.groups.size == 1 + series.groups.size
     and every index, group in series.groups { is_moved(list.groups[1 + index], group, start) }
+    and list.runs.size == series.runs.size
+    and every index, run in series.runs { is_moved(list.runs[index], run, start) }
     and list.phrases.size == series.phrases.size
     and every index, phrase in list.phrases {
       if is_factored {
@@ -173,6 +212,7 @@ pub spec fn are_in_slots(
     and (slots.last()?.end else 0) == series.text.size
     and series.phrases.size == phrase_count(items)
     and series.groups.size == group_count(items)
+    and series.runs.size == run_count(items)
     and every index, item in items {
       slot = slots[index]
       is_bracketed = language.contains_semicolon(item.text)
@@ -186,6 +226,7 @@ pub spec fn are_in_slots(
           slot.start + open.size,
           phrase_count(earlier),
           group_count(earlier),
+          run_count(earlier),
         )
     }
 }
@@ -196,6 +237,7 @@ spec fn has_spans_of(
   offset: Int,
   first_phrase: Int,
   first_group: Int,
+  first_run: Int,
 ) -> Bool {
   every index, phrase in item.phrases {
     series.phrases.get(first_phrase + index) is some(moved)
@@ -204,11 +246,16 @@ spec fn has_spans_of(
     and every index, group in item.groups {
       series.groups.get(first_group + index) is some(moved) and is_moved(moved, group, offset)
     }
+    and every index, run in item.runs {
+      series.runs.get(first_run + index) is some(moved) and is_moved(moved, run, offset)
+    }
 }
 
 pub spec fn phrase_count(items: [Fragment]) -> Int { items.sum(item => item.phrases.size) }
 
 spec fn group_count(items: [Fragment]) -> Int { items.sum(item => item.groups.size) }
+
+pub spec fn run_count(items: [Fragment]) -> Int { items.sum(item => item.runs.size) }
 
 spec fn is_placement_moved(moved: Placement, phrase: Placement, offset: Int) -> Bool {
   is_moved(moved.span, phrase.span, offset)
@@ -228,3 +275,19 @@ spec fn is_moved(moved: Span, span: Span, offset: Int) -> Bool {
 }
 
 spec fn covers(span: Span, start: Int, end: Int) -> Bool { span.start == start and span.end == end }
+
+pub proof fn group_makes_run(
+  list: Fragment,
+  group: Fragment,
+  items: [Fragment],
+  conjunction: Conjunction,
+  language: Language,
+) {
+  require items.size >= 2 and every item in items { item.phrases.size == 1 }
+  require not has_any_comma(items, language)
+  require every phrase in group.phrases { phrase.shares_something() }
+  require is_group(group, items, conjunction, language)
+  require list.text == group.text and list.phrases == group.phrases
+  require list.runs.size == 1 and list.runs + list.groups == group.groups
+  claim is_run(list, items, conjunction, language)
+}

@@ -2,7 +2,7 @@
 
 import ./factoring { Cuts }
 import ./fragment { Fragment, Reading, SharedWords, unshared }
-import ./grammar { Frame, is_outline_of }
+import ./grammar { Frame, Outline, is_outline_of }
 import ./item { Conjunction, Item, is_sole, phrases_of, sole_phrase }
 import ./language { Language }
 import ./names { touches_name }
@@ -22,7 +22,8 @@ fn Body.is_factored(self) -> Bool { not @beginning.is_empty() or not @ending.is_
 
 pub fn write(item: Item, is_nested: Bool, options: Options) -> Member {
   claim is_faithful(result.fragment, phrases_of(item), options)
-  claim is_outline_of(result.outline(), item, options.language)
+  claim is_outline_of(result.outline(), item, options.language) and not result.is_run
+  claim options.gathers_runs or result.fragment.runs.size == 0
 
   match item {
     :phrase(text) => Member { fragment: fragment.of_phrase(text) }
@@ -45,6 +46,11 @@ fn group_of_one(only: Member) -> Member {
 }
 
 fn write_body(items: [Item], conjunction: Conjunction, options: Options) -> Body {
+  proved require items.size > 1
+  claim all_match(result.readings(), items.flat_map(phrases_of), options)
+  claim are_written(result.members, items, conjunction, options)
+  claim result.members.size > 1 and result.can_be_written(conjunction)
+
   // Words aren't shared across a nested group, whose edges they would blur, as in "the either red
   // or blue, and green team".
   phrases = items.filter_map(sole_phrase)
@@ -67,11 +73,17 @@ fn write_body(items: [Item], conjunction: Conjunction, options: Options) -> Body
 // Returns a member for each run, and for each item that isn't in one.
 fn write_each(items: [Item], conjunction: Conjunction, options: Options) -> List<Member> {
   claim all_match(readings_of(result), items.flat_map(phrases_of), options)
-  claim are_written(result, items, options.language)
+  claim are_written(result, items, conjunction, options)
+  claim result.size > 1 or items.size <= 1 or every item in items { is_sole(item) }
 
   var members = List<Member>(), done = 0
   while done < items.size {
+    invariant 0 <= done <= items.size
     invariant all_match(readings_of(members), items[..done].flat_map(phrases_of), options)
+    invariant are_written(members, items[..done], conjunction, options)
+    invariant members.size > 1
+      or done == members.size
+      or (members.size == 1 and every item in items[..done] { is_sole(item) })
 
     if runs.find_at_start(items[done..], conjunction, options) is some(run) {
       end = done + run.phrases.size
@@ -93,6 +105,16 @@ fn write_run(
   options: Options,
   is_first: Bool,
 ) -> Member {
+  proved require run.is_made_of(items, options)
+  claim is_faithful(result.fragment, items.flat_map(phrases_of), options)
+  claim result.is_run and are_outlines_of(result.parts, items, options.language)
+  claim grammar.is_run(
+    result.fragment,
+    grammar.fragments_of(result.parts),
+    conjunction,
+    options.language,
+  )
+
   body = factor(items, run.phrases, run.cuts, conjunction, options)
 
   // Where a reader can already see the run start, it has no need of an opener such as "both".
@@ -104,7 +126,21 @@ fn write_run(
     is_nested: not is_start_clear,
     language: options.language,
   )
-  Member { ..group, fragment: fragment.as_run(group.fragment) }
+  spec parts = grammar.fragments_of(group.parts)
+  prove parts == fragments_of(body.members)
+  prove body.is_factored()
+  prove every index, part in parts { not options.language.contains_comma(part.text) } by {
+    prove not options.language.contains_comma(run.phrases[index])
+  }
+
+  prove every index, phrase in group.fragment.phrases { phrase.shares_something() } by {
+    prove group.fragment.readings()[index] == body.readings()[index]
+  }
+
+  spec as_group = group.fragment
+  list = fragment.as_run(group.fragment)
+  proof grammar.group_makes_run(list, as_group, parts, conjunction, options.language)
+  Member { ..group, fragment: list, is_run: proof_only(true) }
 }
 
 fn factor(
@@ -119,9 +155,15 @@ fn factor(
     is_sole(item) and phrases_of(item) == [phrases[index]]
   }
 
+  proved require every phrase in phrases { factoring.can_be_cut(phrase, cuts, phrases[0], options) }
   claim all_match(result.readings(), phrases, options)
-  claim are_written(result.members, items, options.language)
+  claim are_outlines_of(outlines_of(result.members), items, options.language)
+  claim every index, member in result.members {
+    member.is_lone() and member.fragment.text == cuts.own_part_of(phrases[index])
+  }
+
   claim result.can_be_written(conjunction)
+  claim result.is_factored() or cuts.beginning + cuts.ending == 0
 
   // "The red or blue team" is still one team.
   (first_plural, last_plural) = match conjunction {
@@ -146,6 +188,7 @@ fn factor(
 fn write_own_part(item: Item, own_part: Str) -> Member {
   proved require is_sole(item)
   claim result.fragment.readings() == [unshared(own_part)]
+  claim result.is_lone() and result.fragment.text == own_part
   claim every language: Language {
     if phrases_of(item) is [phrase] and grammar.keeps_comma(own_part, phrase, language) {
       is_outline_of(result.outline(), item, language)
@@ -165,7 +208,8 @@ fn write_group(
 ) -> Member {
   proved require body.members.size > 1 and body.can_be_written(conjunction)
   claim result.fragment.readings() == body.readings()
-  claim result.parts == body.members.map(member => member.outline())
+  claim result.parts == outlines_of(body.members) and not result.is_run
+  claim result.fragment.runs.size == grammar.run_count(fragments_of(body.members))
   claim grammar.is_group(result.fragment, fragments_of(body.members), conjunction, language)
 
   patterns = match conjunction {
@@ -195,7 +239,7 @@ fn write_group(
   Member {
     fragment: group,
     has_opener: not opener.is_blank(),
-    parts: proof_only(body.members.map(member => member.outline())),
+    parts: proof_only(outlines_of(body.members)),
   }
 }
 
@@ -230,13 +274,36 @@ spec fn Body.readings(self) -> [Reading] {
   })
 }
 
-spec fn are_written(members: [Member], items: [Item], language: Language) -> Bool {
-  members.size == items.size
-    and every index, item in items { is_outline_of(members[index].outline(), item, language) }
+spec fn are_written(
+  members: [Member],
+  items: [Item],
+  conjunction: Conjunction,
+  options: Options,
+) -> Bool {
+  are_outlines_of(grammar.items_of(outlines_of(members)), items, options.language)
+    and every member in members { options.gathers_runs or member.fragment.runs.size == 0 }
+    and every member in members {
+      if member.is_run {
+        grammar.is_run(
+          member.fragment,
+          grammar.fragments_of(member.parts),
+          conjunction,
+          options.language,
+        )
+      }
+    }
 }
+
+spec fn are_outlines_of(outlines: [Outline], items: [Item], language: Language) -> Bool {
+  outlines.size == items.size
+    and every index, item in items { is_outline_of(outlines[index], item, language) }
+}
+
+spec fn outlines_of(members: [Member]) -> [Outline] { members.map(member => member.outline()) }
 
 spec fn Body.can_be_written(self, conjunction: Conjunction) -> Bool {
   (not @is_factored() or readings_of(@members).size == @members.size)
+    and (not @is_factored() or grammar.run_count(fragments_of(@members)) == 0)
     and every words in [@beginning, @ending] {
       words.singular is none or (conjunction == :all_of and words.text.size > 0)
     }

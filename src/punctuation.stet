@@ -14,6 +14,7 @@ pub data Member {
   fragment: Fragment,
   has_opener: Bool = false,
   parts: ProofOnly<List<Outline>> = proof_only([]),
+  is_run: ProofOnly<Bool> = proof_only(false),
 }
 
 // How one group is joined.
@@ -44,6 +45,7 @@ pub fn join(members: [Member], style: Style, language: Language) -> Fragment {
   proved require (style.strength == :semicolons)
     == grammar.has_any_comma(fragments_of(members), language)
   claim result.readings() == readings_of(members)
+  claim result.runs.size == grammar.run_count(fragments_of(members))
   claim grammar.is_series(result, fragments_of(members), style.pattern, language)
 
   var list = fragment.empty()
@@ -101,4 +103,10 @@ pub spec fn readings_of(members: [Member]) -> [Reading] {
 
 pub spec fn fragments_of(members: [Member]) -> [Fragment] { members.map(member => member.fragment) }
 
-pub spec fn Member.outline(self) -> Outline { Outline { fragment: @fragment, parts: @parts } }
+pub spec fn Member.outline(self) -> Outline {
+  Outline { fragment: @fragment, parts: @parts, is_run: @is_run }
+}
+
+pub spec fn Member.is_lone(self) -> Bool {
+  @fragment.phrases.size == 1 and @fragment.runs.size == 0 and not @is_run
+}

@@ -1,8 +1,8 @@
 // Finds runs, which are neighboring phrases that share words when their whole group can't.
 
 import unicode
-import ./factoring { Cuts, find_cuts }
-import ./item { Conjunction, Item, sole_phrase }
+import ./factoring { Cuts, can_be_cut, find_cuts }
+import ./item { Conjunction, Item, is_sole, phrases_of, sole_phrase }
 import ./language { Language }
 import ./options { Options }
 import ./vocabulary { Vocabulary }
@@ -11,6 +11,12 @@ pub data Run { phrases: List<Text>, cuts: Cuts }
 
 // Returns the run that starts at the first of these items, if one does.
 pub fn find_at_start(items: [Item], conjunction: Conjunction, options: Options) -> Run? {
+  claim if result is some(run) {
+    options.gathers_runs
+      and run.phrases.size <= items.size
+      and run.is_made_of(items[..run.phrases.size], options)
+  }
+
   if not options.gathers_runs or items.size < 2 { return none }
   language = options.language
   var phrases: List<Text> = [
@@ -20,12 +26,21 @@ pub fn find_at_start(items: [Item], conjunction: Conjunction, options: Options) 
   cuts = find_cuts(phrases, conjunction, options)
   if not shares_main_word(phrases[0], cuts, language.vocabulary) { return none }
 
-  for item in items[2..] {
-    next = simple_phrase(item, language) else break
+  while phrases.size < items.size {
+    invariant 2 <= phrases.size <= items.size
+    invariant every index, phrase in phrases {
+      is_sole(items[index]) and phrases_of(items[index]) == [phrase]
+    }
+
+    invariant every phrase in phrases { can_be_cut(phrase, cuts, phrases[0], options) }
+    invariant every phrase in phrases { not language.contains_comma(phrase) }
+
+    next = simple_phrase(items[phrases.size], language) else break
 
     // Judging the whole run at each step would take time that grew with the square of its length.
     ends = phrases[..2] + phrases[2..].last_items(1) + [next]
     if find_cuts(ends, conjunction, options) != cuts { break }
+    prove ends[0] == phrases[0] and ends[ends.size - 1] == next
     phrases.push(next)
   }
 
@@ -39,10 +54,24 @@ fn simple_phrase(item: Item, language: Language) -> Text? {
 }
 
 pub fn shares_main_word(phrase: Str, cuts: Cuts, vocabulary: Vocabulary) -> Bool {
+  claim if result { cuts.beginning + cuts.ending > 0 }
+
   has_main_word(cuts.beginning_of(phrase), vocabulary)
     or has_main_word(cuts.ending_of(phrase), vocabulary)
 }
 
 fn has_main_word(text: Str, vocabulary: Vocabulary) -> Bool {
+  if text.is_empty() { return false }
   unicode.words(text).any(word => word.split('-').any(part => vocabulary.is_main_word(part)))
+}
+
+pub spec fn Run.is_made_of(self, items: [Item], options: Options) -> Bool {
+  @phrases.size == items.size >= 2
+    and @cuts.beginning + @cuts.ending > 0
+    and every index, phrase in @phrases {
+      is_sole(items[index])
+        and phrases_of(items[index]) == [phrase]
+        and can_be_cut(phrase, @cuts, @phrases[0], options)
+        and not options.language.contains_comma(phrase)
+    }
 }
