@@ -77,8 +77,13 @@ pub fn join(item: Item, options: Options = Options {}) -> Fragment fails Problem
   }
 
   // At every depth, a group's shared words stand beside its items, and all of them share those.
-  // If any item has a comma, there's a semicolon between every two.
+  // If any item has a comma, there's a semicolon between every two. A run counts as one item.
   claim if succeeds { grammar.is_written(result, item, options.language) }
+
+  // Each run is two or more neighbors that share the same words, and its span covers no others.
+  claim if succeeds {
+    fragment.are_runs(result.runs, result.phrases, result.text.size)
+  }
 
   claim if succeeds and not options.gathers_runs { result.runs.is_empty() }
 

@@ -31,6 +31,7 @@ pub type Fragment {
 }
   claim are_in_order(@phrases, @text.size)
   claim every group in @groups { group.end <= @text.size }
+  claim are_runs(@runs, @phrases, @text.size)
 
 // Returns the words at one of this fragment's spans.
 pub fn Fragment.text_at(self, span: Span) -> Str { @text[span.start..span.end] }
@@ -76,11 +77,13 @@ pub fn add_text(edit fragment: Fragment, text: Str) {
 pub fn append(edit fragment: Fragment, other: Fragment) {
   claim fragment.readings() == (old fragment).readings() + other.readings()
 
+  spec before = fragment
   offset = fragment.text.size
   add_text(edit fragment, other.text)
   fragment.phrases.append(other.phrases.map(phrase => phrase.shifted(offset)))
   fragment.groups.append(other.groups.map(group => group.shifted(offset)))
   fragment.runs.append(other.runs.map(run => run.shifted(offset)))
+  proof runs_are_appended(before, other, fragment.runs, fragment.phrases)
 }
 
 // Puts an opener before a list, and records the two as one group.
@@ -95,6 +98,9 @@ pub fn of_group(opener: Str, list: Fragment) -> Fragment {
 
 // Records a group's own span as a run's, since the caller gave no such group.
 pub fn as_run(take group: Fragment) -> Fragment {
+  proved require group.groups.size > 0 and group.phrases.size >= 2
+  proved require covers_just(group.groups[0], group.phrases, 0, group.phrases.size - 1)
+
   span = group.groups.remove(0)
   group.runs = [span]
   group
@@ -210,6 +216,37 @@ spec fn Placement.precedes(self, later: Placement) -> Bool {
     and (@shares_words_with(later) or @outer_end() <= later.outer_start())
 }
 
+// Whether each span is inside the text, after all the earlier ones, and covers a run of phrases.
+pub spec fn are_runs(runs: [Span], phrases: [Placement], text_size: Int) -> Bool {
+  opaque
+  every later, run in runs {
+    run.end <= text_size
+      and covers_run(run, phrases)
+      and every earlier in 0..later { runs[earlier].end <= run.start }
+  }
+}
+
+spec fn covers_run(run: Span, phrases: [Placement]) -> Bool {
+  any last in 1..phrases.size {
+    any first in 0..last { covers_just(run, phrases, first, last) }
+  }
+}
+
+// Whether the phrases from first to last all share the same words, and a span covers them and those
+// words, and nothing of any other phrase.
+pub spec fn covers_just(run: Span, phrases: [Placement], first: Int, last: Int) -> Bool {
+  0 <= first < phrases.size and every index, phrase in phrases {
+    if first <= index <= last {
+      phrase.shares_something()
+        and phrase.shares_words_with(phrases[first])
+        and run.start <= phrase.outer_start()
+        and phrase.outer_end() <= run.end
+    } else {
+      phrase.outer_end() <= run.start or run.end <= phrase.outer_start()
+    }
+  }
+}
+
 internal spec fn Placement.shares_something(self) -> Bool {
   @beginning is not none or @ending is not none
 }
@@ -229,4 +266,32 @@ internal spec fn Reading.shows(self, words: [u8]) -> Bool {
 pub proof fn reading_is_in_text(list: Fragment, index: Int, words: [u8]) {
   require 0 <= index < list.phrases.size and list.readings()[index].shows(words)
   claim list.text.bytes.contains(words)
+}
+
+proof fn runs_are_appended(left: Fragment, right: Fragment, runs: [Span], phrases: [Placement]) {
+  require phrases == left.phrases + right.phrases.map(phrase => phrase.shifted(left.text.size))
+  require runs == left.runs + right.runs.map(run => run.shifted(left.text.size))
+  claim are_runs(runs, phrases, left.text.size + right.text.size)
+
+  prove every run in left.runs { covers_run(run, phrases) } by {
+    prove every last in 1..left.phrases.size {
+      every first in 0..last {
+        if covers_just(run, left.phrases, first, last) { covers_run(run, phrases) }
+      }
+    } by {
+      prove covers_just(run, phrases, first, last)
+    }
+  }
+
+  count = left.phrases.size
+  prove every index in left.runs.size..runs.size { covers_run(runs[index], phrases) } by {
+    run = right.runs[index - left.runs.size]
+    prove every last in 1..right.phrases.size {
+      every first in 0..last {
+        if covers_just(run, right.phrases, first, last) { covers_run(runs[index], phrases) }
+      }
+    } by {
+      prove covers_just(runs[index], phrases, count + first, count + last)
+    }
+  }
 }
