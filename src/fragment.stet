@@ -273,16 +273,6 @@ proof fn runs_are_appended(left: Fragment, right: Fragment, runs: [Span], phrase
   require runs == left.runs + right.runs.map(run => run.shifted(left.text.size))
   claim are_runs(runs, phrases, left.text.size + right.text.size)
 
-  prove every run in left.runs { covers_run(run, phrases) } by {
-    prove every last in 1..left.phrases.size {
-      every first in 0..last {
-        if covers_just(run, left.phrases, first, last) { covers_run(run, phrases) }
-      }
-    } by {
-      prove covers_just(run, phrases, first, last)
-    }
-  }
-
   count = left.phrases.size
   prove every index in left.runs.size..runs.size { covers_run(runs[index], phrases) } by {
     run = right.runs[index - left.runs.size]

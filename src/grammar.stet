@@ -80,8 +80,7 @@ pub spec fn is_group(
   }
 }
 
-// A run is a group of phrases that share words and have no comma. Its span is listed with the
-// runs'.
+// A run is a group of phrases that share words and have no comma. Its own span is in `runs`.
 pub spec fn is_run(
   list: Fragment,
   items: [Fragment],

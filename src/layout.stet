@@ -78,7 +78,6 @@ fn write_each(items: [Item], conjunction: Conjunction, options: Options) -> List
 
   var members = List<Member>(), done = 0
   while done < items.size {
-    invariant 0 <= done <= items.size
     invariant all_match(readings_of(members), items[..done].flat_map(phrases_of), options)
     invariant are_written(members, items[..done], conjunction, options)
     invariant members.size > 1
@@ -126,6 +125,8 @@ fn write_run(
     is_nested: not is_start_clear,
     language: options.language,
   )
+
+  // The group's phrases share something and have no comma, so the grammar allows it as a run.
   spec parts = grammar.fragments_of(group.parts)
   prove parts == fragments_of(body.members)
   prove body.is_factored()

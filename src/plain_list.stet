@@ -169,7 +169,6 @@ proof fn holds_of_series(frame: Frame, items: [Fragment], slots: Slots, language
   if series.runs.size == 0 {
     prove every item in items { grammar.is_lone_phrase(item) }
     prove every count in 0..=items.size { grammar.phrase_count(items[..count]) == count }
-    prove series.phrases.size == items.size
     prove every index, phrase in series.phrases {
       phrase.beginning is none and phrase.ending is none
     } by {
@@ -182,6 +181,7 @@ proof fn holds_of_series(frame: Frame, items: [Fragment], slots: Slots, language
   }
 }
 
+// Each item's first phrase follows a semicolon, and any others are inside its run.
 proof fn first_items_are_set_off(
   frame: Frame,
   items: [Fragment],
@@ -204,17 +204,14 @@ proof fn first_items_are_set_off(
     series = frame.series
     item = items[last]
     first = grammar.phrase_count(items[..last])
-    prove grammar.phrase_count(items[..count]) == first + item.phrases.size
     if last > 0 {
       before = items[last - 1]
       prove first == grammar.phrase_count(items[..last - 1]) + before.phrases.size
       prove before.phrases[before.phrases.size - 1].span.end <= before.text.size
       prove item.phrases[0].span.end <= item.text.size
-      prove 0 < first < series.phrases.size
       prove series.phrases[first - 1].span.end <= slots.spans[last - 1].end
       prove slots.spans[last].start <= series.phrases[first].span.start
       prove appears_at(series.text, language.semicolon, slots.spans[last - 1].end)
-      prove has_semicolon_before(series, first, language)
     }
 
     prove every index in first + 1..first + item.phrases.size { continues_run(series, index) } by {

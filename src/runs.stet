@@ -27,20 +27,11 @@ pub fn find_at_start(items: [Item], conjunction: Conjunction, options: Options) 
   if not shares_main_word(phrases[0], cuts, language.vocabulary) { return none }
 
   while phrases.size < items.size {
-    invariant 2 <= phrases.size <= items.size
-    invariant every index, phrase in phrases {
-      is_sole(items[index]) and phrases_of(items[index]) == [phrase]
-    }
-
-    invariant every phrase in phrases { can_be_cut(phrase, cuts, phrases[0], options) }
-    invariant every phrase in phrases { not language.contains_comma(phrase) }
-
     next = simple_phrase(items[phrases.size], language) else break
 
     // Judging the whole run at each step would take time that grew with the square of its length.
     ends = phrases[..2] + phrases[2..].last_items(1) + [next]
     if find_cuts(ends, conjunction, options) != cuts { break }
-    prove ends[0] == phrases[0] and ends[ends.size - 1] == next
     phrases.push(next)
   }
 
