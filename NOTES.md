@@ -1,5 +1,8 @@
 # Notes
 
+## Open question
+- Which words should a run share, if all of its phrases together would share something other than each four that were judged? It takes contrived input (`alike_by_fours` in tests/runs.tests), where the whole would share nothing. For now a run shares the words that were judged, which keeps rule 11. If it would take every item of its group, the group is written with no runs.
+
 ## Rules that must always hold
 1. Putting the shared words back on each item gives my phrases, exactly and in their order.
 2. Every span lies inside the text, and points at its item's words.

@@ -36,14 +36,30 @@ fn main() {
 | `plurals` | Gives the plural of each noun, for when an "and" group shares it. None is guessed, so without one you get "the red and blue team". |
 | `protected_names` | Lists names that are never split or made plural. None is guessed, so without one you get "New York or Haven". |
 | `language` | Gives the joining patterns. The default is `english`. For a serial comma, use `Language { ..english, has_serial_comma: true }`. |
+| `gathers_runs` | Lets neighbors share words in a mixed list, as described under Runs. It's off by default. |
 
 | In the result | What it is |
 |-|-|
 | `text` | The sentence fragment. |
 | `phrases` | For each phrase in order, the `span` of its own words, and the `beginning` and `ending` that it shares, if any. |
-| `groups` | The span of each group, in the order that they open. |
+| `groups` | The span of each group that you gave, in the order that they open. |
+| `runs` | The span of each run, with its opener and shared words, in the text's order. |
 | `text_at(span)` | The text at a span. A span's `start` and `end` count UTF-8 bytes. |
 | `restore()` | The original phrases. |
+
+## Runs
+One odd item keeps a group from sharing words. With `Options { gathers_runs: true }`, neighbors that can still share are gathered into a run, which is written as a group of its own.
+
+| Phrases | List |
+|-|-|
+| the red team + the blue team + the web server + the mail server + Ann | the red and blue teams, the web and mail servers, and Ann |
+| the preface + chapter 1 + chapter 2 | the preface, and chapters 1 and 2 |
+| tea + red wine + white wine + beer | tea, both red and white wine, and beer |
+| by bus + by train + on foot | by bus, by train and on foot |
+
+A run has to share a main word, which is any word or hyphenated part but an article, a determiner or a preposition of the language's vocabulary. A group that shares one as a whole has no runs. Otherwise they're found from the left, and each goes on while it would share exactly the same words. A run never takes a nested group of two or more, or a phrase with its own comma, semicolon or conjunction. Where a group has runs, its other phrases are written whole.
+
+A run opens as a nested group would, unless it's first in its group or shares a beginning. So it may read just like a group that you nested under the same conjunction, which means the same.
 
 ## What stays with its item
 A linking word is never shared, and no phrase is cut at the space on either side of one, so you get "the Sales & Marketing and Product Marketing teams". The linking words are "&", "+", "/", "-", "–" and "—" standing alone, the language's one-word conjunctions with any capitals, and its vocabulary's `linking_words` in any case. English lists "and/or", "nor" and "but". Only a conjunction that's spelled as in its pattern calls for an extra comma, as in "salt and pepper, and oil".
@@ -89,9 +105,10 @@ Proved of `join`, for any items and options, at every depth of nesting:
 - Putting the shared words back on each item gives the original phrases, in their original order. Where a noun was made plural, this uses the singular wording that the result keeps beside its span.
 - The text has each phrase's words unchanged, except that one whole word of a shared beginning, and one of a shared ending, may be replaced by the plural that you gave for it. That never happens to the words that an "or" group shares.
 - Items are in the text in the order that you gave them. Their spans aren't empty, and overlap neither each other nor any shared words.
-- Nothing is factored unless every phrase in the group has it. All of the group's items then have the same shared words, which stand just before its first item and just after its last, outside any brackets.
+- Nothing is factored unless every phrase in the group, or in the run, has it. All of its items then have the same shared words, which stand just before its first item and just after its last, outside any brackets.
+- Each run is two or more neighboring phrases of one of your groups, which all share the same words. Its span covers just its opener, its shared words and its list, and nothing of another phrase. The runs' spans are in the text's order, and there are none if the option is off.
 - No protected name is split or made plural, and each one that a phrase has is whole in the text.
-- A list is separated by semicolons exactly when one of its items has a comma, whether that's ASCII or the language's own. A nested list's commas count, and a phrase that has a comma still has one after it's factored.
+- A list is separated by semicolons exactly when one of its items has a comma, whether that's ASCII or the language's own. A run is a list of its own, and one item of the list around it. A nested list's commas count, and a phrase that has a comma still has one after it's factored.
 - Nothing stands between a list's items but the language's separators, with a conjunction of the right kind before the last. In a list of two or more, an item is in brackets exactly when it has a semicolon.
 - Each group has a span, in the order that they open, which covers just its opener, its shared words and its list.
 
@@ -99,10 +116,14 @@ Proved of `join`, for any items and options, at every depth of nesting:
 
 These are only tested:
 - Different groupings read differently. Every grouping of seven phrases is tried with six sets of patterns, and every grouping of four or five that have separators, openers or shared words of their own.
+- With runs, two groupings only read the same where one has a run and the other a group under the same conjunction. Every grouping of six phrases is tried, for six lists and six sets of patterns, and every grouping of four that imitate runs.
+- Where runs start and end, and that what they share has a main word. The proofs would allow a list with no runs. tests/run_model.tests compares generated lists with a slow model.
 - Which words are worth sharing, and which noun becomes plural. The proofs would also allow a list that shared nothing, an item that was left with nothing visible once words were shared, or a list that a reader would misread. tests/meaning.tests tries counts, amounts, numbers of several parts, negations, linking words, plurals and invisible characters.
 - That no linking word is shared or parted from its neighbors, that an "and" list shares no number but a final year, and that no path, address or file name is cut at a hyphen.
-- Which of a language's patterns a group gets, and so its opener, and when a comma comes before the conjunction.
+- Which of a language's patterns a group or a run gets, and so its opener, and when a comma comes before the conjunction.
 - That `all_of_items` and `one_of_items` keep the nested groups that they're given.
 - That `join` and `restore` return, and don't panic. The proofs are about calls that return, and each cut is checked at run time to fall between characters.
 
 A list of a million phrases takes about a second. Time also grows with phrases times protected names, so 8,000 of each take as long. It grows with the square of the depth of nesting too, so 10,000 levels take about two seconds. Depth has no limit, and a tree that overflows the stack panics, so bound any that comes from outside.
+
+Gathering a million phrases into runs takes five to ten seconds, whether the runs are short or long (bench/main.stet). A run's first two phrases are read again for each one that it takes, so one of 1,000 words at the head of a run of 20,000 takes as long.
