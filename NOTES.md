@@ -1,10 +1,10 @@
 # Notes
 
 ## Open question
-- Which words should a run share, if all of its phrases together would share something other than each four that were judged? It takes contrived input (`alike_by_fours` in tests/runs.tests), where the whole would share nothing. For now a run shares the words that were judged, which keeps rule 11. If it would take every item of its group, the group is written with no runs.
+- Should a protected name ever take the capital that starts a sentence? The ticket makes no exception for one, but rule 4 says that it's never altered. For now the rule wins, so "eBay" keeps its small letter, and so does "van Gogh".
 
 ## Rules that must always hold
-1. Putting the shared words back on each item gives my phrases, exactly and in their order.
+1. Putting the shared words back on each item gives my phrases, exactly and in their order. That undoes any plural or capital.
 2. Every span lies inside the text, and points at its item's words.
 3. Nothing is factored unless every item in the group, or in the run, shares it, and no item is left with nothing.
 4. A protected name is never split or altered.
@@ -15,6 +15,8 @@
 9. No item of a list is invisible.
 10. Runs never blur the meaning. If two groupings of the same phrases read the same, they differ only in nesting "and" directly within "and", or "or" within "or".
 11. Every run is two or more neighboring phrases of one of my groups, which all share the same words. Its span covers no other phrase.
+12. With `starts_sentence` on, the text differs from the text with it off in one letter at most.
+13. That option never changes whether a list is refused, or why.
 
 ## Other rules
 - Phrases are never trimmed, reordered or merged. Shared words, names and nouns match byte for byte, and a name also matches inside a longer word.
@@ -40,8 +42,16 @@
 - Runs are only gathered if the option is on, and then at every depth and in every language.
 - A main word is any word or hyphenated part that isn't one of the language's articles, determiners or prepositions. Any kind of space ends one, and invisible characters neither make one nor hide one.
 - A group that shares a main word as a whole has no runs. In any other, a run starts at the first two neighbors from the left that would share a main word as a list of their own.
-- A run takes each next phrase so long as its first two and last two phrases, counting the new one, would share exactly the same beginning and ending. Those are the words that it shares. The search resumes at the first item that it didn't take.
+- A run takes each next phrase so long as its first two and last two phrases, counting the new one, would share exactly the same beginning and ending. Those are the words that it shares, even if all of its phrases together would share others. The search resumes at the first item that it didn't take.
+- A run is never the whole of its group. If it would take every item, the group is written with no runs.
 - A nested group is never part of a run, and nor is a phrase with a comma, a semicolon or a conjunction that's spelled as in its pattern. A group of one counts as its item.
 - In a group with runs, only the runs share words. Within a run, the rules above for a group hold, under the conjunction of the group that it's in.
 - A run that's first in its group, or that shares a beginning, uses the plain pattern. Any other uses the pattern of a nested group of its size.
 - A group chooses its pattern by the number of items that it was given. For a serial comma, a run counts as one item.
+
+## Other rules, for the capital
+- A lowercase letter is one in Unicode's category Ll, so "ⅷ" and "ⓐ" are signs.
+- A language's opening bracket is passed over where it's spelled in full, with any spaces that it has, whether the list or a phrase put it there.
+- A letter is left alone if it's anywhere in a protected name, even one that matches inside a longer word.
+- Names, paths, addresses and file names are looked for in an item's own words or its shared ones, as they're written, so a plural is judged by its own spelling. An opener or a conjunction is never part of one.
+- If the first item has only marks that are passed over, the capital can fall on the conjunction after it.
