@@ -2,6 +2,7 @@
 
 pub module
 
+import ./src/capitals
 import ./src/english as built_in
 import ./src/fragment
 import ./src/grammar
@@ -26,6 +27,7 @@ pub type Vocabulary = vocabulary.Vocabulary
 pub type Fragment = fragment.Fragment
 pub type Placement = fragment.Placement
 pub type Shared = fragment.Shared
+pub type Capital = fragment.Capital
 pub type Span = fragment.Span
 
 // The default language. It has no serial comma.
@@ -117,5 +119,5 @@ pub fn join(item: Item, options: Options = Options {}) -> Fragment fails Problem
   list = layout.write(item, is_nested: false, options: options).fragment
   proof layout.names_reach_the_text(list, tree.phrases_of(item), options)
   proof plain_list.follows_from_grammar(list, item, options.language)
-  list
+  if options.starts_sentence { capitals.apply(list, options) } else { list }
 }

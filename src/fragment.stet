@@ -17,6 +17,9 @@ pub data SharedWords { text: Text = "", singular: Text? = none }
 // Where one phrase was written. The span has the words that are its own.
 pub data Placement { span: Span, beginning: Shared? = none, ending: Shared? = none }
 
+// Where a letter was made a capital, and the letter that it was.
+pub data Capital { span: Span, original: Text }
+
 pub type Fragment {
   pub readonly text: Text = "",
 
@@ -28,6 +31,9 @@ pub type Fragment {
 
   // One for each run, in the text's order.
   pub readonly runs: List<Span> = [],
+
+  // The letter that was changed to start a sentence, if one was.
+  pub readonly capital: Capital? = none,
 }
   claim are_in_order(@phrases, @text.size)
   claim every group in @groups { group.end <= @text.size }
@@ -42,7 +48,7 @@ pub fn Fragment.restore(self) -> List<Text> {
   claim every index, reading in @readings() { result[index] == whole(reading) }
 
   @phrases.map(
-    phrase => @original(phrase.beginning) + @text_at(phrase.span) + @original(phrase.ending)
+    phrase => @original(phrase.beginning) + @without_capital(phrase.span) + @original(phrase.ending)
   )
 }
 
@@ -50,7 +56,15 @@ fn Fragment.original(self, shared: Shared?) -> Text {
   claim result == wording_at(@text, shared).original
 
   words = shared else return ""
-  words.singular else Text(@text_at(words.span))
+  words.singular else @without_capital(words.span)
+}
+
+fn Fragment.without_capital(self, span: Span) -> Text {
+  if @capital is some(capital) and span.contains(capital.span) {
+    @text[span.start..capital.span.start] + capital.original + @text[capital.span.end..span.end]
+  } else {
+    @text_at(span)
+  }
 }
 
 // The functions that build a fragment aren't methods, so that the package's users don't get them.
@@ -132,6 +146,31 @@ pub fn with_shared(beginning: SharedWords, list: Fragment, ending: SharedWords) 
   }
 }
 
+// Writes a capital in place of one letter of a finished list. Their sizes may differ, as those of
+// "ı" and "I" do.
+pub fn with_capital(list: Fragment, letter: Span, capital: Str) -> Fragment {
+  end = letter.start + capital.size
+  Fragment {
+    text: list.text[..letter.start] + capital + list.text[letter.end..],
+    phrases: list.phrases.map(phrase => phrase.adjusted(letter, end)),
+    groups: list.groups.map(group => group.adjusted(letter, end)),
+    runs: list.runs.map(run => run.adjusted(letter, end)),
+    capital: Capital { span: Span { start: letter.start, end }, original: list.text_at(letter) },
+  }
+}
+
+// Returns the own or shared words that a letter is among. There are none for one in an opener or a
+// separator.
+pub fn find_words_around(list: Fragment, letter: Span) -> Span? {
+  for phrase in list.phrases {
+    for part in [phrase.beginning?.span, phrase.span, phrase.ending?.span] {
+      if part is some(span) and span.contains(letter) { return span }
+    }
+  }
+
+  none
+}
+
 fn shared_at(start: Size, words: SharedWords) -> Shared? {
   if words.is_empty() { return none }
   Shared { span: Span { start, end: start + words.text.size }, singular: words.singular }
@@ -148,6 +187,31 @@ fn Placement.shifted(self, offset: Size) -> Placement {
     span: @span.shifted(offset),
     beginning: @beginning.map(shared => shared.shifted(offset)),
     ending: @ending.map(shared => shared.shifted(offset)),
+  }
+}
+
+fn Span.contains(self, inner: Span) -> Bool { @start <= inner.start and inner.end <= @end }
+
+// Returns where a position goes when a letter is replaced by one that ends at new_end.
+fn adjust(at: Size, letter: Span, new_end: Size) -> Size {
+  require at <= letter.start or letter.end <= at
+
+  if at <= letter.start { at } else { at - letter.end + new_end }
+}
+
+fn Span.adjusted(self, letter: Span, new_end: Size) -> Span {
+  Span { start: adjust(@start, letter, new_end), end: adjust(@end, letter, new_end) }
+}
+
+fn Shared.adjusted(self, letter: Span, new_end: Size) -> Shared {
+  Shared { ..self, span: @span.adjusted(letter, new_end) }
+}
+
+fn Placement.adjusted(self, letter: Span, new_end: Size) -> Placement {
+  Placement {
+    span: @span.adjusted(letter, new_end),
+    beginning: @beginning.map(shared => shared.adjusted(letter, new_end)),
+    ending: @ending.map(shared => shared.adjusted(letter, new_end)),
   }
 }
 

@@ -12,4 +12,7 @@ pub data Options {
 
   // Whether neighbors share words that their group can't, as in "red and white wine, and tea".
   gathers_runs: Bool = false,
+
+  // Whether the text gets a capital first letter, as in "The red and blue teams".
+  starts_sentence: Bool = false,
 }

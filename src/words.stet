@@ -120,7 +120,7 @@ pub fn has_bracket_or_quote(word: Str) -> Bool {
 
 fn is_visible(found: Char?) -> Bool { found is some(c) and not is_invisible(c) }
 
-fn is_invisible(c: Char) -> Bool {
+pub fn is_invisible(c: Char) -> Bool {
   is_control = c is '\u{0}'..='\u{1f}' | '\u{7f}'..='\u{9f}'
   is_control or c.is_space() or unicode.is_default_ignorable(c)
 }
@@ -144,7 +144,7 @@ fn is_word_char(found: Char?) -> Bool {
     or unicode.category(c) is :nonspacing_mark | :spacing_mark
 }
 
-fn first_char(text: Str) -> Char? {
+pub fn first_char(text: Str) -> Char? {
   var rest = text
   rest.next_char()
 }

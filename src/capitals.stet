@@ -1,0 +1,49 @@
+// Gives a list a capital first letter. That's done last, so that it can't affect which words are
+// shared or made plural, or how they're punctuated.
+
+import unicode
+import ./fragment { Fragment, Span }
+import ./language { Language }
+import ./options { Options }
+import ./words
+
+pub fn apply(take list: Fragment, options: Options) -> Fragment {
+  (start, first) = find_first_char(list.text, options.language) else return list
+  capital = capital_of(first) else return list
+  letter = Span { start, end: start + first.utf8_size() }
+  if keeps_its_case(list, letter) { return list }
+  fragment.with_capital(list, letter, "{capital}")
+}
+
+// Returns the first character that isn't passed over, and where it is.
+fn find_first_char(text: Str, language: Language) -> (Size, Char)? {
+  var at: Size = 0
+  while words.first_char(text[at..]) is some(c) {
+    // The bracket is tried first, since it may start with a space or with one of the marks.
+    if text[at..].starts_with(language.open_bracket) {
+      at += language.open_bracket.size
+    } else if words.is_invisible(c) or is_opening_mark(c) {
+      at += c.utf8_size()
+    } else {
+      return (at, c)
+    }
+  }
+
+  none
+}
+
+fn is_opening_mark(c: Char) -> Bool {
+  c is '(' | '[' | '"' | '\'' | '“' | '‘' | '„' | '«' | '¿' | '¡'
+}
+
+// `unicode.is_lower` would also take signs that have capitals, such as "ⓐ".
+fn capital_of(c: Char) -> Char? {
+  capital = unicode.title_char(c)
+  if unicode.category(c) == :lowercase_letter and capital != c { capital } else { none }
+}
+
+// Only a phrase's words are read, since a language may put no space between them and the next item.
+fn keeps_its_case(list: Fragment, letter: Span) -> Bool {
+  span = fragment.find_words_around(list, letter) else return false
+  words.is_code(words.around(list.text_at(span), letter.start - span.start))
+}

@@ -1,0 +1,186 @@
+import conjoin {
+  Capital, Fragment, Language, Options, Pattern, Patterns, Span, Vocabulary, all_of, all_of_items,
+  english, join, one_of, one_of_items, phrase,
+}
+import ./helpers { with_and, with_or }
+import ./languages { german, japanese }
+
+const options = Options {
+  plurals: Map.of_pairs([("team", "teams"), ("chapter", "chapters")]),
+  starts_sentence: true,
+}
+
+fn texts_at(list: Fragment, spans: [Span]) -> List<Text> {
+  spans.map(span => Text(list.text_at(span)))
+}
+
+fn own_parts(list: Fragment) -> List<Text> {
+  texts_at(list, list.phrases.map(placement => placement.span))
+}
+
+test "a shared beginning takes the capital" {
+  teams: List<Text> = ["the red team", "the blue team"]
+  expect with_and(teams, options) == "The red and blue teams"
+  expect with_and(teams, Options { plurals: options.plurals }) == "the red and blue teams"
+
+  list = join(all_of(teams), options)
+  expect own_parts(list) == ["red", "blue"]
+  expect texts_at(list, list.phrases.filter_map(placement => placement.beginning?.span))
+    == ["The ", "The "]
+}
+
+test "so does a plural" {
+  expect with_and(["chapter 1", "chapter 2"], options) == "Chapters 1 and 2"
+}
+
+test "the first item takes the capital, and its span shows it" {
+  expect with_and(["tea", "milk"], options) == "Tea and milk"
+  expect own_parts(join(all_of(["tea", "milk"]), options)) == ["Tea", "milk"]
+  expect with_and(["first-order", "second-order"], options) == "First- and second-order"
+  expect join(phrase("green tea"), options).text == "Green tea"
+}
+
+test "an opener only takes the capital if it comes first" {
+  starter = one_of(["soup", "salad"])
+  list = join(all_of_items([starter, phrase("bread")]), options)
+  expect list.text == "Either soup or salad, and bread"
+  expect list.text_at(list.groups[1]) == "Either soup or salad"
+  expect list.restore() == ["soup", "salad", "bread"]
+  expect join(all_of_items([phrase("bread"), starter]), options).text
+    == "Bread and either soup or salad"
+}
+
+test "a run gets no capital of its own" {
+  phrases: List<Text> = ["red wine", "white wine", "chapter 1", "chapter 2"]
+  list = join(all_of(phrases), Options { ..options, gathers_runs: true })
+  expect list.text == "Red and white wine, and chapters 1 and 2"
+  expect texts_at(list, list.runs) == ["Red and white wine", "chapters 1 and 2"]
+  expect list.restore() == phrases
+}
+
+test "brackets and quotation marks are passed over" {
+  expect with_and(["stop; look", "listen"], options) == "(Stop; look) and listen"
+  expect with_and(["“draft” copies", "notes"], options) == "“Draft” copies and notes"
+}
+
+const passed_over: List<Text> = [
+  "(",
+  "[",
+  "\"",
+  "'",
+  "“",
+  "‘",
+  "„",
+  "«",
+  "¿",
+  "¡",
+  " ",
+  "\t",
+  "\u{a0}",
+  "\u{3000}",
+  "\u{200e}",
+  "\u{ad}",
+  "\u{1}",
+]
+
+test "so is any mix of opening marks, spaces and invisible characters" {
+  for outer in passed_over {
+    for inner in passed_over {
+      expect with_and(["{outer}{inner}tea", "milk"], options) == "{outer}{inner}Tea and milk"
+    }
+  }
+}
+
+test "a language's own opening bracket is passed over whole" {
+  open_bracket = each("（", "<<", " <", "(* ", "quote ")
+  bracketing = Options { ..options, language: Language { ..english, open_bracket } }
+  expect with_and(["stop; look", "listen"], bracketing) == "{open_bracket}Stop; look) and listen"
+  expect with_and(["“{open_bracket}tea", "milk"], bracketing) == "“{open_bracket}Tea and milk"
+  expect with_and(["<tea", "milk"], bracketing) == "<tea and milk"
+}
+
+test "no later letter is tried after a digit, a sign or a capital" {
+  expect with_and(["3 apples", "pears"], options) == "3 apples and pears"
+  expect with_and(["#general", "#news"], options) == "#general and #news"
+  expect with_and(["The red team", "the blue team"], options) == "The red and the blue teams"
+}
+
+test "nor after anything else but a lowercase letter that has a single capital" {
+  first = each("\{", "（", "’", "»", "-", "ⓐ", "ⅷ", "\u{345}", "ß", "ﬁ", "ŉ", "ა", "赤", "Ǆ", "ǅ")
+  item = all_of(["{first}tea", "milk"])
+  expect join(item, options) == join(item)
+}
+
+test "a list may have no letter, or have its first in a conjunction" {
+  expect with_and([], options) == ""
+  expect with_and(["(“ "], options) == "(“ "
+  expect with_and(["(", "["], options) == "( And ["
+}
+
+test "a list is refused as it is with the option off" {
+  expect join(all_of(["tea", " "]), options) fails :blank_phrase
+  expect join(all_of_items([phrase("tea"), one_of([])]), options) fails :empty_group
+}
+
+test "a path, an address or a file name keeps its case" {
+  code = each("src/main.c", `c:\web`, "ann@home", "my_app", "mode=fast", "old-notes.txt")
+  mark = each("", "“", "« ")
+  expect with_and(["{mark}{code}", "the tests"], options) == "{mark}{code} and the tests"
+  expect with_or(["{code} here", "{code} there"], options) == "{code} here or there"
+  expect with_and(["{code}; look", "listen"], options) == "({code}; look) and listen"
+  expect with_and(["see {code}", "listen"], options) == "See {code} and listen"
+}
+
+test "only a phrase's own word can be a path" {
+  expect with_and(["tea", "src/main.c"], Options { ..options, language: japanese })
+    == "Teaおよびsrc/main.c"
+
+  or_patterns = Patterns { plain: Pattern { opener: "one/both:", conjunction: "/" } }
+  and_patterns = Patterns { plain: Pattern { conjunction: "/" } }
+  slashed = Options { ..options, language: Language { ..english, and_patterns, or_patterns } }
+  expect with_and(["tea", "milk"], slashed) == "Tea/milk"
+  expect with_or(["a.txt", "b.txt"], slashed) == "One/both:a.txt/b.txt"
+}
+
+test "a plural is a path or not by its own spelling" {
+  odd = Options { ..options, plurals: Map.of_pairs([("log", "var/logs"), ("p.no", "pages")]) }
+  expect with_and(["log 1", "log 2"], odd) == "var/logs 1 and 2"
+  expect with_and(["p.no 1", "p.no 2"], odd) == "Pages 1 and 2"
+}
+
+test "a letter of any script takes its title case, even one of another size" {
+  (small, capital) = each(
+    ("é", "É"),
+    ("я", "Я"),
+    ("ǆ", "ǅ"),
+    ("ᾳ", "ᾼ"),
+    ("𐐨", "𐐀"),
+    ("ı", "I"),
+    ("ɐ", "Ɐ"),
+    ("ⱥ", "Ⱥ"),
+  )
+  list = join(all_of([small, "{small}x"]), options)
+  expect list.text == "{capital} and {small}x"
+  expect own_parts(list) == [capital, "{small}x"]
+  expect texts_at(list, list.groups) == [list.text]
+  expect list.capital == Capital { span: Span { start: 0, end: capital.size }, original: small }
+  expect list.restore() == [small, "{small}x"]
+}
+
+test "it works the same in every language" {
+  expect with_and(["éclairs", "tarts"], options) == "Éclairs and tarts"
+  expect with_and(["e\u{301}clairs", "tarts"], options) == "E\u{301}clairs and tarts"
+  expect with_and(["ijs"], options) == "Ijs"
+  expect with_and(["incir"], options) == "Incir"
+
+  // This is README.md's German.
+  language = Language {
+    ..german,
+    or_patterns: Patterns { plain: Pattern { conjunction: " oder " } },
+    vocabulary: Vocabulary { articles: ["der", "die", "das"], negations: ["nicht", "kein"] },
+  }
+
+  meal = one_of_items([all_of(["mit Brot", "mit Salat"]), phrase("pur")])
+  expect join(meal, Options { ..options, language }).text
+    == "Sowohl mit Brot als auch Salat, oder pur"
+}
