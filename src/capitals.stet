@@ -4,6 +4,7 @@
 import unicode
 import ./fragment { Fragment, Span }
 import ./language { Language }
+import ./names { is_protected }
 import ./options { Options }
 import ./words
 
@@ -11,7 +12,7 @@ pub fn apply(take list: Fragment, options: Options) -> Fragment {
   (start, first) = find_first_char(list.text, options.language) else return list
   capital = capital_of(first) else return list
   letter = Span { start, end: start + first.utf8_size() }
-  if keeps_its_case(list, letter) { return list }
+  if keeps_its_case(list, letter, options.protected_names) { return list }
   fragment.with_capital(list, letter, "{capital}")
 }
 
@@ -43,7 +44,10 @@ fn capital_of(c: Char) -> Char? {
 }
 
 // Only a phrase's words are read, since a language may put no space between them and the next item.
-fn keeps_its_case(list: Fragment, letter: Span) -> Bool {
+fn keeps_its_case(list: Fragment, letter: Span, names: [Text]) -> Bool {
   span = fragment.find_words_around(list, letter) else return false
-  words.is_code(words.around(list.text_at(span), letter.start - span.start))
+  written = list.text_at(span)
+  start = letter.start - span.start
+  words.is_code(words.around(written, start))
+    or is_protected(written, start, letter.end - span.start, names)
 }

@@ -7,7 +7,7 @@ pub data Options {
   // The plural of each noun, for when an "and" group shares it. Nouns match by exact spelling.
   plurals: Map<Text, Text> = Map(),
 
-  // Names that are never split or made plural, wherever they appear with exactly this spelling.
+  // Names that are never split or altered, wherever they appear with exactly this spelling.
   protected_names: List<Text> = [],
 
   // Whether neighbors share words that their group can't, as in "red and white wine, and tea".

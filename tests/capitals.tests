@@ -184,3 +184,32 @@ test "it works the same in every language" {
   expect join(meal, Options { ..options, language }).text
     == "Sowohl mit Brot als auch Salat, oder pur"
 }
+
+fn protecting(names: [Text]) -> Options { Options { ..options, protected_names: names } }
+
+test "a protected name keeps its small letter" {
+  named = protecting(["eBay", "van Gogh", "'s-Hertogenbosch"])
+  expect with_and(["eBay", "Etsy"], options) == "EBay and Etsy"
+  expect with_and(["eBay", "Etsy"], named) == "eBay and Etsy"
+  expect with_and(["eBayers", "others"], named) == "eBayers and others"
+  expect with_and(["eBay; Etsy", "shops"], named) == "(eBay; Etsy) and shops"
+  expect with_and(["van Gogh prints", "van Gogh books"], named) == "van Gogh prints and books"
+  expect with_and(["'s-Hertogenbosch", "Breda"], named) == "'s-Hertogenbosch and Breda"
+  expect with_and(["shop 1", "shop 2"], Options {
+    ..named,
+    plurals: Map.of_pairs([("shop", "eBays")]),
+  }) == "eBays 1 and 2"
+}
+
+test "a name that the letter isn't in doesn't stop the capital" {
+  expect with_and(["vans", "van Gogh"], protecting(["van Gogh", ""])) == "Vans and van Gogh"
+  expect with_and(["on eBay", "on Etsy"], protecting(["eBay"])) == "On eBay and Etsy"
+  expect with_and(["“tea”", "milk"], protecting(["“", "ea"])) == "“Tea” and milk"
+}
+
+test "nor does one that only the list's own words spell" {
+  named = protecting(["salt and pepper", "bot"])
+  expect with_and(["salt", "pepper"], named) == "Salt and pepper"
+  expect join(one_of_items([all_of(["bot", "user"]), phrase("guest")]), named).text
+    == "Both bot and user, or guest"
+}
