@@ -30,8 +30,8 @@ fn rows(phrases: [Text], longest_first: Int) -> List<List<Item>> {
   found
 }
 
-fn expect_all_differ(trees: [Item], language: Language) {
-  options = Options { language }
+fn expect_all_differ(trees: [Item], language: Language, starts_sentence: Bool = false) {
+  options = Options { language, starts_sentence }
   var seen = Set<Text>()
   for tree in trees {
     text = join(tree, options).text
@@ -107,8 +107,8 @@ fn flattened(item: Item) -> Item {
   :group(conjunction, flat)
 }
 
-fn expect_only_runs_read_alike(trees: [Item], language: Language) {
-  options = Options { language, gathers_runs: true }
+fn expect_only_runs_read_alike(trees: [Item], language: Language, starts_sentence: Bool = false) {
+  options = Options { language, gathers_runs: true, starts_sentence }
   var seen = Map<Text, Item>()
   for tree in trees {
     earlier = seen.get_or_insert(join(tree, options).text, tree)
@@ -140,4 +140,12 @@ test "that holds when phrases repeat, or imitate a run or its opener" {
   }
 
   expect_only_runs_read_alike(groupings(phrases), english)
+}
+
+test "a capital doesn't make an opener read like a phrase that has one" {
+  var phrases: List<Text> = [each("b", "Both", "Both b", "Both Both", "Either", "Either Either")]
+  for _ in 0..2 { phrases.push(each("b", "both b", "b Both", "b Either")) }
+  trees = groupings(phrases + ["b"])
+  expect_all_differ(trees, english, starts_sentence: true)
+  expect_only_runs_read_alike(trees, english, starts_sentence: true)
 }
