@@ -4,7 +4,7 @@ pub module
 
 import ./src/capitals
 import ./src/english as built_in
-import ./src/fragment
+import ./src/fragment { differs_only_by_capital }
 import ./src/grammar
 import ./src/item as tree
 import ./src/language
@@ -62,12 +62,25 @@ pub fn join(item: Item, options: Options = Options {}) -> Fragment fails Problem
   claim succeeds == tree.is_complete(item, is_nested: false)
   claim if fails :blank_phrase { tree.has_blank_phrase(item) }
   claim if fails :empty_group { tree.has_empty_group(item, is_nested: false) }
+
+  // If an item has both problems, no option has a say in which is named.
+  claim (fails :blank_phrase) == (tree.find_problem(item, is_nested: false) is some(:blank_phrase))
+
   claim if succeeds {
     if result.restore() returns phrases { phrases == tree.phrases_of(item) }
   }
 
-  // The text has each phrase's words unchanged, apart from a plural that the caller gave.
-  claim if succeeds { layout.is_faithful(result, tree.phrases_of(item), options) }
+  // A capital has to be asked for, and stands for a single letter.
+  claim if succeeds and not options.starts_sentence { result.capital is none }
+  claim if succeeds { capitals.changes_one_letter(result) }
+
+  // The text has each phrase's words unchanged, apart from that and a plural that the caller gave.
+  claim if succeeds {
+    any plain: Fragment {
+      differs_only_by_capital(result, plain)
+        and layout.is_faithful(plain, tree.phrases_of(item), options)
+    }
+  }
 
   // Whoever is named in a phrase can find their name, whole, in the text.
   claim if succeeds {
@@ -80,7 +93,11 @@ pub fn join(item: Item, options: Options = Options {}) -> Fragment fails Problem
 
   // At every depth, a group's shared words stand beside its items, and all of them share those.
   // If any item has a comma, there's a semicolon between every two. A run counts as one item.
-  claim if succeeds { grammar.is_written(result, item, options.language) }
+  claim if succeeds {
+    any plain: Fragment {
+      differs_only_by_capital(result, plain) and grammar.is_written(plain, item, options.language)
+    }
+  }
 
   // Each run is two or more neighbors that share the same words, and its span covers no others.
   claim if succeeds {
@@ -91,7 +108,10 @@ pub fn join(item: Item, options: Options = Options {}) -> Fragment fails Problem
 
   // So in a plain list, no comma of an item's can be taken for the end of that item.
   claim if succeeds and tree.is_plain_list(item) {
-    plain_list.sets_off_commas(result, tree.phrases_of(item), options.language)
+    any plain: Fragment {
+      differs_only_by_capital(result, plain)
+        and plain_list.sets_off_commas(plain, tree.phrases_of(item), options.language)
+    }
   }
 
   // Nor does any item go without the words that another shares, unless those are a run's.
@@ -119,5 +139,7 @@ pub fn join(item: Item, options: Options = Options {}) -> Fragment fails Problem
   list = layout.write(item, is_nested: false, options: options).fragment
   proof layout.names_reach_the_text(list, tree.phrases_of(item), options)
   proof plain_list.follows_from_grammar(list, item, options.language)
-  if options.starts_sentence { capitals.apply(list, options) } else { list }
+  finished = if options.starts_sentence { capitals.apply(list, options) } else { list }
+  proof fragment.capital_is_undone(finished, list)
+  finished
 }

@@ -4,16 +4,24 @@
 import unicode
 import ./fragment { Fragment, Span }
 import ./language { Language }
-import ./names { is_protected }
+import ./names { is_protected, touches_name }
 import ./options { Options }
 import ./words
 
 pub fn apply(take list: Fragment, options: Options) -> Fragment {
+  proved require list.capital is none
+  claim fragment.differs_only_by_capital(result, list) and changes_one_letter(result)
+  claim every name in options.protected_names {
+    if list.shows(name) { result.text.bytes.contains(name) }
+  }
+
   (start, first) = find_first_char(list.text, options.language) else return list
   capital = capital_of(first) else return list
   letter = Span { start, end: start + first.utf8_size() }
   if keeps_its_case(list, letter, options.protected_names) { return list }
-  fragment.with_capital(list, letter, "{capital}")
+  capitalized = fragment.with_capital(list, letter, "{capital}")
+  proof names_are_kept(capitalized, list, letter, options.protected_names)
+  capitalized
 }
 
 // Returns the first character that isn't passed over, and where it is.
@@ -45,9 +53,65 @@ fn capital_of(c: Char) -> Char? {
 
 // Only a phrase's words are read, since a language may put no space between them and the next item.
 fn keeps_its_case(list: Fragment, letter: Span, names: [Text]) -> Bool {
+  proved require letter.start < letter.end
+  claim result or is_outside_names(list, letter, names)
+
   span = fragment.find_words_around(list, letter) else return false
   written = list.text_at(span)
   start = letter.start - span.start
   words.is_code(words.around(written, start))
     or is_protected(written, start, letter.end - span.start, names)
+}
+
+// Whether a list's capital, if it has one, is one character's title case in place of that
+// character.
+pub spec fn changes_one_letter(list: Fragment) -> Bool {
+  capital = list.capital else return true
+  utf8_chars(capital.original) is [letter]
+    and utf8_chars(list.text.bytes[capital.span.start..capital.span.end])
+      == [unicode.title_char_spec(letter)]
+}
+
+spec fn is_outside_names(list: Fragment, letter: Span, names: [Text]) -> Bool {
+  every span: Span {
+    if list.has_words_at(span) and span.contains(letter) {
+      not touches_name(
+        list.text.bytes[span.start..span.end],
+        letter.start - span.start,
+        letter.end - span.start,
+        names,
+      )
+    }
+  }
+}
+
+// A name that the letter isn't in is wholly before it or wholly after it.
+proof fn names_are_kept(list: Fragment, plain: Fragment, letter: Span, names: [Text]) {
+  require fragment.differs_only_by_capital(list, plain) and is_outside_names(plain, letter, names)
+  require list.capital is some(capital)
+    and letter.start == capital.span.start
+    and letter.end == letter.start + capital.original.size
+  claim every name in names {
+    if plain.shows(name) { list.text.bytes.contains(name) }
+  }
+
+  prove every name in names {
+    every span: Span {
+      if plain.has_words_at(span) and plain.text.bytes[span.start..span.end].contains(name) {
+        list.text.bytes.contains(name)
+      }
+    }
+  } by {
+    if name.size > 0 and plain.text.bytes[span.start..span.end].find_bytes(name) is some(offset) {
+      at = span.start + offset
+      prove appears_at(plain.text, name, at)
+      prove span.contains(letter) or span.end <= letter.start or letter.end <= span.start
+      prove at + name.size <= letter.start or letter.end <= at
+      if at < letter.start {
+        prove appears_at(list.text, name, at)
+      } else {
+        prove appears_at(list.text, name, at + list.text.size - plain.text.size)
+      }
+    }
+  }
 }

@@ -38,6 +38,7 @@ pub type Fragment {
   claim are_in_order(@phrases, @text.size)
   claim every group in @groups { group.end <= @text.size }
   claim are_runs(@runs, @phrases, @text.size)
+  claim if @capital is some(capital) { capital.span.end <= @text.size }
 
 // Returns the words at one of this fragment's spans.
 pub fn Fragment.text_at(self, span: Span) -> Str { @text[span.start..span.end] }
@@ -45,7 +46,7 @@ pub fn Fragment.text_at(self, span: Span) -> Str { @text[span.start..span.end] }
 // Returns the phrases as they were given, by putting the shared words back on each item.
 pub fn Fragment.restore(self) -> List<Text> {
   claim result.size == @phrases.size
-  claim every index, reading in @readings() { result[index] == whole(reading) }
+  claim every index, phrase in @phrases { result[index] == @given_phrase(phrase) }
 
   @phrases.map(
     phrase => @original(phrase.beginning) + @without_capital(phrase.span) + @original(phrase.ending)
@@ -53,13 +54,15 @@ pub fn Fragment.restore(self) -> List<Text> {
 }
 
 fn Fragment.original(self, shared: Shared?) -> Text {
-  claim result == wording_at(@text, shared).original
+  claim result == @given_words(shared)
 
   words = shared else return ""
   words.singular else @without_capital(words.span)
 }
 
 fn Fragment.without_capital(self, span: Span) -> Text {
+  claim result == @given_at(span)
+
   if @capital is some(capital) and span.contains(capital.span) {
     @text[span.start..capital.span.start] + capital.original + @text[capital.span.end..span.end]
   } else {
@@ -149,6 +152,9 @@ pub fn with_shared(beginning: SharedWords, list: Fragment, ending: SharedWords) 
 // Writes a capital in place of one letter of a finished list. Their sizes may differ, as those of
 // "ı" and "I" do.
 pub fn with_capital(list: Fragment, letter: Span, capital: Str) -> Fragment {
+  proved require list.capital is none and letter.start < letter.end and not capital.is_empty()
+  claim differs_only_by_capital(result, list)
+
   end = letter.start + capital.size
   Fragment {
     text: list.text[..letter.start] + capital + list.text[letter.end..],
@@ -162,10 +168,15 @@ pub fn with_capital(list: Fragment, letter: Span, capital: Str) -> Fragment {
 // Returns the own or shared words that a letter is among. There are none for one in an opener or a
 // separator.
 pub fn find_words_around(list: Fragment, letter: Span) -> Span? {
+  proved require letter.start < letter.end
+  claim every span: Span {
+    if list.has_words_at(span) and span.contains(letter) { result == span }
+  }
+
   for phrase in list.phrases {
-    for part in [phrase.beginning?.span, phrase.span, phrase.ending?.span] {
-      if part is some(span) and span.contains(letter) { return span }
-    }
+    if phrase.beginning?.span is some(span) and span.contains(letter) { return span }
+    if phrase.span.contains(letter) { return phrase.span }
+    if phrase.ending?.span is some(span) and span.contains(letter) { return span }
   }
 
   none
@@ -190,7 +201,7 @@ fn Placement.shifted(self, offset: Size) -> Placement {
   }
 }
 
-fn Span.contains(self, inner: Span) -> Bool { @start <= inner.start and inner.end <= @end }
+internal fn Span.contains(self, inner: Span) -> Bool { @start <= inner.start and inner.end <= @end }
 
 // Returns where a position goes when a letter is replaced by one that ends at new_end.
 fn adjust(at: Size, letter: Span, new_end: Size) -> Size {
@@ -260,6 +271,69 @@ spec fn bytes_at(text: [u8], span: Span) -> [u8] {
   if span.end <= text.size { text[span.start..span.end] } else { [] }
 }
 
+// A phrase with its shared words, and with any plural or capital undone.
+spec fn Fragment.given_phrase(self, phrase: Placement) -> [u8] {
+  @given_words(phrase.beginning) + @given_at(phrase.span) + @given_words(phrase.ending)
+}
+
+spec fn Fragment.given_words(self, shared: Shared?) -> [u8] {
+  words = shared else return []
+  if words.singular is some(singular) { singular.bytes } else { @given_at(words.span) }
+}
+
+spec fn Fragment.given_at(self, span: Span) -> [u8] {
+  if @capital is some(capital)
+      and span.start <= capital.span.start
+      and capital.span.end <= span.end <= @text.size {
+    @text.bytes[span.start..capital.span.start]
+      + capital.original
+      + @text.bytes[capital.span.end..span.end]
+  } else {
+    bytes_at(@text, span)
+  }
+}
+
+// Whether undoing a list's capital, if it has one, gives the plain list's text and all its spans.
+pub spec fn differs_only_by_capital(list: Fragment, plain: Fragment) -> Bool {
+  capital = list.capital else return list == plain
+  text = list.text.bytes
+  plain.capital is none
+    and capital.span.start < capital.span.end
+    and capital.original.size > 0
+    and plain.text == text[..capital.span.start] + capital.original + text[capital.span.end..]
+    and list.phrases.size == plain.phrases.size
+    and every index, phrase in list.phrases {
+      capital.keeps_placement(phrase, plain.phrases[index])
+    }
+    and capital.keeps_spans(list.groups, plain.groups)
+    and capital.keeps_spans(list.runs, plain.runs)
+}
+
+spec fn Capital.keeps_placement(self, phrase: Placement, plain: Placement) -> Bool {
+  @keeps_span(phrase.span, plain.span)
+    and @keeps_shared(phrase.beginning, plain.beginning)
+    and @keeps_shared(phrase.ending, plain.ending)
+}
+
+spec fn Capital.keeps_shared(self, shared: Shared?, plain: Shared?) -> Bool {
+  words = plain else return shared is none
+  shared is some(found) and @keeps_span(found.span, words.span) and found.singular == words.singular
+}
+
+spec fn Capital.keeps_spans(self, spans: [Span], plain: [Span]) -> Bool {
+  spans.size == plain.size and every index, span in spans { @keeps_span(span, plain[index]) }
+}
+
+spec fn Capital.keeps_span(self, span: Span, plain: Span) -> Bool {
+  @keeps_position(span.start, plain.start) and @keeps_position(span.end, plain.end)
+}
+
+// A position stays just as far before the letter, or just as far after it.
+spec fn Capital.keeps_position(self, at: Int, plain: Int) -> Bool {
+  if at <= @span.start { return plain == at }
+  at >= @span.end and plain == @span.start + @original.size + (at - @span.end)
+}
+
 // A phrase's beginning, its own words and its ending have to come in that order.
 spec fn Placement.fits(self, size: Int) -> Bool {
   (@beginning?.span.end else 0) <= @span.start
@@ -327,9 +401,29 @@ internal spec fn Reading.shows(self, words: [u8]) -> Bool {
   @beginning.written.contains(words) or @own_part.contains(words) or @ending.written.contains(words)
 }
 
+// Whether this is the span of some phrase's own words, or of words that it shares.
+internal spec fn Fragment.has_words_at(self, span: Span) -> Bool {
+  any phrase in @phrases {
+    phrase.beginning?.span == span or phrase.span == span or phrase.ending?.span == span
+  }
+}
+
+internal spec fn Fragment.shows(self, words: [u8]) -> Bool {
+  any span: Span {
+    @has_words_at(span) and bytes_at(@text, span).contains(words)
+  }
+}
+
 pub proof fn reading_is_in_text(list: Fragment, index: Int, words: [u8]) {
   require 0 <= index < list.phrases.size and list.readings()[index].shows(words)
-  claim list.text.bytes.contains(words)
+  claim list.text.bytes.contains(words) and list.shows(words)
+}
+
+pub proof fn capital_is_undone(list: Fragment, plain: Fragment) {
+  require differs_only_by_capital(list, plain)
+  claim every index, phrase in list.phrases {
+    list.given_phrase(phrase) == whole(plain.readings()[index])
+  }
 }
 
 proof fn runs_are_appended(left: Fragment, right: Fragment, runs: [Span], phrases: [Placement]) {

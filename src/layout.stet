@@ -24,6 +24,7 @@ pub fn write(item: Item, is_nested: Bool, options: Options) -> Member {
   claim is_faithful(result.fragment, phrases_of(item), options)
   claim is_outline_of(result.outline(), item, options.language) and not result.is_run
   claim options.gathers_runs or result.fragment.runs.size == 0
+  claim result.fragment.capital is none
 
   match item {
     :phrase(text) => Member { fragment: fragment.of_phrase(text) }
@@ -315,13 +316,13 @@ pub proof fn names_reach_the_text(list: Fragment, phrases: [Text], options: Opti
   require is_faithful(list, phrases, options)
   claim every name in options.protected_names {
     every phrase in phrases {
-      if phrase.bytes.contains(name) { list.text.bytes.contains(name) }
+      if phrase.bytes.contains(name) { list.text.bytes.contains(name) and list.shows(name) }
     }
   }
 
   prove every name in options.protected_names {
     every index, phrase in phrases {
-      if phrase.bytes.contains(name) { list.text.bytes.contains(name) }
+      if phrase.bytes.contains(name) { list.text.bytes.contains(name) and list.shows(name) }
     }
   } by {
     if phrase.bytes.find_bytes(name) is some(at) { fragment.reading_is_in_text(list, index, name) }
