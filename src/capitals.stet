@@ -94,24 +94,4 @@ proof fn names_are_kept(list: Fragment, plain: Fragment, letter: Span, names: [T
   claim every name in names {
     if plain.shows(name) { list.text.bytes.contains(name) }
   }
-
-  prove every name in names {
-    every span: Span {
-      if plain.has_words_at(span) and plain.text.bytes[span.start..span.end].contains(name) {
-        list.text.bytes.contains(name)
-      }
-    }
-  } by {
-    if name.size > 0 and plain.text.bytes[span.start..span.end].find_bytes(name) is some(offset) {
-      at = span.start + offset
-      prove appears_at(plain.text, name, at)
-      prove span.contains(letter) or span.end <= letter.start or letter.end <= span.start
-      prove at + name.size <= letter.start or letter.end <= at
-      if at < letter.start {
-        prove appears_at(list.text, name, at)
-      } else {
-        prove appears_at(list.text, name, at + list.text.size - plain.text.size)
-      }
-    }
-  }
 }
