@@ -1,4 +1,4 @@
-// Times a million phrases, with no runs, short ones and very long ones.
+// Times a million phrases, with no runs, short ones and very long ones, and then with a capital.
 
 import conjoin { Options, all_of, join }
 
@@ -13,4 +13,16 @@ fn main() {
     if list.runs.size != run_count { panic("the list has the wrong number of runs") }
     if list.restore() != phrases { panic("the list doesn't restore to its phrases") }
   }
+
+  time_capital()
+}
+
+// "I" is a byte shorter than "ı", so every span has to move.
+fn time_capital() {
+  phrases = List.filled_by(count, number => "ılık x{number} su")
+  start = Clock.monotonic()
+  list = join(all_of(phrases), Options { starts_sentence: true })
+  Console.print("a capital in {(Clock.monotonic() - start).ms()} ms")
+  if not list.text.starts_with("Ilık x0, ") { panic("the list has no capital") }
+  if list.restore() != phrases { panic("the list doesn't restore to its phrases") }
 }

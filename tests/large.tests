@@ -42,3 +42,9 @@ test "groups can be nested 1,000 deep" {
   list = join(item)
   expect list.phrases.size == 1001 and list.groups.size == 1000
 }
+
+test "a capital is found after a million marks" {
+  marks = "(\u{200e}".repeat(500_000)
+  list = join(all_of(["{marks}tea", "milk"]), Options { starts_sentence: true })
+  expect list.text == "{marks}Tea and milk"
+}
