@@ -34,9 +34,10 @@ fn main() {
 | Option | What it does |
 |-|-|
 | `plurals` | Gives the plural of each noun, for when an "and" group shares it. None is guessed, so without one you get "the red and blue team". |
-| `protected_names` | Lists names that are never split or made plural. None is guessed, so without one you get "New York or Haven". |
+| `protected_names` | Lists names that are never split, made plural or given a capital. None is guessed, so without one you get "New York or Haven". |
 | `language` | Gives the joining patterns. The default is `english`. For a serial comma, use `Language { ..english, has_serial_comma: true }`. |
 | `gathers_runs` | Lets neighbors share words in a mixed list, as described under Runs. It's off by default. |
+| `starts_sentence` | Gives the text a capital first letter, as described under Starting a sentence. It's off by default. |
 
 | In the result | What it is |
 |-|-|
@@ -44,8 +45,9 @@ fn main() {
 | `phrases` | For each phrase in order, the `span` of its own words, and the `beginning` and `ending` that it shares, if any. |
 | `groups` | The span of each group that you gave, in the order that they open. |
 | `runs` | The span of each run, with its opener and shared words, in the text's order. |
+| `capital` | If a letter was made a capital, its `span` and the `original` letter. |
 | `text_at(span)` | The text at a span. A span's `start` and `end` count UTF-8 bytes. |
-| `restore()` | The original phrases. |
+| `restore()` | The original phrases, with any plural or capital undone. |
 
 ## Runs
 One odd item keeps a group from sharing words. With `Options { gathers_runs: true }`, neighbors that can still share are gathered into a run, which is written as a group of its own.
@@ -60,6 +62,21 @@ One odd item keeps a group from sharing words. With `Options { gathers_runs: tru
 A run has to share a main word, which is any word or hyphenated part but an article, a determiner or a preposition of the language's vocabulary. A group that shares one as a whole has no runs. Otherwise they're found from the left, and each goes on while it would share exactly the same words. A run never takes a nested group of two or more, or a phrase with its own comma, semicolon or conjunction. Where a group has runs, its other phrases are written whole.
 
 A run opens as a nested group would, unless it's first in its group or shares a beginning. So it may read just like a group that you nested under the same conjunction, which means the same.
+
+## Starting a sentence
+With `Options { starts_sentence: true }`, the list is written as usual, and then the whole text gets a capital first letter. A span that takes in the letter shows the capital.
+
+| Phrases | List |
+|-|-|
+| the red team + the blue team | The red and blue teams |
+| (soup or salad) + bread | Either soup or salad, and bread |
+| “draft” copies + notes | “Draft” copies and notes |
+| 3 apples + pears | 3 apples and pears |
+| src/main.c + the tests | src/main.c and the tests |
+
+Spaces, invisible characters, the language's own opening bracket and these marks are passed over: ( [ " ' “ ‘ „ « ¿ ¡
+
+If the next character is a lowercase letter, in any script, it becomes the single character that Unicode gives as its title case. Otherwise nothing changes, as with a digit, another sign or "ß", and no later letter is tried. Nor does anything change if the letter is in a protected name, such as "eBay", or in a phrase's path, address or file name. That's a word with one of `/ \ @ _ =`, or with an extension such as ".txt".
 
 ## What stays with its item
 A linking word is never shared, and no phrase is cut at the space on either side of one, so you get "the Sales & Marketing and Product Marketing teams". The linking words are "&", "+", "/", "-", "–" and "—" standing alone, the language's one-word conjunctions with any capitals, and its vocabulary's `linking_words` in any case. English lists "and/or", "nor" and "but". Only a conjunction that's spelled as in its pattern calls for an extra comma, as in "salt and pepper, and oil".
@@ -97,17 +114,19 @@ A language can also have its own comma, semicolon, spacing and brackets (src/lan
 - A noun is shared even if it has no plural. Words aren't shared across a nested group.
 - Every comma calls for semicolons, even in "1,000" or in a list of two. Only the ASCII comma and the language's own count.
 - Items are never reordered, so "not red" and "blue" give "not red or blue".
+- The capital works the same in every language. There are no special rules, as for Turkish "i" or Dutch "ij", so you get "Incir" and "Ijs", and not "İncir" and "IJs".
 - Phrases are plain text, with no markup, so "\*not\*" isn't a negation.
 
 ## What's proved, and what's tested
 Proved of `join`, for any items and options, at every depth of nesting:
-- It fails exactly when a phrase has only spaces and invisible characters, or a nested group is empty, and the problem that it names is one that the item has.
-- Putting the shared words back on each item gives the original phrases, in their original order. Where a noun was made plural, this uses the singular wording that the result keeps beside its span.
+- It fails exactly when a phrase has only spaces and invisible characters, or a nested group is empty, and the problem that it names is one that the item has. No option changes whether it fails, or which problem it names.
+- Putting the shared words back on each item gives the original phrases, in their original order. Where a noun was made plural, this uses the singular wording that the result keeps beside its span, and for a capital it uses the original letter.
+- There's no capital unless you ask for one, and then it's one character, replaced by its title case. What's said below of the text's words, punctuation and groups is proved with that character put back.
 - The text has each phrase's words unchanged, except that one whole word of a shared beginning, and one of a shared ending, may be replaced by the plural that you gave for it. That never happens to the words that an "or" group shares.
 - Items are in the text in the order that you gave them. Their spans aren't empty, and overlap neither each other nor any shared words.
 - Nothing is factored unless every phrase in the group, or in the run, has it. All of its items then have the same shared words, which stand just before its first item and just after its last, outside any brackets.
 - Each run is two or more neighboring phrases of one of your groups, which all share the same words. Its span covers just its opener, its shared words and its list, and nothing of another phrase. The runs' spans are in the text's order, and there are none if the option is off.
-- No protected name is split or made plural, and each one that a phrase has is whole in the text.
+- No protected name is split or made plural, and each one that a phrase has is whole in the text, even if that has a capital.
 - A list is separated by semicolons exactly when one of its items has a comma, whether that's ASCII or the language's own. A run is a list of its own, and one item of the list around it. A nested list's commas count, and a phrase that has a comma still has one after it's factored.
 - Nothing stands between a list's items but the language's separators, with a conjunction of the right kind before the last. In a list of two or more, an item is in brackets exactly when it has a semicolon.
 - Each group has a span, in the order that they open, which covers just its opener, its shared words and its list.
@@ -120,10 +139,11 @@ These are only tested:
 - Where runs start and end, and that what they share has a main word. The proofs would allow a list with no runs. tests/run_model.tests compares generated lists with a slow model.
 - Which words are worth sharing, and which noun becomes plural. The proofs would also allow a list that shared nothing, an item that was left with nothing visible once words were shared, or a list that a reader would misread. tests/meaning.tests tries counts, amounts, numbers of several parts, negations, linking words, plurals and invisible characters.
 - That no linking word is shared or parted from its neighbors, that an "and" list shares no number but a final year, and that no path, address or file name is cut at a hyphen.
-- Which of a language's patterns a group or a run gets, and so its opener, and when a comma comes before the conjunction.
+- Which letter gets the capital, and that the rest of the text is just what it is with the option off. The proofs would allow a list with no capital, one in a path, or one in a protected name that the text has again further on. tests/capital_model.tests compares generated lists with a slow model.
+ a group or a run gets, and so its opener, and when a comma comes before the conjunction.
 - That `all_of_items` and `one_of_items` keep the nested groups that they're given.
 - That `join` and `restore` return, and don't panic. The proofs are about calls that return, and each cut is checked at run time to fall between characters.
 
-A list of a million phrases takes about a second. Time also grows with phrases times protected names, so 8,000 of each take as long. It grows with the square of the depth of nesting too, so 10,000 levels take about two seconds. Depth has no limit, and a tree that overflows the stack panics, so bound any that comes from outside.
+A list of a million phrases takes a second or two, with or without a capital. Time also grows with phrases times protected names, so 8,000 of each take as long. It grows with the square of the depth of nesting too, so 10,000 levels take about two seconds. Depth has no limit, and a tree that overflows the stack panics, so bound any that comes from outside.
 
 Gathering a million phrases into runs takes five to ten seconds, whether the runs are short or long (bench/main.stet). A run's first two phrases are read again for each one that it takes, so one of 1,000 words at the head of a run of 20,000 takes as long.
