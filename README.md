@@ -121,12 +121,12 @@ A language can also have its own comma, semicolon, spacing and brackets (src/lan
 Proved of `join`, for any items and options, at every depth of nesting:
 - It fails exactly when a phrase has only spaces and invisible characters, or a nested group is empty, and the problem that it names is one that the item has. No option changes whether it fails, or which problem it names.
 - Putting the shared words back on each item gives the original phrases, in their original order. Where a noun was made plural, this uses the singular wording that the result keeps beside its span, and for a capital it uses the original letter.
-- There's no capital unless you ask for one, and then it's one character, replaced by its title case. What's said below of the text's words, punctuation and groups is proved with that character put back.
+- No letter is made a capital unless you ask for that. Then at most one character is changed, to its title case. The rules below describe the text apart from that change.
 - The text has each phrase's words unchanged, except that one whole word of a shared beginning, and one of a shared ending, may be replaced by the plural that you gave for it. That never happens to the words that an "or" group shares.
 - Items are in the text in the order that you gave them. Their spans aren't empty, and overlap neither each other nor any shared words.
 - Nothing is factored unless every phrase in the group, or in the run, has it. All of its items then have the same shared words, which stand just before its first item and just after its last, outside any brackets.
 - Each run is two or more neighboring phrases of one of your groups, which all share the same words. Its span covers just its opener, its shared words and its list, and nothing of another phrase. The runs' spans are in the text's order, and there are none if the option is off.
-- No protected name is split or made plural, and each one that a phrase has is whole in the text, even if that has a capital.
+- No protected name is split or made plural. If a phrase has one, the finished text has it at least once, exactly as you spelled it.
 - A list is separated by semicolons exactly when one of its items has a comma, whether that's ASCII or the language's own. A run is a list of its own, and one item of the list around it. A nested list's commas count, and a phrase that has a comma still has one after it's factored.
 - Nothing stands between a list's items but the language's separators, with a conjunction of the right kind before the last. In a list of two or more, an item is in brackets exactly when it has a semicolon.
 - Each group has a span, in the order that they open, which covers just its opener, its shared words and its list.
@@ -139,8 +139,8 @@ These are only tested:
 - Where runs start and end, and that what they share has a main word. The proofs would allow a list with no runs. tests/run_model.tests compares generated lists with a slow model.
 - Which words are worth sharing, and which noun becomes plural. The proofs would also allow a list that shared nothing, an item that was left with nothing visible once words were shared, or a list that a reader would misread. tests/meaning.tests tries counts, amounts, numbers of several parts, negations, linking words, plurals and invisible characters.
 - That no linking word is shared or parted from its neighbors, that an "and" list shares no number but a final year, and that no path, address or file name is cut at a hyphen.
-- Which letter gets the capital, and that the rest of the text is just what it is with the option off. The proofs would allow a list with no capital, one in a path, or one in a protected name that the text has again further on. tests/capital_model.tests compares generated lists with a slow model.
- a group or a run gets, and so its opener, and when a comma comes before the conjunction.
+- That the capital goes on the first letter, and never on a path or a protected name, and that the rest of the text is just what it is with the option off. The proofs would allow a missing capital, or one on the wrong letter, even in a name that the text has twice. tests/capital_model.tests compares generated lists with a slow model.
+- Which of a language's patterns a group or a run gets, and so its opener, and when a comma comes before the conjunction.
 - That `all_of_items` and `one_of_items` keep the nested groups that they're given.
 - That `join` and `restore` return, and don't panic. The proofs are about calls that return, and each cut is checked at run time to fall between characters.
 
