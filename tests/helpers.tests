@@ -13,3 +13,9 @@ pub fn with_or(phrases: [Text], options: Options = Options {}) -> Text {
   expect list.restore() == phrases
   list.text
 }
+
+// Checks that two phrases share nothing, under either of English's conjunctions.
+pub fn expect_whole(first: Str, second: Str, options: Options = Options {}) {
+  expect with_and([first, second], options) == "{first} and {second}"
+  expect with_or([first, second], options) == "{first} or {second}"
+}
