@@ -85,6 +85,45 @@ test "an item that follows a negation isn't negated by it" {
   expect own_parts([negated, negated.replace("red", "blue")])[1].contains(negation)
 }
 
+// Tries each rule on negations. The words that hold the negation may have more in them.
+fn expect_read_as_negation(words: Str) {
+  expect own_parts(["is {words} red", "is {words} blue"]) == ["{words} red", "{words} blue"]
+  expect own_parts(["is {words} red", "is blue"])[1] == "is blue"
+  expect own_parts(["with {words} tea, sadly", "with milk"])[1] == "with milk"
+}
+
+test "no punctuation, sign or invisible character hides a negation" {
+  for code in 0..0x11_0000 {
+    c = Char.of(u32(code)) else continue
+    kind = unicode.category(c).label
+    if kind[0] is 'P' | 'S' or kind == "Cc" or unicode.is_default_ignorable(c) {
+      expect own_parts(["{c}not{c} red", "{c}not{c} blue"])[1].contains("not")
+    }
+  }
+}
+
+test "every rule sees a negation through any mix of those" {
+  before = each("", "(", "*", "-", "--", "'", "¿“", "❌\u{fe0f}", "\u{2068}_")
+  after = each("", ")", "*", "-", "’", "...", "!”", "_\u{2069}")
+  negation = before + each("not", "NEVER", "isn’t") + after
+  expect_read_as_negation(negation)
+  expect own_parts(["very late", "{negation} late"])[0] == "very late"
+  expect own_parts(["{before}non-stop{after} bus", "{before}non-stop{after} train"])[1]
+    .contains("non")
+}
+
+test "and beside any kind of space" {
+  for code in 0..0x11_0000 {
+    space = Char.of(u32(code)) else continue
+    if not space.is_space() or space == ' ' { continue }
+    expect_read_as_negation("still{space}not")
+    expect_read_as_negation("not{space}yet")
+    expect_read_as_negation("so-so{space}*not*{space}so-so")
+    expect own_parts(["very late", "still{space}not late"])[0] == "very late"
+    expect own_parts(["is not red", "is blue{space}not green"])[1].starts_with("is")
+  }
+}
+
 // Puts a linking word at every place in one or both of two phrases that differ in one word. Each
 // item has to reach from that word to those beside any linking word, and no further.
 fn expect_kept_with_neighbors(link: Str, language: Language, before: Str = " ", after: Str = " ") {
