@@ -25,6 +25,7 @@
 - Brackets, quotation marks, commas, semicolons and conjunctions are never shared, even those with spaces in them, such as "as well as".
 - A linking word may have any kind of space beside it, and invisible characters at its edges. One that touches anything else, as in "R&D" or "cheap—but", is part of a longer word.
 - A shared beginning stops before a count or a negation: "a red and a blue car", "is not red or not blue". A count may have signs or hyphens, as "$5" and "twenty-one" do.
+- A negation may have any kind of space beside it, and punctuation, signs or invisible characters at its edges. One that those join to another word, as in "yes/no" or "red—not", is part of a longer word.
 - A word is a number if each of its hyphenated parts is in the vocabulary's `numbers`, or starts with a digit or a fraction after any signs. So "7th" and "both" are numbers. A final year is four ASCII digits with nothing attached, not even a full stop.
 - A group shares nothing if that would leave an item with a negation, and the next without one just as early: "with no sugar or with milk".
 - An ending isn't cut off just after an article, a conjunction or a colon. Nor is it shared if only some items would have a preposition or a count, or only some would end with a number or a word of the vocabulary.

@@ -21,6 +21,13 @@ pub fn Cuts.own_part_of(self, phrase: Str) -> Str { phrase[@beginning..phrase.si
 
 pub fn Cuts.ending_of(self, phrase: Str) -> Str { phrase[phrase.size - @ending..] }
 
+// Returns a phrase's own part with the rest of its last word, so that the "non-" of "non-smoking"
+// isn't taken for a word.
+fn Cuts.own_words_of(self, phrase: Str) -> Str {
+  rest = words.before_any_space(@ending_of(phrase))
+  phrase[@beginning..phrase.size - @ending + rest.size]
+}
+
 pub fn find_cuts(phrases: [Text], conjunction: Conjunction, options: Options) -> Cuts {
   require not phrases.is_empty()
   claim every phrase in phrases { can_be_cut(phrase, result, phrases[0], options) }
@@ -202,27 +209,28 @@ fn can_hang_hyphen(phrase: Str, at: Int, language: Language) -> Bool {
 // An ending has to follow each item in the same way. It doesn't in "2 and 2 old files", in "2 new
 // and old files", or in "the captain of the red and blue team".
 fn are_parallel(phrases: [Text], cuts: Cuts, language: Language) -> Bool {
-  first = shape_of(cuts.own_part_of(phrases[0]), language.vocabulary)
-  phrases.all(phrase => shape_of(cuts.own_part_of(phrase), language.vocabulary) == first)
+  first = shape_of(phrases[0], cuts, language.vocabulary)
+  phrases.all(phrase => shape_of(phrase, cuts, language.vocabulary) == first)
 }
 
 type Shape { has_preposition: Bool, has_count: Bool, ends_with_function_word: Bool }
 
-fn shape_of(own_part: Str, vocabulary: Vocabulary) -> Shape {
+fn shape_of(phrase: Str, cuts: Cuts, vocabulary: Vocabulary) -> Shape {
+  own_part = cuts.own_part_of(phrase)
   own_words = own_part.split(' ').list()
   last = words.last(own_part)
   Shape {
     has_preposition: own_words.any(word => vocabulary.is_preposition(word)),
     has_count: own_words.any(word => vocabulary.is_number(word) or vocabulary.is_singular(word)),
-    ends_with_function_word: not last.has('-')
-      and (vocabulary.starts_noun_phrase(last) or vocabulary.is_negation(last)),
+    ends_with_function_word: (not last.has('-') and vocabulary.starts_noun_phrase(last))
+      or vocabulary.is_negation(words.after_any_space(cuts.own_words_of(phrase))),
   }
 }
 
 // Whether one item's negation would seem to cover the next, as in "with no sugar or milk". It
 // doesn't if the next has one of its own just as early.
 fn spreads_negation(phrases: [Text], cuts: Cuts, vocabulary: Vocabulary) -> Bool {
-  places = phrases.map(phrase => find_negation(cuts.own_part_of(phrase), vocabulary))
+  places = phrases.map(phrase => find_negation(cuts.own_words_of(phrase), vocabulary))
   for index in 1..places.size {
     earlier = places[index - 1] else continue
     later = places[index] else return true
@@ -233,8 +241,13 @@ fn spreads_negation(phrases: [Text], cuts: Cuts, vocabulary: Vocabulary) -> Bool
 }
 
 // Counts the words before a negation. One such as "non-smoking" covers only itself.
-fn find_negation(own_part: Str, vocabulary: Vocabulary) -> Int? {
-  own_part.split(' ').list().find_where(word => not word.has('-') and vocabulary.is_negation(word))
+fn find_negation(own_words: Str, vocabulary: Vocabulary) -> Int? {
+  for index, word in own_words.split(' ').list() {
+    offset = unicode.words(word).find_where(part => vocabulary.is_negation(part)) else continue
+    return index + offset
+  }
+
+  none
 }
 
 // Every number is taken for an amount, apart from a year that comes last.
@@ -250,7 +263,8 @@ fn shareable_prefix_size(phrase: Str, common: Size, language: Language) -> Int {
   var size = 0
   for word in phrase.split(' ') {
     if size >= common or not is_shareable(word, language) { break }
-    if language.vocabulary.is_count(word) or language.vocabulary.is_negation(word) { break }
+    if language.vocabulary.is_count(word) { break }
+    if unicode.words(word).any(part => language.vocabulary.is_negated(part)) { break }
     size += word.size + 1
   }
 

@@ -51,8 +51,23 @@ internal fn Vocabulary.is_count(self, word: Str) -> Bool {
   words.is_numeral(word) or @is_singular(word) or @is_number(word)
 }
 
+// "Not" and "(not" are negations, but "non-smoking" only starts with one.
 internal fn Vocabulary.is_negation(self, word: Str) -> Bool {
-  is_listed(word.cut('-').0.replace("’", "'"), @negations)
+  bare = words.trim_marks(word)
+  if bare.has('-') { return false }
+
+  // A listed word may have a mark of its own, as "excl." does.
+  @lists_negation(bare) or (bare.size < word.size and @lists_negation(word))
+}
+
+fn Vocabulary.lists_negation(self, word: Str) -> Bool {
+  is_listed(word.replace("’", "'"), @negations)
+}
+
+// Whether a word is a negation, or has one as its first hyphenated part.
+internal fn Vocabulary.is_negated(self, word: Str) -> Bool {
+  first = word.split('-').first_where(part => not words.trim_marks(part).is_empty())
+  @is_negation(first else word)
 }
 
 internal fn Vocabulary.starts_noun_phrase(self, word: Str) -> Bool {

@@ -69,6 +69,9 @@ pub fn looks_blank(text: Str) -> Bool {
 
 pub fn trim_invisible(word: Str) -> Str { unicode.trim_where(word, is_invisible) }
 
+// Takes punctuation, signs and invisible characters off both edges of a word.
+pub fn trim_marks(word: Str) -> Str { unicode.trim_where(word, is_mark) }
+
 // In capitals, "außer" is "AUSSER". `fold_full` knows that, but would double the time of a join.
 pub fn match_in_any_case(word: Str, listed: Str) -> Bool {
   if listed.is_ascii() { return word.equals_no_case_ascii(listed) }
@@ -127,6 +130,8 @@ pub fn is_invisible(c: Char) -> Bool {
 
 // A character such as a direction mark is neither a word nor a space.
 fn is_hidden(c: Char) -> Bool { is_invisible(c) and not "{c}".is_blank() }
+
+fn is_mark(c: Char) -> Bool { unicode.is_punctuation_or_symbol(c) or is_invisible(c) }
 
 fn is_apostrophe(c: Char) -> Bool { c is '\'' | '’' }
 
