@@ -1,4 +1,4 @@
-import conjoin { Language, Options, Vocabulary, english }
+import conjoin { Language, Options, Vocabulary, english, join, one_of }
 import ./helpers { expect_whole, with_and, with_or }
 
 test "a negation that touches punctuation or a sign doesn't spread to the next item" {
@@ -25,4 +25,23 @@ test "part of a longer word isn't a negation" {
 test "a negation may be listed with a mark at its edge" {
   language = Language { ..english, vocabulary: Vocabulary { negations: ["excl."] } }
   expect_whole("excl. tax", "excl. tips", Options { language })
+}
+
+test "a group shares nothing if its ending would start with a negation" {
+  expect_whole("we did not sell your data", "we will not sell your data")
+  expect_whole("did not run", "could not run")
+  expect_whole("Ann never ran", "Bob never ran")
+}
+
+test "nor do such phrases make a run" {
+  list = join(one_of(["did not run", "could not run", "failed"]), Options { gathers_runs: true })
+  expect list.text == "did not run, could not run or failed" and list.runs.is_empty()
+}
+
+test "an ending's negation is shared if it comes later, or has an apostrophe or a hyphen" {
+  expect with_and(["Ann did not run", "Bob did not run"]) == "Ann and Bob did not run"
+  expect with_and(["Ann didn't run", "Bob didn't run"]) == "Ann and Bob didn't run"
+  expect with_and(["small non-smoking rooms", "large non-smoking rooms"])
+    == "small and large non-smoking rooms"
+  expect with_or(["know-nothing men", "do-nothing men"]) == "know- or do-nothing men"
 }
