@@ -124,6 +124,15 @@ test "and beside any kind of space" {
   }
 }
 
+test "an item never loses the negation that follows its own words" {
+  negations = english.vocabulary.negations
+  listed = negations[each(0..negations.size)]
+  negation = each(listed, listed.upper_ascii().replace("'", "’"), "*{listed}*", "\u{2068}{listed}.")
+  ending = " {negation}{each("", " run", "\u{a0}re-run", "\u{a0}Ann's")}"
+  phrases: List<Text> = ["we did{ending}", "we will{ending}"]
+  expect own_parts(phrases) == if listed.has('\'') { ["did", "will"] } else { phrases }
+}
+
 // Puts a linking word at every place in one or both of two phrases that differ in one word. Each
 // item has to reach from that word to those beside any linking word, and no further.
 fn expect_kept_with_neighbors(link: Str, language: Language, before: Str = " ", after: Str = " ") {
