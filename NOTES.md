@@ -17,6 +17,7 @@
 11. Every run is two or more neighboring phrases of one of my groups, which all share the same words. Its span covers no other phrase.
 12. With `starts_sentence` on, the text differs from the text with it off in one letter at most.
 13. That option never changes whether a list is refused, or why.
+14. No shared ending starts with a negation, apart from one with an apostrophe or in a hyphenated word.
 
 ## Other rules
 - Phrases are never trimmed, reordered or merged. Shared words, names and nouns match byte for byte, and a name also matches inside a longer word.
@@ -28,6 +29,7 @@
 - A negation may have any kind of space beside it, and punctuation, signs or invisible characters at its edges. One that those join to another word, as in "yes/no" or "red—not", is part of a longer word.
 - A word is a number if each of its hyphenated parts is in the vocabulary's `numbers`, or starts with a digit or a fraction after any signs. So "7th" and "both" are numbers. A final year is four ASCII digits with nothing attached, not even a full stop.
 - A group shares nothing if that would leave an item with a negation, and the next without one just as early: "with no sugar or with milk".
+- Under either conjunction, a group shares nothing if the ending that it would share breaks rule 14: "we did not sell and we will not sell". A negation later in the ending is shared.
 - An ending isn't cut off just after an article, a conjunction or a colon. Nor is it shared if only some items would have a preposition or a count, or only some would end with a number or a word of the vocabulary.
 - A hyphenated first part is only shared if each item is left with one word that doesn't end in a hyphen.
 - If any phrase has a comma, a semicolon or a conjunction that's spelled as in its pattern, its group shares only a beginning that ends with a preposition.

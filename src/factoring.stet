@@ -46,10 +46,12 @@ pub fn find_cuts(phrases: [Text], conjunction: Conjunction, options: Options) ->
   cuts = Cuts { beginning, ending: ending_size(phrases, beginning, options) }
   if spreads_negation(phrases, cuts, vocabulary) { return no_cuts }
 
+  // "We did and will not sell" says that we did.
+  ending = cuts.ending_of(phrases[0])
+  if starts_with_negation(ending, vocabulary) { return no_cuts }
+
   // In "Ann and Bob paid $5", ten dollars read as five.
-  if conjunction == :all_of and has_amount(cuts.ending_of(phrases[0]), vocabulary) {
-    return no_cuts
-  }
+  if conjunction == :all_of and has_amount(ending, vocabulary) { return no_cuts }
 
   // "State-owned and -run" reads well, but "state-owned bank and -run school" doesn't, and nor does
   // "two-year- and -month-old" or "one-third and -half".
@@ -248,6 +250,14 @@ fn find_negation(own_words: Str, vocabulary: Vocabulary) -> Int? {
   }
 
   none
+}
+
+// One such as "didn't" brings its own verb, and an ending with no space in front starts within a
+// hyphenated word.
+fn starts_with_negation(ending: Str, vocabulary: Vocabulary) -> Bool {
+  shared = ending.strip_prefix(" ") else return false
+  word = words.before_any_space(shared)
+  vocabulary.is_negation(word) and not words.has_apostrophe(word)
 }
 
 // Every number is taken for an amount, apart from a year that comes last.

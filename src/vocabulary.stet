@@ -22,7 +22,8 @@ pub data Vocabulary {
   // and nor does an ending that's shared under "and".
   numbers: List<Text> = [],
 
-  // Words such as "not", and first parts such as "non". No shared beginning has these.
+  // Words such as "not", and first parts such as "non". No shared beginning has these. No shared
+  // ending starts with one, unless it has an apostrophe or is part of a hyphenated word.
   negations: List<Text> = [],
 
   // Single words such as "but", which are never shared or parted from the words beside them. The
