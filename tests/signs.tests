@@ -1,0 +1,23 @@
+import ./helpers { with_and, with_or }
+
+test "a sign word isn't shared without its number" {
+  expect with_and(["minus 5 degrees", "minus 10 degrees"]) == "minus 5 and minus 10 degrees"
+  expect with_and(["lows of minus 5 degrees", "lows of minus 10 degrees"])
+    == "lows of minus 5 and minus 10 degrees"
+}
+
+test "nor is a number without its sign word" {
+  expect with_or(["Minus two points", "plus two points"]) == "Minus two or plus two points"
+  expect with_and(["Minus two points", "plus two points"]) == "Minus two and plus two points"
+}
+
+test "the two can be shared together" {
+  expect with_or(["Oslo hit minus 5", "Riga hit minus 5"]) == "Oslo or Riga hit minus 5"
+}
+
+test "a sign word is an ordinary word unless a number directly follows it" {
+  expect with_and(["negative reviews", "negative comments"]) == "negative reviews and comments"
+  expect with_or(["positive 5-year trend", "positive 9-year trend"])
+    == "positive 5- or 9-year trend"
+  expect with_or(["positive: 5 cases", "positive: 6 cases"]) == "positive: 5 or 6 cases"
+}
