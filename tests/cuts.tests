@@ -48,3 +48,17 @@ test "no shared ending starts with a negation" (seed: u32) {
     expect not negations.any(word => "{parts.ending} ".starts_with(" {word} "))
   }
 }
+
+test "a number is never parted from its sign word" (seed: u32) {
+  signs: List<Text> = ["minus", "Plus", "NEGATIVE", "positive", "at\u{a0}minus", "\u{200e}minus"]
+  numbers: List<Text> = ["5", "10", "$2.50", "½", "two", "twenty-one", "2026"]
+  for parts in random_parts(seed, signs + numbers + ["lows", "of", "km", "x,"]) {
+    for sign in signs {
+      for number in numbers {
+        pair = "{sign} {number}"
+        expect [parts.beginning, parts.own, parts.ending].sum(part => part.count(pair))
+          == (parts.beginning + parts.own + parts.ending).count(pair)
+      }
+    }
+  }
+}

@@ -61,6 +61,20 @@ test "each item keeps the whole of its number" {
   expect parts[0].contains(numbers[0]) and parts[1].contains(numbers[1])
 }
 
+test "each item keeps its sign and its number, and the words around them are shared" {
+  sign = each("minus", "Negative", "PLUS", "positive", "~minus", "at\u{a0}minus", "minus\u{200e}")
+  (number, another) = if each(true, false) {
+    (each_number(), "40")
+  } else {
+    each(("six.", "ten."), ("six\u{a0}K", "ten\u{a0}K"), ("\u{200e}6", "\u{200e}7"))
+  }
+
+  other = each("{sign} {another}", "just {number}")
+  (first, second) = each(("{sign} {number}", other), (other, "{sign} {number}"))
+  expect with_or(["lows of {first} today", "lows of {second} today"])
+    == "lows of {first} or {second} today"
+}
+
 // A reader carries a negation on to the next item, unless that starts afresh or has its own.
 test "an item that follows a negation isn't negated by it" {
   negation = each(
