@@ -18,6 +18,7 @@
 12. With `starts_sentence` on, the text differs from the text with it off in one letter at most.
 13. That option never changes whether a list is refused, or why.
 14. No shared ending starts with a negation, apart from one with an apostrophe or in a hyphenated word.
+15. A word that's recognized as a number is never parted from a sign word directly before it.
 
 ## Other rules
 - Phrases are never trimmed, reordered or merged. Shared words, names and nouns match byte for byte, and a name also matches inside a longer word.
@@ -28,6 +29,7 @@
 - A shared beginning stops before a count or a negation: "a red and a blue car", "is not red or not blue". A count may have signs or hyphens, as "$5" and "twenty-one" do.
 - A negation may have any kind of space beside it, and punctuation, signs or invisible characters at its edges. One that those join to another word, as in "yes/no" or "red—not", is part of a longer word.
 - A word is a number if each of its hyphenated parts is in the vocabulary's `numbers`, or starts with a digit or a fraction after any signs. So "7th" and "both" are numbers. A final year is four ASCII digits with nothing attached, not even a full stop.
+- A sign word may have any kind of space, punctuation or signs before it, and invisible characters at its edges. Its number may have punctuation, signs or invisible characters at its edges, and any kind of space after it. The longest beginning and ending that keep the two together are still shared. Before any other word, a sign word is an ordinary word.
 - A group shares nothing if that would leave an item with a negation, and the next without one just as early: "with no sugar or with milk".
 - Under either conjunction, a group shares nothing if the ending that it would share breaks rule 14: "we did not sell and we will not sell". A negation later in the ending is shared.
 - An ending isn't cut off just after an article, a conjunction or a colon. Nor is it shared if only some items would have a preposition or a count, or only some would end with a number or a word of the vocabulary.

@@ -39,5 +39,6 @@ pub const english = Language {
       "weren't", "without", "won't", "wouldn't",
     ],
     linking_words: ["and/or", "but", "nor"],
+    sign_words: ["minus", "negative", "plus", "positive"],
   },
 }

@@ -183,6 +183,7 @@ fn can_start_item(phrase: Str, at: Int, language: Language) -> Bool {
   words.is_gap(phrase, at - 1)
     and not language.is_conjunction(words.first(phrase[at..]))
     and not language.is_linking_word(words.before_any_space(phrase[at..]))
+    and not parts_number_from_sign(phrase, at - 1, language.vocabulary)
 }
 
 fn can_start_ending(phrase: Str, beginning: Size, at: Int, options: Options) -> Bool {
@@ -197,9 +198,16 @@ fn can_start_ending(phrase: Str, beginning: Size, at: Int, options: Options) -> 
 fn can_end_item(phrase: Str, at: Int, language: Language) -> Bool {
   if not words.is_gap(phrase, at) { return false }
   if language.is_linking_word(words.after_any_space(phrase[..at])) { return false }
+  if parts_number_from_sign(phrase, at, language.vocabulary) { return false }
   word = words.last(phrase[..at])
   if language.vocabulary.are_one_number(word, words.first(phrase[at + 1..])) { return false }
   not (word.ends_with(":") or language.is_conjunction(word) or language.vocabulary.is_article(word))
+}
+
+// In "minus 5 and 10 degrees", ten below zero reads as ten above.
+fn parts_number_from_sign(phrase: Str, gap: Int, vocabulary: Vocabulary) -> Bool {
+  vocabulary.is_sign_word(words.after_any_space(phrase[..gap]))
+    and vocabulary.is_number(words.trim_marks(words.before_any_space(phrase[gap + 1..])))
 }
 
 // "Twenty- and thirty-one" would read as other numbers.

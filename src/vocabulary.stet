@@ -29,6 +29,9 @@ pub data Vocabulary {
   // Single words such as "but", which are never shared or parted from the words beside them. The
   // language's conjunctions and signs such as "&" needn't be listed.
   linking_words: List<Text> = [],
+
+  // Single words such as "minus", which are never parted from a number that directly follows them.
+  sign_words: List<Text> = [],
 }
 
 internal fn Vocabulary.is_article(self, word: Str) -> Bool { is_listed(word, @articles) }
@@ -46,6 +49,15 @@ internal fn Vocabulary.is_number(self, word: Str) -> Bool {
 internal fn Vocabulary.are_one_number(self, word: Str, next: Str) -> Bool {
   @is_number(word)
     and if words.is_numeral(next) { words.continues_numeral(next) } else { @is_number(next) }
+}
+
+// A mark may come before one, as in "~minus 5". One after it sets it apart, as in "positive: 5".
+internal fn Vocabulary.is_sign_word(self, word: Str) -> Bool {
+  visible = words.trim_invisible(word)
+  bare = words.trim_leading_marks(visible)
+  @sign_words.any(listed => {
+    words.match_in_any_case(visible, listed) or words.match_in_any_case(bare, listed)
+  })
 }
 
 internal fn Vocabulary.is_count(self, word: Str) -> Bool {

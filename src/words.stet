@@ -72,6 +72,8 @@ pub fn trim_invisible(word: Str) -> Str { unicode.trim_where(word, is_invisible)
 // Takes punctuation, signs and invisible characters off both edges of a word.
 pub fn trim_marks(word: Str) -> Str { unicode.trim_where(word, is_mark) }
 
+pub fn trim_leading_marks(word: Str) -> Str { unicode.split_prefix_where(word, is_mark).1 }
+
 // In capitals, "außer" is "AUSSER". `fold_full` knows that, but would double the time of a join.
 pub fn match_in_any_case(word: Str, listed: Str) -> Bool {
   if listed.is_ascii() { return word.equals_no_case_ascii(listed) }

@@ -64,7 +64,9 @@ test "each item keeps the whole of its number" {
 test "each item keeps its sign and its number, and the words around them are shared" {
   sign = each("minus", "Negative", "PLUS", "positive", "~minus", "at\u{a0}minus", "minus\u{200e}")
   (number, another) = if each(true, false) {
-    (each_number(), "40")
+    // An ending isn't shared after a number with a hyphen and one without, whatever their signs.
+    drawn = each_number()
+    (drawn, if drawn.has('-') { "40-50" } else { "40" })
   } else {
     each(("six.", "ten."), ("six\u{a0}K", "ten\u{a0}K"), ("\u{200e}6", "\u{200e}7"))
   }

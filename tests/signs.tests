@@ -1,4 +1,6 @@
+import conjoin { Language, Options, Vocabulary }
 import ./helpers { with_and, with_or }
+import ./languages { german }
 
 test "a sign word isn't shared without its number" {
   expect with_and(["minus 5 degrees", "minus 10 degrees"]) == "minus 5 and minus 10 degrees"
@@ -20,4 +22,12 @@ test "a sign word is an ordinary word unless a number directly follows it" {
   expect with_or(["positive 5-year trend", "positive 9-year trend"])
     == "positive 5- or 9-year trend"
   expect with_or(["positive: 5 cases", "positive: 6 cases"]) == "positive: 5 or 6 cases"
+}
+
+test "a language may list its own sign words, and doesn't get English's" {
+  vocabulary = Vocabulary { sign_words: [each("минус", "Минус"), "neg.", "±"] }
+  options = Options { language: Language { ..german, vocabulary } }
+  sign = each("минус", "Минус", "МИНУС", "Neg.", "±")
+  expect with_and(["{sign} 5 Grad", "{sign} 9 Grad"], options) == "{sign} 5 und {sign} 9 Grad"
+  expect with_and(["plus 5 Grad", "plus 9 Grad"], options) == "plus 5 und 9 Grad"
 }
