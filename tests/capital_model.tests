@@ -9,7 +9,7 @@ import ./rules { pick }
 
 const pieces: List<Text> = [
   "the", "tea", "Tea", "team", "2", "#x", "ıs", "ɐ", "ⱥb", "ǆ", "ß", "赤", "eBay", "van Gogh",
-  "a/b", "ı.txt",
+  "a/b", "ı.txt", "a.txt.", "log.1", "сайт.рф",
 ]
 
 const marks: List<Text> = ["", "", "", "", "", "(", "（", "« ", "\u{200e}", " "]
@@ -31,7 +31,7 @@ fn random_item(edit rng: Rng, depth: Int) -> Item {
   if rng.below(2) == 0 { all_of_items(items) } else { one_of_items(items) }
 }
 
-// Whether a phrase has a name, or one of the generator's paths, at this byte.
+// Whether a phrase has a name, or one of the generator's paths or file names, at this byte.
 fn is_kept_in(given: Str, at: Int) -> Bool {
   for name in names {
     for start in 0..=at {
@@ -39,8 +39,9 @@ fn is_kept_in(given: Str, at: Int) -> Bool {
     }
   }
 
-  word = given.split(' ').list()[given[..at].count(" ")]
-  word.contains("/") or word.contains(".txt")
+  spaces_before = given[..at].count(" ") + given[..at].count("\u{a0}")
+  word = given.replace("\u{a0}", " ").split(' ').list()[spaces_before]
+  word.contains("/") or word.contains(".")
 }
 
 // The generator's one plural starts as its noun does, so the letter is at the same place in both.

@@ -21,3 +21,37 @@ test "a word takes the capital if a no-break space parts it from a path" {
 test "a decimal isn't a file name" {
   expect with_and(["1.5-inch", "2.5-inch"]) == "1.5- and 2.5-inch"
 }
+
+fn each_letter() -> Text { each("a", "Z", "я", "赤", "e\u{301}", "दी") }
+
+fn each_digit() -> Text { each("1", "٣") }
+
+test "no file name is cut or given the capital, whatever its script and whatever follows it" {
+  dotted = match each(0..3) {
+    0 => "{each("", "g", "7", ".", "*")}.{each_letter()}{each("", ".", ".1", ".1.2", "!")}"
+    1 => "{each_letter()}.{each_digit()}{each("", ".", ".2", "!")}"
+    else => "1.7z"
+  }
+
+  expect_whole("old-x{dotted}", "new-x{dotted}")
+  expect_whole("my-old{dotted}", "my-new")
+  expect_whole("old-copy", "{dotted}x-copy")
+  expect with_and(["x{dotted}", "y"], starting) == "x{dotted} and y"
+}
+
+test "no other full stop makes a file name" {
+  dotted = if each(true, false) {
+    "{each("7", "٣", "*", "7\u{fe0f}", "g.")}.{each_digit()}"
+  } else {
+    "{each_letter()}.{each("", ".", "!", "½")}"
+  }
+
+  expect with_and(["old-x{dotted}", "new-x{dotted}"], starting) == "Old- and new-x{dotted}"
+}
+
+test "for the capital, any kind of space ends a word" {
+  space = each(" ", "\t", "\n", "\u{a0}", "\u{202f}", "\u{3000}")
+  code = each("a/b", "ann@home", "a.txt", "log.1")
+  expect with_and(["tea{space}{code}"], starting) == "Tea{space}{code}"
+  expect with_and(["«{space}{code}{space}2.0"], starting) == "«{space}{code}{space}2.0"
+}
