@@ -23,6 +23,7 @@
 ## Other rules
 - Phrases are never trimmed, reordered or merged. Shared words, names and nouns match byte for byte, and a name also matches inside a longer word.
 - A phrase is only cut at a lone ASCII space, or at an ASCII hyphen between a letter or digit and a letter. Numbers, paths, addresses and file names aren't cut at their hyphens. Nor is a number cut at a space, as in "10 000", "1 1/2" or "twenty one".
+- A file name is a word with a full stop directly before a letter, or between a letter and a digit, in any script. A combining accent is part of its letter. A word is also a file name if one of its hyphenated parts has an ASCII letter anywhere after its last full stop, as "v1.7z" and "2.5kg" do.
 - The longest beginning is shared first, and then the longest ending. Neither is shared if it would be the whole of a phrase, as with "ice cream" and "vanilla ice cream".
 - Brackets, quotation marks, commas, semicolons and conjunctions are never shared, even those with spaces in them, such as "as well as".
 - A linking word may have any kind of space beside it, and invisible characters at its edges. One that touches anything else, as in "R&D" or "cheap—but", is part of a longer word.
@@ -57,6 +58,6 @@
 ## Other rules, for the capital
 - A lowercase letter is one in Unicode's category Ll, so "ⅷ" and "ⓐ" are signs.
 - A language's opening bracket is passed over where it's spelled in full, with any spaces that it has, whether the list or a phrase put it there.
-- A letter is left alone if it's anywhere in a protected name, even one that matches inside a longer word.
-- Names, paths, addresses and file names are looked for in an item's own words or its shared ones, as they're written, so a plural is judged by its own spelling. An opener or a conjunction is never part of one.
+- A letter is left alone if it's anywhere in a protected name, even "van Gogh" or one that matches inside a longer word.
+- Names, paths, addresses and file names are looked for in an item's own words or its shared ones, as they're written, so a plural is judged by its own spelling. Here any kind of space ends a word. An opener or a conjunction is never part of one.
 - If the first item has only marks that are passed over, the capital can fall on the conjunction after it.

@@ -59,7 +59,7 @@ fn keeps_its_case(list: Fragment, letter: Span, names: [Text]) -> Bool {
   span = fragment.find_words_around(list, letter) else return false
   written = list.text_at(span)
   start = letter.start - span.start
-  words.is_code(words.around(written, start))
+  words.is_code(words.between_any_spaces(written, start))
     or is_protected(written, start, letter.end - span.start, names)
 }
 

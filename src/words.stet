@@ -24,8 +24,24 @@ pub fn is_hyphen(phrase: Str, at: Int) -> Bool {
 }
 
 // Whether a word looks like a path, an address or a file's name, which is no use in pieces.
-pub fn is_code(word: Str) -> Bool {
-  word.find_in(code_marks) is not none or word.split('-').any(has_extension)
+pub fn is_code(word: Str) -> Bool { word.find_in(code_marks) is not none or is_file_name(word) }
+
+fn is_file_name(word: Str) -> Bool {
+  for at, byte in word.bytes {
+    if byte == '.' and joins_file_name(word[..at], word[at + 1..]) { return true }
+  }
+
+  word.split('-').any(has_extension)
+}
+
+// Whether a full stop between these is part of a name, as in ".env" and "log.1" but not "1.5".
+fn joins_file_name(before: Str, after: Str) -> Bool {
+  next = first_char(after) else return false
+  unicode.is_letter(next) or (unicode.is_digit(next) and ends_with_letter(before))
+}
+
+fn ends_with_letter(text: Str) -> Bool {
+  last_char(unicode.split_suffix_where(text, is_accent).0) is some(c) and unicode.is_letter(c)
 }
 
 fn has_extension(name: Str) -> Bool {
@@ -52,6 +68,11 @@ pub fn before_any_space(text: Str) -> Str {
 // Returns what follows the last space of any kind.
 pub fn after_any_space(text: Str) -> Str {
   unicode.split_suffix_where(text, c => not c.is_space()).1
+}
+
+// Returns what lies between the spaces of any kind on each side of this position.
+pub fn between_any_spaces(text: Str, at: Int) -> Str {
+  before_any_space(text[at - after_any_space(text[..at]).size..])
 }
 
 // Unlike `is_blank`, this knows direction marks, soft hyphens and control characters.
@@ -146,10 +167,10 @@ fn is_bracket_or_quote(c: Char) -> Bool {
 // A combining accent counts as part of its letter.
 fn is_word_char(found: Char?) -> Bool {
   c = found else return false
-  unicode.is_letter(c)
-    or unicode.is_digit(c)
-    or unicode.category(c) is :nonspacing_mark | :spacing_mark
+  unicode.is_letter(c) or unicode.is_digit(c) or is_accent(c)
 }
+
+fn is_accent(c: Char) -> Bool { unicode.category(c) is :nonspacing_mark | :spacing_mark }
 
 pub fn first_char(text: Str) -> Char? {
   var rest = text
