@@ -1,5 +1,5 @@
 import conjoin { Options }
-import ./helpers { expect_whole, with_and }
+import ./helpers { expect_whole, with_and, with_or }
 
 const starting = Options { starts_sentence: true }
 
@@ -54,4 +54,20 @@ test "for the capital, any kind of space ends a word" {
   code = each("a/b", "ann@home", "a.txt", "log.1")
   expect with_and(["tea{space}{code}"], starting) == "Tea{space}{code}"
   expect with_and(["«{space}{code}{space}2.0"], starting) == "«{space}{code}{space}2.0"
+}
+
+test "a path isn't cut at a space" {
+  expect_whole(`C:\Program Files\App`, `C:\Program Files\Tool`)
+  expect_whole(`C:\Program Files\App`, `D:\Program Files\App`)
+  expect_whole("docs/Q1 report.pdf", "docs/Q2 report.pdf")
+  expect with_and(["edited old/my site/a.css today", "edited new/my site/a.css today"])
+    == "edited old/my site/a.css and new/my site/a.css today"
+}
+
+test "words outside a path are shared, and so is a whole path" {
+  expect with_and(["src/a.c changed", "src/b.c changed"]) == "src/a.c and src/b.c changed"
+  expect with_and(["1 1/2 cups", "2 1/2 cups"]) == "1 1/2 and 2 1/2 cups"
+  path = "docs/Q1 report.pdf"
+  expect with_or(["read {path}", "print {path}"]) == "read or print {path}"
+  expect with_or(["{path} moved", "{path} changed"]) == "{path} moved or changed"
 }
