@@ -71,3 +71,18 @@ test "words outside a path are shared, and so is a whole path" {
   expect with_or(["read {path}", "print {path}"]) == "read or print {path}"
   expect with_or(["{path} moved", "{path} changed"]) == "{path} moved or changed"
 }
+
+// The paths differ in one word. The words beside them only look like parts of a path.
+test "each item keeps the whole of its path, and no more" {
+  path: List<Text> = [
+    each(`C:\my`, "/мой", "docs/2026"),
+    each("old", "x-ray", "a.txt", "a/b"),
+    each("site/a", `赤\1`, "a.css", "log.1"),
+  ]
+  place = each(0..3)
+  first = path.join(" ")
+  second = (path[..place] + ["z{path[place]}"] + path[place + 1..]).join(" ")
+  (before, after) = (each("", "see b.txt ", "see ../ "), each("", " 1/2", " a_b 3.5 now."))
+  expect with_or([before + first + after, before + second + after])
+    == "{before}{first} or {second}{after}"
+}
