@@ -19,11 +19,13 @@
 13. That option never changes whether a list is refused, or why.
 14. No shared ending starts with a negation, apart from one with an apostrophe or in a hyphenated word.
 15. A word that's recognized as a number is never parted from a sign word directly before it.
+16. Nothing that's recognized as a path or a file name is ever cut or given the capital.
 
 ## Other rules
 - Phrases are never trimmed, reordered or merged. Shared words, names and nouns match byte for byte, and a name also matches inside a longer word.
 - A phrase is only cut at a lone ASCII space, or at an ASCII hyphen between a letter or digit and a letter. Numbers, paths, addresses and file names aren't cut at their hyphens. Nor is a number cut at a space, as in "10 000", "1 1/2" or "twenty one".
 - A file name is a word with a full stop directly before a letter, or between a letter and a digit, in any script. A combining accent is part of its letter. A word is also a file name if one of its hyphenated parts has an ASCII letter anywhere after its last full stop, as "v1.7z" and "2.5kg" do.
+- A path runs from a phrase's first word that has both a letter and a slash or backslash, to its last word that has those or is a file name. Only an ASCII space ends such a word. The longest beginning and ending that leave the path whole are still shared, and either may take in all of it.
 - The longest beginning is shared first, and then the longest ending. Neither is shared if it would be the whole of a phrase, as with "ice cream" and "vanilla ice cream".
 - Brackets, quotation marks, commas, semicolons and conjunctions are never shared, even those with spaces in them, such as "as well as".
 - A linking word may have any kind of space beside it, and invisible characters at its edges. One that touches anything else, as in "R&D" or "cheap—but", is part of a longer word.

@@ -7,6 +7,7 @@ import ./item { Conjunction }
 import ./language { Language }
 import ./names { splits_name, touches_name }
 import ./options { Options }
+import ./paths { find_path, splits_path }
 import ./vocabulary { Vocabulary }
 import ./words
 
@@ -95,7 +96,9 @@ fn beginning_size(phrases: [Text], stop: Stop, options: Options) -> Size {
     limit = size_before_separators(phrases, limit, options.language)
   }
 
+  found_paths = phrases.map(phrase => find_path(phrase))
   for size in reverse 1..=limit {
+    if found_paths.any(path => splits_path(path, size)) { continue }
     if phrases.all(phrase => can_stop_beginning(phrase, size, stop, options)) { return size }
   }
 
@@ -116,6 +119,7 @@ fn ending_size(phrases: [Text], beginning: Size, options: Options) -> Size {
   if is_whole_phrase(neighbors) { return 0 }
 
   limit = shareable_suffix_size(phrases[0], common, options.language)
+  found_paths = phrases.map(phrase => (find_path(phrase), phrase.size))
   var is_in_code = false
   for size in reverse 1..=limit {
     // A word is only searched once, however many hyphens it has.
@@ -125,6 +129,7 @@ fn ending_size(phrases: [Text], beginning: Size, options: Options) -> Size {
     }
 
     if is_in_code and phrases[0][at] != ' ' { continue }
+    if found_paths.any(((path, end)) => splits_path(path, end - size)) { continue }
     if phrases.all(phrase => can_start_ending(phrase, beginning, phrase.size - size, options)) {
       return if are_parallel(phrases, Cuts { beginning, ending: size }, options.language) {
         size

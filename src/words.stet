@@ -26,7 +26,7 @@ pub fn is_hyphen(phrase: Str, at: Int) -> Bool {
 // Whether a word looks like a path, an address or a file's name, which is no use in pieces.
 pub fn is_code(word: Str) -> Bool { word.find_in(code_marks) is not none or is_file_name(word) }
 
-fn is_file_name(word: Str) -> Bool {
+pub fn is_file_name(word: Str) -> Bool {
   for at, byte in word.bytes {
     if byte == '.' and joins_file_name(word[..at], word[at + 1..]) { return true }
   }
