@@ -1,4 +1,4 @@
-// Times a million phrases, with no runs, short ones and very long ones, and then with a capital.
+// Times a million phrases, with no runs, short ones and very long ones, a capital, and paths.
 
 import conjoin { Options, all_of, join }
 
@@ -15,6 +15,7 @@ fn main() {
   }
 
   time_capital()
+  time_paths()
 }
 
 // "I" is a byte shorter than "ı", so every span has to move.
@@ -24,5 +25,16 @@ fn time_capital() {
   list = join(all_of(phrases), Options { starts_sentence: true })
   Console.print("a capital in {(Clock.monotonic() - start).ms()} ms")
   if not list.text.starts_with("Ilık x0, ") { panic("the list has no capital") }
+  if list.restore() != phrases { panic("the list doesn't restore to its phrases") }
+}
+
+// Each end's longest cut is refused, one for a sign word and one for a path.
+fn time_paths() {
+  phrases = List.filled_by(count, number => "logged minus {number} my/{number} log.1 today")
+  start = Clock.monotonic()
+  list = join(all_of(phrases))
+  Console.print("paths in {(Clock.monotonic() - start).ms()} ms")
+  if list.text_at(list.phrases[1].span) != "minus 1 my/1 log.1" { panic("an item is cut wrongly") }
+
   if list.restore() != phrases { panic("the list doesn't restore to its phrases") }
 }

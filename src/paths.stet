@@ -9,6 +9,8 @@ const slashes = ascii_set("/\\")
 // A path runs from the first word that could start one to the last that could, or to a later file
 // name.
 pub fn find_path(phrase: Str) -> Span? {
+  if phrase.find_in(slashes) is none { return none }  // Most phrases needn't be split.
+
   var path: Span? = none
   var start = 0
   for word in phrase.split(' ') {

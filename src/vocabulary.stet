@@ -74,6 +74,7 @@ internal fn Vocabulary.is_negation(self, word: Str) -> Bool {
 }
 
 fn Vocabulary.lists_negation(self, word: Str) -> Bool {
+  if word.is_ascii() { return is_listed(word, @negations) }  // This saves a copy.
   is_listed(word.replace("’", "'"), @negations)
 }
 

@@ -103,7 +103,7 @@ pub fn match_in_any_case(word: Str, listed: Str) -> Bool {
 
 // Whether a word starts with a number, after any signs, as "7th", "$5" and "½" do.
 pub fn is_numeral(word: Str) -> Bool {
-  (_, unsigned) = unicode.split_prefix_where(word, unicode.is_punctuation_or_symbol)
+  (_, unsigned) = unicode.split_prefix_where(word, is_punctuation_or_sign)
   first_char(unsigned) is some(c) and unicode.category(c) is :decimal_number | :other_number
 }
 
@@ -154,7 +154,12 @@ pub fn is_invisible(c: Char) -> Bool {
 // A character such as a direction mark is neither a word nor a space.
 fn is_hidden(c: Char) -> Bool { is_invisible(c) and not "{c}".is_blank() }
 
-fn is_mark(c: Char) -> Bool { unicode.is_punctuation_or_symbol(c) or is_invisible(c) }
+fn is_mark(c: Char) -> Bool { is_punctuation_or_sign(c) or is_invisible(c) }
+
+// The first test only saves a search of Unicode's tables.
+fn is_punctuation_or_sign(c: Char) -> Bool {
+  c is not 'a'..='z' | 'A'..='Z' | '0'..='9' and unicode.is_punctuation_or_symbol(c)
+}
 
 fn is_apostrophe(c: Char) -> Bool { c is '\'' | '’' }
 

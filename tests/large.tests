@@ -36,6 +36,13 @@ test "a long phrase takes little time, however many places it can't be cut at" {
   expect join(all_of(phrases)).restore() == phrases
 }
 
+test "so does one that's full of paths, full stops, sign words or marks" {
+  filler = each("a/b ", "1.", "minus 5 ", "*-", "b\u{a0}").repeat(50_000)
+  (before, after) = each((filler, ""), ("", filler))
+  phrases: List<Text> = ["{before}x{after}z/z", "{before}y{after}z/z"]
+  expect join(all_of(phrases), Options { starts_sentence: true }).restore() == phrases
+}
+
 test "groups can be nested 1,000 deep" {
   var item = phrase("x")
   for _ in 0..1000 { item = one_of_items([item, phrase("y")]) }
