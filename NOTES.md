@@ -1,7 +1,9 @@
 # Notes
 
-## Open question
-- Should a protected name ever take the capital that starts a sentence? The ticket makes no exception for one, but rule 4 says that it's never altered. For now the rule wins, so "eBay" keeps its small letter, and so does "van Gogh".
+## Open questions
+- Should a sign word stay with a word that only starts with a number? "5-degree" isn't a number here, so for now you get "minus 5- and 10-degree nights", which loses a sign. Keeping it would also lengthen "negative and positive 5-star reviews".
+- Should a dash with no spaces part a negation from the word beside it? For now "red—not" is one word, as "cheap—but" is, so you get "is red—not pink or blue".
+- Should a word inside a shared path be safe from plurals? The ticket keeps every other answer, so for now the plural "reports" still gives "opened and closed docs/Q1 reports for Ann.pdf".
 
 ## Rules that must always hold
 1. Putting the shared words back on each item gives my phrases, exactly and in their order. That undoes any plural or capital.
@@ -23,26 +25,26 @@
 
 ## Other rules
 - Phrases are never trimmed, reordered or merged. Shared words, names and nouns match byte for byte, and a name also matches inside a longer word.
-- A phrase is only cut at a lone ASCII space, or at an ASCII hyphen between a letter or digit and a letter. Numbers, paths, addresses and file names aren't cut at their hyphens. Nor is a number cut at a space, as in "10 000", "1 1/2" or "twenty one".
+- A phrase is only cut at a lone ASCII space, or at an ASCII hyphen between a letter or digit and a letter. What's recognized as a number, a path, an address or a file name isn't cut at its hyphens. Nor is a phrase cut between a number and three digits, a fraction or a listed number, as in "10 000", "1 1/2" or "twenty one". A fraction with U+2044 for its slash is missed.
 - A file name is a word with a full stop directly before a letter, or between a letter and a digit, in any script. A combining accent is part of its letter. A word is also a file name if one of its hyphenated parts has an ASCII letter anywhere after its last full stop, as "v1.7z" and "2.5kg" do.
 - A path runs from a phrase's first word that has both a letter and a slash or backslash, to its last word that has those or is a file name. Only an ASCII space ends such a word. The longest beginning and ending that leave the path whole are still shared, and either may take in all of it.
 - The longest beginning is shared first, and then the longest ending. Neither is shared if it would be the whole of a phrase, as with "ice cream" and "vanilla ice cream".
 - Brackets, quotation marks, commas, semicolons and conjunctions are never shared, even those with spaces in them, such as "as well as".
 - A linking word may have any kind of space beside it, and invisible characters at its edges. One that touches anything else, as in "R&D" or "cheap—but", is part of a longer word.
 - A shared beginning stops before a count or a negation: "a red and a blue car", "is not red or not blue". A count may have signs or hyphens, as "$5" and "twenty-one" do.
-- A negation may have any kind of space beside it, and punctuation, signs or invisible characters at its edges. One that those join to another word, as in "yes/no" or "red—not", is part of a longer word.
-- A word is a number if each of its hyphenated parts is in the vocabulary's `numbers`, or starts with a digit or a fraction after any signs. So "7th" and "both" are numbers. A final year is four ASCII digits with nothing attached, not even a full stop.
+- A negation may have any kind of space beside it, and punctuation, signs or invisible characters at its edges. One that those join to another word, as in "yes/no" or "red—not", is part of a longer word. One that's listed with a curly apostrophe never matches.
+- A word is a number if each of its hyphenated parts is in the vocabulary's `numbers`, or starts with a digit or a fraction after any signs. So "7th", "-$5" and "both" are numbers, but "$-5" and "US$5" aren't. A final year is four ASCII digits with nothing attached, not even a full stop.
 - A sign word may have any kind of space, punctuation or signs before it, and invisible characters at its edges. Its number may have punctuation, signs or invisible characters at its edges, and any kind of space after it. The longest beginning and ending that keep the two together are still shared. Before any other word, a sign word is an ordinary word.
 - A group shares nothing if that would leave an item with a negation, and the next without one just as early: "with no sugar or with milk".
 - Under either conjunction, a group shares nothing if the ending that it would share breaks rule 14: "we did not sell and we will not sell". A negation later in the ending is shared.
-- An ending isn't cut off just after an article, a conjunction or a colon. Nor is it shared if only some items would have a preposition or a count, or only some would end with a number or a word of the vocabulary.
+- An ending isn't cut off at a space just after an article, a conjunction or a colon. Nor is it shared if only some items would have a preposition or a count, or only some would end with a number or a word of the vocabulary.
 - A hyphenated first part is only shared if each item is left with one word that doesn't end in a hyphen.
 - If any phrase has a comma, a semicolon or a conjunction that's spelled as in its pattern, its group shares only a beginning that ends with a preposition.
 - Under "and", the noun that becomes plural is the last whole word of the shared ending before any article, determiner, preposition or count, and no later than a possessive. If there's no such word, it's the last word of the shared beginning, when each item is one word that starts with a digit or a capital ("chapters 1 and 2"). No noun is made plural after a word such as "a", after an item that ends with a preposition ("to and from work"), or under "or".
 - A blank or invisible plural counts as none, so its noun is written as it was given.
 - In English, a nested "or" opens with "either", and a nested "and" of two with "both".
 - An item with its own conjunction, spelled as in its pattern, puts a comma before the list's conjunction, unless it's last and has an opener.
-- If a conjunction starts with the language's comma, as ", nebo " does, the list's own comma or semicolon takes that comma's place.
+- If a conjunction starts with the language's comma, as ", nebo " does, the list's own comma or semicolon takes that comma's place. One that's only a comma keeps it, beside the list's mark.
 - An item with a semicolon goes in brackets. A nested list that's separated by semicolons uses the plain pattern, so in English it has no opener. An item's span leaves the brackets out, while a group's span includes its opener and shared words.
 - An empty list gives empty text, even if its pattern has an opener.
 

@@ -76,12 +76,18 @@ With `Options { starts_sentence: true }`, the list is written as usual, and then
 
 Spaces, invisible characters, the language's own opening bracket and these marks are passed over: ( [ " ' “ ‘ „ « ¿ ¡
 
-If the next character is a lowercase letter, in any script, it becomes the single character that Unicode gives as its title case. Otherwise nothing changes, as with a digit, another sign or "ß", and no later letter is tried. Nor does anything change if the letter is in a protected name, such as "eBay", or in a phrase's path, address or file name. That's a word with one of `/ \ @ _ =`, or with an extension such as ".txt".
+If the next character is a lowercase letter, in any script, it becomes the single character that Unicode gives as its title case. Otherwise nothing changes, as with a digit, another sign or "ß", and no later letter is tried. Nor does anything change if the letter is in a protected name, such as "eBay", or in a phrase's path, address or file name. That's a word with one of `/ \ @ _ =`, or a file name as described below. Here any kind of space ends the word.
 
 ## What stays with its item
 A linking word is never shared, and no phrase is cut at the space on either side of one, so you get "the Sales & Marketing and Product Marketing teams". The linking words are "&", "+", "/", "-", "–" and "—" standing alone, the language's one-word conjunctions with any capitals, and its vocabulary's `linking_words` in any case. English lists "and/or", "nor" and "but". Only a conjunction that's spelled as in its pattern calls for an extra comma, as in "salt and pepper, and oil".
 
 Under "and", a group shares nothing if the ending that it would share has a number, so you get "Ann paid $5 and Bob paid $5", but "Ann or Bob paid $5". "$5" and "two" are numbers, and "5-year" isn't. Four plain digits as the last word are taken for a year, as in "3 and 4 March 2026".
+
+A shared beginning stops before a negation. Under either conjunction, a group shares nothing if the ending that it would share starts with one, so you get "we did not sell and we will not sell". One with an apostrophe or in a hyphenated word doesn't count there, and a later one is shared, as in "Ann and Bob didn't run" and "Ann and Bob did not run". A negation may have punctuation, signs or invisible characters at its edges, as "\*not\*" does, and any kind of space beside it.
+
+No phrase is cut between a sign word and a number that directly follows it, so you get "lows of minus 5 and minus 10 degrees". Those are the vocabulary's `sign_words`, in any case. English lists "minus", "negative", "plus" and "positive". Before any other word they're ordinary, as in "negative reviews and comments".
+
+No phrase is cut inside a path or a file name, though a whole one can be shared. A path starts at a phrase's first word that has both a letter and a slash or backslash, and runs to the last word that's of that kind or is a file name, so `C:\Program Files\App` and "docs/Q1 report.pdf" stay whole. A file name is a word with an extension such as ".7z", or with a full stop directly before a letter or between a letter and a digit, in any script. So "index.html." and "git-log.1" are file names, and "1.5-inch" isn't.
 
 ## Another language
 Only the two plain patterns are required.
@@ -109,13 +115,24 @@ A language can also have its own comma, semicolon, spacing and brackets (src/lan
 
 ## Limits
 - The package can't tell an amount from a label or a year. So "Ann paid 1500" and "Bob paid 1500" give "Ann and Bob paid 1500", while "Ann in room 5 and Bob in room 5" shares nothing.
-- A number is only recognized at the start of a phrase or after an ordinary space, and with nothing before it but signs. One that follows a direction mark or a no-break space can still be shared, and so can a word that the vocabulary doesn't list, such as "dozen".
-- Some numbers are cut, as in "2 and 3 million" and "twenty- and thirty-first". Make phone numbers protected names.
+- A number is only recognized at the start of a phrase or after an ordinary space, and with nothing before it but signs. One that follows a direction mark or a no-break space can still be shared or cut, and so can "$-5", "US$5", "two." with its full stop, and words that the vocabulary doesn't list, such as "dozen", "a hundred" and "one-third".
+- Some numbers are cut, as in "2 and 3 million", "twenty- and thirty-first", "5 or 6 feet 10 inches" and, with the fraction slash U+2044, "1 or 2 1⁄2 cups". Make phone numbers protected names.
+- A sign word only stays with a word that's recognized as a number, so you get "minus 5- and 10-degree nights" and "minus one-third and two-thirds". "plus/minus" isn't a sign word. And a sign can seem to cover an item that never had one: "minus 5 degrees" and "10 degrees" give "minus 5 and 10 degrees".
+- A negation is missed if it's joined to another word, as in "red—not", or if the vocabulary doesn't list that very form, as with "keine" for "kein". One that's listed with a curly apostrophe never matches, so list it with a straight one, which matches both. One that comes later in an ending can still mislead, as in "we did and will simply not sell".
+- Some lists are longer than they need to be: "Ann never ran and Bob never ran", or "No. 5 and No. 6", where "No." is taken for a negation.
+- Where a path starts and ends is a guess. It can fall short, as in `C:\Program and D:\Program Files` and "my docs/a and pics/a", and a file name with spaces and no slash is cut, as in "Q1 and Q2 report.pdf". A word inside a shared path can also be made plural. Make such paths protected names.
+- The guess can take in too much. "km/h" and "and/or" start paths, all that lies between two paths is kept with them, and "e.g." is a file name. None of those takes the capital.
+- Flags, ids, versions and ranges are cut at their hyphens, as in "--dry-run and -test" and "Mon- and Tue-Fri". So are words such as "black-and-white", in "black-and- and off-white".
+- A cut can fall between a pair of direction marks, and leave one unpaired, which may turn the direction of the text after it. Put such marks around the spans afterwards.
+- A word can be made plural when it's a verb ("Ann and Bob did not reports"), or when it's one thing after "James'", a quoted word or an "&". The label "1" blocks a plural, as in "the tier 1 and 2 team".
+- A protected name can be shared whole, as in "West and Northern Virginia", unless the longer name is protected too.
+- A listed word is missed under some capitals, such as "DREISSIG" for "dreißig" and "İki" for "iki".
+- A conjunction that's only a comma gets a second mark, as in "Rome;, Oslo". One that lacks a space, such as "和", is found inside words, and brings a stray comma.
 - A noun is shared even if it has no plural. Words aren't shared across a nested group.
 - Every comma calls for semicolons, even in "1,000" or in a list of two. Only the ASCII comma and the language's own count.
 - Items are never reordered, so "not red" and "blue" give "not red or blue".
-- The capital works the same in every language. There are no special rules, as for Turkish "i" or Dutch "ij", so you get "Incir" and "Ijs", and not "İncir" and "IJs".
-- Phrases are plain text, with no markup, so "\*not\*" isn't a negation.
+- The capital works the same in every language. There are no special rules, as for Turkish "i" or Dutch "ij", so you get "Incir" and "Ijs", and not "İncir" and "IJs". It can change a unit, as "mW" to "MW". It's withheld from "tea/coffee", and from "pipes" if "pip" is protected.
+- Phrases are plain text, so a cut can fall inside markup, such as a pair of asterisks.
 
 ## What's proved, and what's tested
 Proved of `join`, for any items and options, at every depth of nesting:
@@ -138,12 +155,13 @@ These are only tested:
 - With runs, two groupings only read the same where one has a run and the other a group under the same conjunction. Every grouping of six phrases is tried, for six lists and six sets of patterns, and every grouping of four that imitate runs.
 - Where runs start and end, and that what they share has a main word. The proofs would allow a list with no runs. tests/run_model.tests compares generated lists with a slow model.
 - Which words are worth sharing, and which noun becomes plural. The proofs would also allow a list that shared nothing, an item that was left with nothing visible once words were shared, or a list that a reader would misread. tests/meaning.tests tries counts, amounts, numbers of several parts, negations, linking words, plurals and invisible characters.
-- That no linking word is shared or parted from its neighbors, that an "and" list shares no number but a final year, and that no path, address or file name is cut at a hyphen.
-- That the capital goes on the first letter, and never on a path or a protected name, and that the rest of the text is just what it is with the option off. The proofs would allow a missing capital, or one on the wrong letter, even in a name that the text has twice. tests/capital_model.tests compares generated lists with a slow model.
+- That no linking word is shared or parted from its neighbors, that an "and" list shares no number but a final year, and that no address is cut at a hyphen.
+- That no shared ending starts with a negation, apart from one with an apostrophe or in a hyphenated word, that no number is parted from its sign word, and that no path or file name is cut. Each holds only of what's recognized, as Limits says. tests/cuts.tests looks at the cuts in generated groups and runs.
+- That the capital goes on the first letter, and never on a path, a file name or a protected name, and that the rest of the text is just what it is with the option off. The proofs would allow a missing capital, or one on the wrong letter, even in a name that the text has twice. tests/capital_model.tests compares generated lists with a slow model.
 - Which of a language's patterns a group or a run gets, and so its opener, and when a comma comes before the conjunction.
 - That `all_of_items` and `one_of_items` keep the nested groups that they're given.
 - That `join` and `restore` return, and don't panic. The proofs are about calls that return, and each cut is checked at run time to fall between characters.
 
-A list of a million phrases takes a second or two, with or without a capital. Time also grows with phrases times protected names, so 8,000 of each take as long. It grows with the square of the depth of nesting too, so 10,000 levels take about two seconds. Depth has no limit, and a tree that overflows the stack panics, so bound any that comes from outside.
+A list of a million phrases takes two or three seconds, with or without a capital. Time also grows with phrases times protected names, so 8,000 of each can take eight seconds, or three times that with runs. It grows with the square of the depth of nesting too, so 10,000 levels take two or three seconds, and 30,000 take a minute. Depth has no limit, and a tree that overflows the stack panics, so bound any that comes from outside.
 
-Gathering a million phrases into runs takes five to ten seconds, whether the runs are short or long (bench/main.stet). A run's first two phrases are read again for each one that it takes, so one of 1,000 words at the head of a run of 20,000 takes as long.
+Gathering a million phrases into runs takes five to fifteen seconds, whether the runs are short or long (bench/main.stet). A run's first two phrases are read again for each one that it takes, so one of 1,000 words at the head of a run of 20,000 takes as long.

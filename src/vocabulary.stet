@@ -3,7 +3,8 @@
 import unicode
 import ./words
 
-// The words are written in lower case, and match in any case.
+// The words are written in lower case, and match in any case, apart from a few capitals such as
+// Turkish "İ". A negation is written with a straight apostrophe, and then matches a curly one too.
 pub data Vocabulary {
   // An item never ends with one of these.
   articles: List<Text> = [],
