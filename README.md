@@ -118,9 +118,9 @@ A language can also have its own comma, semicolon, spacing and brackets (src/lan
 - A number is only recognized at the start of a phrase or after an ordinary space, and with nothing before it but signs. One that follows a direction mark or a no-break space can still be shared or cut, and so can "$-5", "US$5", "two." with its full stop, and words that the vocabulary doesn't list, such as "dozen", "a hundred" and "one-third".
 - Some numbers are cut, as in "2 and 3 million", "twenty- and thirty-first", "5 or 6 feet 10 inches" and, with the fraction slash U+2044, "1 or 2 1⁄2 cups". Make phone numbers protected names.
 - A sign word only stays with a word that's recognized as a number, so you get "minus 5- and 10-degree nights" and "minus one-third and two-thirds". "plus/minus" isn't a sign word. And a sign can seem to cover an item that never had one: "minus 5 degrees" and "10 degrees" give "minus 5 and 10 degrees".
-- A negation is missed if it's joined to another word, as in "red—not", or if the vocabulary doesn't list that very form, as with "keine" for "kein". One that's listed with a curly apostrophe never matches, so list it with a straight one, which matches both. One that comes later in an ending can still mislead, as in "we did and will simply not sell".
+- A negation is missed if it's joined to another word, as in "yes/no" or "is red—not pink or blue", or if the vocabulary doesn't list that very form, as with "keine" for "kein". One that's listed with a curly apostrophe never matches, so list it with a straight one, which matches both. One that comes later in an ending can still mislead, as in "we did and will simply not sell".
 - Some lists are longer than they need to be: "Ann never ran and Bob never ran", or "No. 5 and No. 6", where "No." is taken for a negation.
-- Where a path starts and ends is a guess. It can fall short, as in `C:\Program and D:\Program Files` and "my docs/a and pics/a", and a file name with spaces and no slash is cut, as in "Q1 and Q2 report.pdf". A word inside a shared path can also be made plural. Make such paths protected names.
+- Where a path starts and ends is a guess. It can fall short, as in `C:\Program and D:\Program Files` and "my docs/a and pics/a", and a file name with spaces and no slash is cut, as in "Q1 and Q2 report.pdf". A word inside a shared path can also be made plural, as in "opened and closed docs/Q1 reports for Ann.pdf". Make such paths protected names.
 - The guess can take in too much. "km/h" and "and/or" start paths, all that lies between two paths is kept with them, and "e.g." is a file name. None of those takes the capital.
 - Flags, ids, versions and ranges are cut at their hyphens, as in "--dry-run and -test" and "Mon- and Tue-Fri". So are words such as "black-and-white", in "black-and- and off-white".
 - A cut can fall between a pair of direction marks, and leave one unpaired, which may turn the direction of the text after it. Put such marks around the spans afterwards.
