@@ -35,3 +35,8 @@ test "a number doesn't count if it wouldn't have been shared anyway" {
   expect with_and(["we paid for 3 seats", "we got 3 seats"])
     == "we paid for 3 seats and got 3 seats"
 }
+
+test "a number is recognized after an ordinary space, but not after a no-break space" {
+  expect with_or(["route 66 north", "route 66 south"]) == "route 66 north or 66 south"
+  expect with_or(["route\u{a0}66 north", "route\u{a0}66 south"]) == "route\u{a0}66 north or south"
+}

@@ -38,3 +38,8 @@ test "an invisible phrase is refused at any depth, and in any place" {
 
   expect join(item) fails :blank_phrase
 }
+
+test "of two problems, the first from the left is named" {
+  expect join(all_of_items([phrase("tea"), phrase(" "), all_of([])])) fails :blank_phrase
+  expect join(all_of_items([phrase("tea"), all_of([]), phrase(" ")])) fails :empty_group
+}

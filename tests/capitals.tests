@@ -213,3 +213,9 @@ test "nor does one that only the list's own words spell" {
   expect join(one_of_items([all_of(["bot", "user"]), phrase("guest")]), named).text
     == "Both bot and user, or guest"
 }
+
+test "a group in brackets takes the capital, and its span leaves the brackets out" {
+  list = join(all_of_items([one_of(["in Paris, Texas", "in Rome"]), phrase("online")]), options)
+  expect list.text == "(In Paris, Texas; or Rome); and online"
+  expect list.text_at(list.groups[1]) == "In Paris, Texas; or Rome"
+}

@@ -45,3 +45,8 @@ test "an ending's negation is shared if it comes later, or has an apostrophe or 
     == "small and large non-smoking rooms"
   expect with_or(["know-nothing men", "do-nothing men"]) == "know- or do-nothing men"
 }
+
+test "an abbreviation or a flag that's spelled like a negation is taken for one" {
+  expect with_and(["No. 5", "No. 6"]) == "No. 5 and No. 6"
+  expect with_or(["--no-cache", "--no-color"]) == "--no-cache or --no-color"
+}

@@ -1,4 +1,4 @@
-import conjoin { Options }
+import conjoin { Options, all_of, join }
 import ./helpers { expect_whole, with_and, with_or }
 
 const starting = Options { starts_sentence: true }
@@ -85,4 +85,17 @@ test "each item keeps the whole of its path, and no more" {
   (before, after) = (each("", "see b.txt ", "see ../ "), each("", " 1/2", " a_b 3.5 now."))
   expect with_or([before + first + after, before + second + after])
     == "{before}{first} or {second}{after}"
+}
+
+test "a run keeps each of its paths whole" {
+  phrases: List<Text> = ["edited docs/Q1 report.pdf", "edited docs/Q2 report.pdf", "left"]
+  list = join(all_of(phrases), Options { gathers_runs: true })
+  expect list.text == "edited docs/Q1 report.pdf and docs/Q2 report.pdf, and left"
+  expect list.runs is [run]
+    and list.text_at(run) == "edited docs/Q1 report.pdf and docs/Q2 report.pdf"
+}
+
+test "an abbreviation that looks like a file name or a path keeps its case" {
+  expect with_and(["e.g. tea", "milk"], starting) == "e.g. tea and milk"
+  expect with_or(["km/h", "mph"], each(starting, Options {})) == "km/h or mph"
 }

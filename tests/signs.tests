@@ -1,4 +1,4 @@
-import conjoin { Language, Options, Vocabulary }
+import conjoin { Language, Options, Vocabulary, all_of, join }
 import ./helpers { with_and, with_or }
 import ./languages { german }
 
@@ -30,4 +30,11 @@ test "a language may list its own sign words, and doesn't get English's" {
   sign = each("минус", "Минус", "МИНУС", "Neg.", "±")
   expect with_and(["{sign} 5 Grad", "{sign} 9 Grad"], options) == "{sign} 5 und {sign} 9 Grad"
   expect with_and(["plus 5 Grad", "plus 9 Grad"], options) == "plus 5 und 9 Grad"
+}
+
+test "a run that starts a sentence keeps each sign word with its number" {
+  options = Options { gathers_runs: true, starts_sentence: true }
+  list = join(all_of(["minus 5 degrees", "minus 10 degrees", "fog"]), options)
+  expect list.text == "Minus 5 and minus 10 degrees, and fog"
+  expect list.runs is [run] and list.text_at(run) == "Minus 5 and minus 10 degrees"
 }
