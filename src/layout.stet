@@ -1,6 +1,7 @@
 // Writes a tree of items, from the inside out, since a group's punctuation depends on its members'.
 
-import ./factoring { Cuts }
+import ./cuts { Cuts, can_be_cut }
+import ./factoring
 import ./fragment { Fragment, Reading, SharedWords, unshared }
 import ./grammar { Frame, Outline, is_outline_of }
 import ./item { Conjunction, Item, is_sole, phrases_of, sole_phrase }
@@ -157,7 +158,7 @@ fn factor(
     is_sole(item) and phrases_of(item) == [phrases[index]]
   }
 
-  proved require every phrase in phrases { factoring.can_be_cut(phrase, cuts, phrases[0], options) }
+  proved require every phrase in phrases { can_be_cut(phrase, cuts, phrases[0], options) }
   claim all_match(result.readings(), phrases, options)
   claim are_outlines_of(outlines_of(result.members), items, options.language)
   claim every index, member in result.members {

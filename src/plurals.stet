@@ -1,7 +1,7 @@
 // Makes a shared noun plural, as in "the red and blue teams" or "chapters 1 and 2". A wrong plural
 // changes what's said, so where it's unclear which noun the items describe, none is changed.
 
-import ./factoring { Cuts, begin_alike, end_alike }
+import ./cuts { Cuts, begin_alike, end_alike }
 import ./fragment { SharedWords, Span }
 import ./names { is_protected, touches_name }
 import ./options { Options }

@@ -1,7 +1,8 @@
 // Finds runs, which are neighboring phrases that share words when their whole group can't.
 
 import unicode
-import ./factoring { Cuts, can_be_cut, find_cuts }
+import ./cuts { Cuts, can_be_cut }
+import ./factoring { find_cuts }
 import ./item { Conjunction, Item, is_sole, phrases_of, sole_phrase }
 import ./language { Language }
 import ./options { Options }

@@ -1,0 +1,69 @@
+// Where a group's phrases are cut, and what the proofs need to know about that.
+
+import ./names { touches_name }
+import ./options { Options }
+
+// How many bytes come off the beginning and the ending of each phrase.
+pub data Cuts { beginning: Size, ending: Size }
+
+pub const no_cuts = Cuts { beginning: 0, ending: 0 }
+
+pub fn Cuts.beginning_of(self, phrase: Str) -> Str { phrase[..@beginning] }
+
+pub fn Cuts.own_part_of(self, phrase: Str) -> Str { phrase[@beginning..phrase.size - @ending] }
+
+pub fn Cuts.ending_of(self, phrase: Str) -> Str { phrase[phrase.size - @ending..] }
+
+// Whether a phrase can lose both ends, and keep some words and any comma that it has.
+pub spec fn can_be_cut(phrase: [u8], cuts: Cuts, first: [u8], options: Options) -> Bool {
+  can_lose_beginning(phrase, cuts.beginning, first, options.protected_names)
+    and can_lose_ending(phrase, cuts.ending, first, options.protected_names)
+    and leaves_something(phrase, cuts.beginning + cuts.ending)
+    and (not options.language.contains_comma(phrase)
+      or options.language.contains_comma(phrase[cuts.beginning..phrase.size - cuts.ending]))
+}
+
+// A phrase can lose bytes if the group's first phrase has the same ones, and no name is cut.
+pub spec fn can_lose_beginning(phrase: [u8], size: Int, first: [u8], names: [Text]) -> Bool {
+  begin_alike(phrase, first, size) and not touches_name(phrase, size, size, names)
+}
+
+pub spec fn can_lose_ending(phrase: [u8], size: Int, first: [u8], names: [Text]) -> Bool {
+  at = phrase.size - size
+  end_alike(phrase, first, size) and not touches_name(phrase, at, at, names)
+}
+
+pub spec fn begin_alike(a: [u8], b: [u8], size: Int) -> Bool {
+  0 <= size <= min(a.size, b.size) and a[..size] == b[..size]
+}
+
+pub spec fn end_alike(a: [u8], b: [u8], size: Int) -> Bool {
+  0 <= size <= min(a.size, b.size) and a[a.size - size..] == b[b.size - size..]
+}
+
+pub spec fn leaves_something(phrase: [u8], removed: Int) -> Bool {
+  removed == 0 or removed < phrase.size
+}
+
+// A cut that's safe within a phrase's own part is safe in the phrase, since no name crosses the
+// edges of that part.
+pub proof fn beginnings_add_up(phrase: [u8], first: [u8], cuts: Cuts, more: Int, names: [Text]) {
+  require cuts.beginning + cuts.ending <= min(phrase.size, first.size)
+  require can_lose_beginning(phrase, cuts.beginning, first, names)
+  require can_lose_ending(phrase, cuts.ending, first, names)
+  require can_lose_beginning(
+    phrase[cuts.beginning..phrase.size - cuts.ending],
+    more,
+    first[cuts.beginning..first.size - cuts.ending],
+    names,
+  )
+  claim can_lose_beginning(phrase, cuts.beginning + more, first, names)
+
+  start = cuts.beginning
+  end = phrase.size - cuts.ending
+  prove every name in names {
+    every at in start..end - name.size + 1 {
+      if appears_at(phrase, name, at) { appears_at(phrase[start..end], name, at - start) }
+    }
+  }
+}
