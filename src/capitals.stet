@@ -6,6 +6,7 @@ import ./fragment { Fragment, Span }
 import ./language { Language }
 import ./names { is_protected, touches_name }
 import ./options { Options }
+import ./paths
 import ./words
 
 pub fn apply(take list: Fragment, options: Options) -> Fragment {
@@ -59,7 +60,7 @@ fn keeps_its_case(list: Fragment, letter: Span, names: [Text]) -> Bool {
   span = fragment.find_words_around(list, letter) else return false
   written = list.text_at(span)
   start = letter.start - span.start
-  words.is_code(words.between_any_spaces(written, start))
+  paths.is_code(words.between_any_spaces(written, start))
     or is_protected(written, start, letter.end - span.start, names)
 }
 

@@ -9,9 +9,9 @@ import ./cuts {
 }
 import ./item { Conjunction }
 import ./language { Language }
-import ./meaning { Stop }
+import ./meaning { Place }
 import ./options { Options }
-import ./paths { find_path, splits_path }
+import ./paths { CodeFinder }
 import ./words
 
 pub fn find_cuts(phrases: [Text], conjunction: Conjunction, options: Options) -> Cuts {
@@ -23,12 +23,12 @@ pub fn find_cuts(phrases: [Text], conjunction: Conjunction, options: Options) ->
   // "Albany, New York" and "Buffalo, New York" would be garbled by sharing "York". So phrases with
   // a structure of their own share only a lead-in, such as "flights to".
   if phrases.any(phrase => options.language.is_compound(phrase)) {
-    lead_in = Cuts { beginning: beginning_size(phrases, :preposition, options), ending: 0 }
+    lead_in = Cuts { beginning: beginning_size(phrases, :after_lead_in, options), ending: 0 }
     return if meaning.spreads_negation(phrases, lead_in, vocabulary) { no_cuts } else { lead_in }
   }
 
   // The beginning goes first, or "the team" and "the red team" would give "the and the red team".
-  beginning = beginning_size(phrases, :word, options)
+  beginning = beginning_size(phrases, :after_words, options)
   cuts = Cuts { beginning, ending: ending_size(phrases, beginning, options) }
   if meaning.spreads_negation(phrases, cuts, vocabulary) { return no_cuts }
 
@@ -42,12 +42,12 @@ pub fn find_cuts(phrases: [Text], conjunction: Conjunction, options: Options) ->
   // "State-owned and -run" reads well, but "state-owned bank and -run school" doesn't, and nor does
   // "two-year- and -month-old" or "one-third and -half".
   own_parts = phrases.map(phrase => Text(cuts.own_part_of(phrase)))
-  if own_parts.any(part => part.has(' ') or part.ends_with("-") or words.is_code(part)) {
+  if own_parts.any(part => part.has(' ') or part.ends_with("-") or paths.is_code(part)) {
     return cuts
   }
 
   if vocabulary.is_number(words.first_part(own_parts[0])) { return cuts }
-  first_part = beginning_size(own_parts, :hyphenated_part, options)
+  first_part = beginning_size(own_parts, :after_first_part, options)
   prove every index, phrase in phrases {
     can_lose_beginning(phrase, beginning + first_part, phrases[0], options.protected_names)
       and leaves_something(phrase, beginning + first_part + cuts.ending)
@@ -59,14 +59,15 @@ pub fn find_cuts(phrases: [Text], conjunction: Conjunction, options: Options) ->
   Cuts { ..cuts, beginning: beginning + first_part }
 }
 
-fn beginning_size(phrases: [Text], stop: Stop, options: Options) -> Size {
+fn beginning_size(phrases: [Text], place: Place, options: Options) -> Size {
   require not phrases.is_empty()
+  proved require place != :before_ending
   claim every phrase in phrases {
     can_lose_beginning(phrase, result, phrases[0], options.protected_names)
   }
 
   claim every phrase in phrases { leaves_something(phrase, result) }
-  claim if stop == :preposition {
+  claim if place == :after_lead_in {
     every phrase in phrases { options.language.has_no_comma_before(phrase, result) }
   }
 
@@ -74,19 +75,11 @@ fn beginning_size(phrases: [Text], stop: Stop, options: Options) -> Size {
   if meaning.is_whole_phrase(phrases.map(phrase => phrase.get(common))) { return 0 }
 
   var limit = shareable_prefix_size(phrases[0], common, options.language)
-  if stop == :preposition {
+  if place == :after_lead_in {
     limit = size_before_separators(phrases, limit, options.language)
   }
 
-  found_paths = phrases.map(phrase => find_path(phrase))
-  for size in reverse 1..=limit {
-    if found_paths.any(path => splits_path(path, size)) { continue }
-    if phrases.all(phrase => meaning.can_stop_beginning(phrase, size, stop, options)) {
-      return size
-    }
-  }
-
-  0
+  longest_cut(phrases, place, limit, options)
 }
 
 fn ending_size(phrases: [Text], beginning: Size, options: Options) -> Size {
@@ -102,27 +95,22 @@ fn ending_size(phrases: [Text], beginning: Size, options: Options) -> Size {
   neighbors = phrases.map(phrase => phrase.bytes[beginning..phrase.size - common].last())
   if meaning.is_whole_phrase(neighbors) { return 0 }
 
-  limit = shareable_suffix_size(phrases[0], common, options.language)
-  found_paths = phrases.map(phrase => (find_path(phrase), phrase.size))
-  var is_in_code = false
-  for size in reverse 1..=limit {
-    // A word is only searched once, however many hyphens it has.
-    at = phrases[0].size - size
-    if size == limit or phrases[0][at - 1] == ' ' {
-      is_in_code = phrases.any(phrase => words.is_code(words.around(phrase, phrase.size - size)))
-    }
+  var limit = shareable_suffix_size(phrases[0], common, options.language)
+  if neighbors.has(none) { limit = min(limit, common - 1) }  // Every item keeps something.
+  ending = longest_cut(phrases, :before_ending, limit, options)
+  if ending == 0 { return 0 }
+  if meaning.are_parallel(phrases, Cuts { beginning, ending }, options.language) {
+    ending
+  } else {
+    0
+  }
+}
 
-    if is_in_code and phrases[0][at] != ' ' { continue }
-    if found_paths.any(((path, end)) => splits_path(path, end - size)) { continue }
-    if phrases.all(
-      phrase => meaning.can_start_ending(phrase, beginning, phrase.size - size, options)
-    ) {
-      return if meaning.are_parallel(phrases, Cuts { beginning, ending: size }, options.language) {
-        size
-      } else {
-        0
-      }
-    }
+fn longest_cut(phrases: [Text], place: Place, limit: Int, options: Options) -> Size {
+  if limit <= 0 { return 0 }
+  var finders = phrases.map(phrase => CodeFinder(phrase))
+  for size in reverse 1..=limit {
+    if meaning.can_cut(phrases, edit finders, place, size, options) { return size }
   }
 
   0

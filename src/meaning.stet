@@ -5,6 +5,7 @@ import ./cuts { Cuts }
 import ./language { Language }
 import ./names { splits_name }
 import ./options { Options }
+import ./paths { CodeFinder }
 import ./vocabulary { Vocabulary }
 import ./words
 
@@ -16,56 +17,76 @@ pub fn is_shareable(word: Str, language: Language) -> Bool {
     and not unicode.words(word).any(part => language.is_linking_word(part))
 }
 
-// What a shared beginning has to end with.
-pub type Stop = preposition | word | hyphenated_part
+pub type Place =
+  | after_words       // the |red team
+  | after_lead_in     // flights to |Paris, Texas
+  | after_first_part  // state|-owned
+  | before_ending     // the red| team, or first-|order
 
-pub fn can_stop_beginning(phrase: Str, at: Int, stop: Stop, options: Options) -> Bool {
-  language = options.language
-  reads_well = match stop {
-    :word => can_start_item(phrase, at, language)
-    :preposition => can_start_item(phrase, at, language)
-      and language.vocabulary.is_preposition(words.last(phrase[..at - 1]))
-    :hyphenated_part => can_hang_hyphen(phrase, at, language)
+// Whether this many bytes may be cut off every phrase of a group. Each phrase has its own finder.
+pub fn can_cut(
+  phrases: [Text],
+  edit finders: [CodeFinder],
+  place: Place,
+  size: Size,
+  options: Options,
+) -> Bool {
+  // This is much the quickest test, so it's tried on every phrase first.
+  for index, phrase in phrases {
+    if finders[index].splits_code(phrase, position_in(phrase, place, size)) { return false }
   }
 
-  reads_well and not splits_name(phrase, at, options.protected_names)
+  phrases.all(phrase => {
+    at = position_in(phrase, place, size)
+    reads_well(phrase, place, at, options.language)
+      and not splits_name(phrase, at, options.protected_names)
+  })
 }
 
-fn can_start_item(phrase: Str, at: Int, language: Language) -> Bool {
-  words.is_gap(phrase, at - 1)
-    and not language.is_conjunction(words.first(phrase[at..]))
-    and not language.is_linking_word(words.before_any_space(phrase[at..]))
-    and not parts_number_from_sign(phrase, at - 1, language.vocabulary)
+fn position_in(phrase: Str, place: Place, size: Size) -> Int {
+  if place == :before_ending { phrase.size - size } else { size }
 }
 
-pub fn can_start_ending(phrase: Str, beginning: Size, at: Int, options: Options) -> Bool {
-  if at <= beginning { return false }
-  reads_well =
-    can_hang_hyphen(phrase, at - 1, options.language) or can_end_item(phrase, at, options.language)
-  reads_well and not splits_name(phrase, at, options.protected_names)
+fn reads_well(phrase: Str, place: Place, at: Int, language: Language) -> Bool {
+  match place {
+    :after_words => item_starts_well(phrase, at - 1, language)
+    :after_lead_in => item_starts_well(phrase, at - 1, language)
+      and language.vocabulary.is_preposition(words.last(phrase[..at - 1]))
+    :after_first_part => hyphen_hangs_well(phrase, at, language)
+    :before_ending =>
+      hyphen_hangs_well(phrase, at - 1, language) or item_ends_well(phrase, at, language)
+  }
 }
 
-// An item can't be left hanging, as it is in "in the and on a house" or "Ann: and Bob: late". Nor
-// can it be left with part of a number, as it is in "1 or 2 1/2 cups".
-fn can_end_item(phrase: Str, at: Int, language: Language) -> Bool {
-  if not words.is_gap(phrase, at) { return false }
-  if language.is_linking_word(words.after_any_space(phrase[..at])) { return false }
-  if parts_number_from_sign(phrase, at, language.vocabulary) { return false }
-  word = words.last(phrase[..at])
-  if language.vocabulary.are_one_number(word, words.first(phrase[at + 1..])) { return false }
+// Whether an item may start just after this position.
+fn item_starts_well(phrase: Str, gap: Int, language: Language) -> Bool {
+  words.is_gap(phrase, gap)
+    and not language.is_conjunction(words.first(phrase[gap + 1..]))
+    and not language.is_linking_word(words.before_any_space(phrase[gap + 1..]))
+    and not parts_number_from_sign(phrase, gap, language.vocabulary)
+}
+
+// Whether an item may end just before this position. It can't be left hanging, as it is in "in the
+// and on a house" or "Ann: and Bob: late", or with part of a number, as in "1 or 2 1/2 cups".
+fn item_ends_well(phrase: Str, gap: Int, language: Language) -> Bool {
+  if not words.is_gap(phrase, gap) { return false }
+  if language.is_linking_word(words.after_any_space(phrase[..gap])) { return false }
+  if parts_number_from_sign(phrase, gap, language.vocabulary) { return false }
+  word = words.last(phrase[..gap])
+  if language.vocabulary.are_one_number(word, words.first(phrase[gap + 1..])) { return false }
   not (word.ends_with(":") or language.is_conjunction(word) or language.vocabulary.is_article(word))
+}
+
+// "Twenty- and thirty-one" would read as other numbers.
+fn hyphen_hangs_well(phrase: Str, hyphen: Int, language: Language) -> Bool {
+  words.is_hyphen(phrase, hyphen)
+    and not language.vocabulary.is_count(words.first_part(phrase[hyphen + 1..]))
 }
 
 // In "minus 5 and 10 degrees", ten below zero reads as ten above.
 fn parts_number_from_sign(phrase: Str, gap: Int, vocabulary: Vocabulary) -> Bool {
   vocabulary.is_sign_word(words.after_any_space(phrase[..gap]))
     and vocabulary.is_number(words.trim_marks(words.before_any_space(phrase[gap + 1..])))
-}
-
-// "Twenty- and thirty-one" would read as other numbers.
-fn can_hang_hyphen(phrase: Str, at: Int, language: Language) -> Bool {
-  words.is_hyphen(phrase, at)
-    and not language.vocabulary.is_count(words.first_part(phrase[at + 1..]))
 }
 
 // Whether the words in common are all that one phrase has, given the byte next to them in each.

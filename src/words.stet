@@ -3,7 +3,6 @@
 import unicode
 
 const part_ends = ascii_set(" -")
-const code_marks = ascii_set("/\\@_=")
 
 // Whether the byte at this position is a lone space between two words.
 pub fn is_gap(phrase: Str, at: Int) -> Bool {
@@ -23,33 +22,9 @@ pub fn is_hyphen(phrase: Str, at: Int) -> Bool {
     and unicode.is_letter(next)
 }
 
-// Whether a word looks like a path, an address or a file's name, which is no use in pieces.
-pub fn is_code(word: Str) -> Bool { word.find_in(code_marks) is not none or is_file_name(word) }
-
-pub fn is_file_name(word: Str) -> Bool {
-  for at, byte in word.bytes {
-    if byte == '.' and joins_file_name(word[..at], word[at + 1..]) { return true }
-  }
-
-  word.split('-').any(has_extension)
-}
-
-// Whether a full stop between these is part of a name, as in ".env" and "log.1" but not "1.5".
-fn joins_file_name(before: Str, after: Str) -> Bool {
-  next = first_char(after) else return false
-  unicode.is_letter(next) or (unicode.is_digit(next) and ends_with_letter(before))
-}
-
-fn ends_with_letter(text: Str) -> Bool {
+pub fn ends_with_letter(text: Str) -> Bool {
   last_char(unicode.split_suffix_where(text, is_accent).0) is some(c) and unicode.is_letter(c)
 }
-
-fn has_extension(name: Str) -> Bool {
-  name.cut_last('.').1 is some(extension) and extension.bytes.any(byte => byte.is_letter())
-}
-
-// Returns the word that this position is in, or just after.
-pub fn around(text: Str, at: Int) -> Str { first(text[at - last(text[..at]).size..]) }
 
 // Returns what comes before the first space.
 pub fn first(text: Str) -> Str { text.cut(' ').0 }
