@@ -14,13 +14,30 @@ pub fn Cuts.own_part_of(self, phrase: Str) -> Str { phrase[@beginning..phrase.si
 
 pub fn Cuts.ending_of(self, phrase: Str) -> Str { phrase[phrase.size - @ending..] }
 
-// Whether a phrase can lose both ends, and keep some words and any comma that it has.
+// The kinds of place where a phrase is cut.
+pub type Place =
+  | after_words       // the |red team
+  | after_lead_in     // flights to |Paris, Texas
+  | after_first_part  // state|-owned
+  | before_ending     // the red| team, or first-|order
+
+// All that the proofs need of one cut is that it's inside its phrase, and outside every name.
+pub spec fn is_safe_cut(phrase: [u8], place: Place, size: Int, names: [Text]) -> Bool {
+  at = if place == :before_ending { phrase.size - size } else { size }
+  0 < at < phrase.size and not touches_name(phrase, at, at, names)
+}
+
+// Whether a phrase can lose both ends, and keep any comma that it has.
 pub spec fn can_be_cut(phrase: [u8], cuts: Cuts, first: [u8], options: Options) -> Bool {
-  can_lose_beginning(phrase, cuts.beginning, first, options.protected_names)
-    and can_lose_ending(phrase, cuts.ending, first, options.protected_names)
-    and leaves_something(phrase, cuts.beginning + cuts.ending)
+  can_lose_ends(phrase, cuts, first, options.protected_names)
     and (not options.language.contains_comma(phrase)
       or options.language.contains_comma(phrase[cuts.beginning..phrase.size - cuts.ending]))
+}
+
+pub spec fn can_lose_ends(phrase: [u8], cuts: Cuts, first: [u8], names: [Text]) -> Bool {
+  can_lose_beginning(phrase, cuts.beginning, first, names)
+    and can_lose_ending(phrase, cuts.ending, first, names)
+    and leaves_something(phrase, cuts.beginning + cuts.ending)
 }
 
 // A phrase can lose bytes if the group's first phrase has the same ones, and no name is cut.

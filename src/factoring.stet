@@ -1,62 +1,57 @@
-// Finds the words and hyphenated parts that all of a group's phrases begin and end with, and that
-// read well if they're only said once. A space goes with the shared words, and a hyphen stays with
+// Searches for the longest beginning and ending that all of a group's phrases have, and that the
+// rules in meaning.stet let them share. A space goes with the shared words, and a hyphen stays with
 // each item.
 
-import unicode
 import ./cuts {
-  Cuts, begin_alike, beginnings_add_up, can_be_cut, can_lose_beginning, can_lose_ending, end_alike,
-  leaves_something, no_cuts,
+  Cuts, Place, begin_alike, beginnings_add_up, can_be_cut, can_lose_beginning, can_lose_ending,
+  can_lose_ends, end_alike, is_safe_cut, leaves_something, no_cuts,
 }
 import ./item { Conjunction }
 import ./language { Language }
-import ./meaning { Place }
+import ./meaning
 import ./options { Options }
 import ./paths { CodeFinder }
-import ./words
 
 pub fn find_cuts(phrases: [Text], conjunction: Conjunction, options: Options) -> Cuts {
   require not phrases.is_empty()
   claim every phrase in phrases { can_be_cut(phrase, result, phrases[0], options) }
 
-  vocabulary = options.language.vocabulary
-
-  // "Albany, New York" and "Buffalo, New York" would be garbled by sharing "York". So phrases with
-  // a structure of their own share only a lead-in, such as "flights to".
-  if phrases.any(phrase => options.language.is_compound(phrase)) {
-    lead_in = Cuts { beginning: beginning_size(phrases, :after_lead_in, options), ending: 0 }
-    return if meaning.spreads_negation(phrases, lead_in, vocabulary) { no_cuts } else { lead_in }
+  language = options.language
+  cuts = if meaning.can_only_share_lead_in(phrases, language) {
+    Cuts { beginning: beginning_size(phrases, :after_lead_in, options), ending: 0 }
+  } else {
+    find_both_ends(phrases, options)
   }
 
-  // The beginning goes first, or "the team" and "the red team" would give "the and the red team".
+  if meaning.would_mislead(phrases, cuts, conjunction, language.vocabulary) { return no_cuts }
+  cuts
+}
+
+// The beginning goes first, or "the team" and "the red team" would give "the and the red team".
+fn find_both_ends(phrases: [Text], options: Options) -> Cuts {
   beginning = beginning_size(phrases, :after_words, options)
-  cuts = Cuts { beginning, ending: ending_size(phrases, beginning, options) }
-  if meaning.spreads_negation(phrases, cuts, vocabulary) { return no_cuts }
+  ending = ending_size(phrases, beginning, options)
+  with_first_part(phrases, Cuts { beginning, ending }, options)
+}
 
-  // "We did and will not sell" says that we did.
-  ending = cuts.ending_of(phrases[0])
-  if meaning.starts_with_negation(ending, vocabulary) { return no_cuts }
+// Adds the "state" of "state-owned" and "state-run" to the beginning. That depends on what's left
+// of each item, so it has to wait for the ending.
+fn with_first_part(phrases: [Text], cuts: Cuts, options: Options) -> Cuts {
+  spec names = options.protected_names
+  require not phrases.is_empty()
+  proved require every phrase in phrases { can_lose_ends(phrase, cuts, phrases[0], names) }
+  claim every phrase in phrases { can_lose_ends(phrase, result, phrases[0], names) }
 
-  // In "Ann and Bob paid $5", ten dollars read as five.
-  if conjunction == :all_of and meaning.has_amount(ending, vocabulary) { return no_cuts }
-
-  // "State-owned and -run" reads well, but "state-owned bank and -run school" doesn't, and nor does
-  // "two-year- and -month-old" or "one-third and -half".
+  if not meaning.can_share_first_part(phrases, cuts, options.language.vocabulary) { return cuts }
   own_parts = phrases.map(phrase => Text(cuts.own_part_of(phrase)))
-  if own_parts.any(part => part.has(' ') or part.ends_with("-") or paths.is_code(part)) {
-    return cuts
-  }
-
-  if vocabulary.is_number(words.first_part(own_parts[0])) { return cuts }
   first_part = beginning_size(own_parts, :after_first_part, options)
-  prove every index, phrase in phrases {
-    can_lose_beginning(phrase, beginning + first_part, phrases[0], options.protected_names)
-      and leaves_something(phrase, beginning + first_part + cuts.ending)
-  } by {
-    prove can_lose_beginning(own_parts[index], first_part, own_parts[0], options.protected_names)
-    beginnings_add_up(phrase, phrases[0], cuts, first_part, options.protected_names)
+  longer = Cuts { ..cuts, beginning: cuts.beginning + first_part }
+  prove every index, phrase in phrases { can_lose_ends(phrase, longer, phrases[0], names) } by {
+    prove can_lose_beginning(own_parts[index], first_part, own_parts[0], names)
+    beginnings_add_up(phrase, phrases[0], cuts, first_part, names)
   }
 
-  Cuts { ..cuts, beginning: beginning + first_part }
+  longer
 }
 
 fn beginning_size(phrases: [Text], place: Place, options: Options) -> Size {
@@ -99,14 +94,17 @@ fn ending_size(phrases: [Text], beginning: Size, options: Options) -> Size {
   if neighbors.has(none) { limit = min(limit, common - 1) }  // Every item keeps something.
   ending = longest_cut(phrases, :before_ending, limit, options)
   if ending == 0 { return 0 }
-  if meaning.are_parallel(phrases, Cuts { beginning, ending }, options.language) {
-    ending
-  } else {
-    0
-  }
+  cuts = Cuts { beginning, ending }
+  if meaning.are_parallel(phrases, cuts, options.language.vocabulary) { ending } else { 0 }
 }
 
+// Returns the most bytes, up to a limit, that the rules allow to be cut off every phrase.
 fn longest_cut(phrases: [Text], place: Place, limit: Int, options: Options) -> Size {
+  claim if result > 0 {
+    result <= limit
+      and every phrase in phrases { is_safe_cut(phrase, place, result, options.protected_names) }
+  }
+
   if limit <= 0 { return 0 }
   var finders = phrases.map(phrase => CodeFinder(phrase))
   for size in reverse 1..=limit {
@@ -140,14 +138,20 @@ fn common_suffix_size(phrases: [Text], beginning: Size) -> Size {
   size
 }
 
-// A count stays with its item, since "2 new and 2 old files" aren't "2 new and old files". So does
-// a negation, since "not red or not blue" isn't "not red or blue".
 fn shareable_prefix_size(phrase: Str, common: Size, language: Language) -> Int {
   var size = 0
   for word in phrase.split(' ') {
-    if size >= common or not meaning.is_shareable(word, language) { break }
-    if language.vocabulary.is_count(word) { break }
-    if unicode.words(word).any(part => language.vocabulary.is_negated(part)) { break }
+    if size >= common or not meaning.can_share_word_in_beginning(word, language) { break }
+    size += word.size + 1
+  }
+
+  min(size, common)
+}
+
+fn shareable_suffix_size(phrase: Str, common: Size, language: Language) -> Int {
+  var size = 0
+  for word in reverse phrase.split(' ').list() {
+    if size >= common or not meaning.can_share_word(word, language) { break }
     size += word.size + 1
   }
 
@@ -177,14 +181,4 @@ fn starts_in_any(phrases: [Text], separator: Str, at: Size, common: Size) -> Boo
 
   separator.bytes.starts_with(phrases[0].bytes[at..common].first_items(separator.size))
     and phrases.any(phrase => phrase.bytes[at..].starts_with(separator))
-}
-
-fn shareable_suffix_size(phrase: Str, common: Size, language: Language) -> Int {
-  var size = 0
-  for word in reverse phrase.split(' ').list() {
-    if size >= common or not meaning.is_shareable(word, language) { break }
-    size += word.size + 1
-  }
-
-  min(size, common)
 }

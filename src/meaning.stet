@@ -1,7 +1,12 @@
-// The rules that keep a list saying what its phrases said.
+// The rules that keep a list saying what its phrases said. The search in factoring.stet asks three
+// questions, and a new rule goes under the one that it answers:
+// 1. May this word be shared? See `can_share_word`.
+// 2. May the phrases be cut here? See `can_cut`.
+// 3. Would the group as a whole read rightly? See `would_mislead` and the rules after it.
 
 import unicode
-import ./cuts { Cuts }
+import ./cuts { Cuts, Place, is_safe_cut }
+import ./item { Conjunction }
 import ./language { Language }
 import ./names { splits_name }
 import ./options { Options }
@@ -9,19 +14,25 @@ import ./paths { CodeFinder }
 import ./vocabulary { Vocabulary }
 import ./words
 
+// 1. May this word be shared?
+
 // Since no bracket or quotation mark is shared, no cut falls between a pair of them. And since no
 // linking word is shared, a cut need only look for one on the item's side.
-pub fn is_shareable(word: Str, language: Language) -> Bool {
+pub fn can_share_word(word: Str, language: Language) -> Bool {
   not words.has_bracket_or_quote(word)
     and not language.is_conjunction(word)
     and not unicode.words(word).any(part => language.is_linking_word(part))
 }
 
-pub type Place =
-  | after_words       // the |red team
-  | after_lead_in     // flights to |Paris, Texas
-  | after_first_part  // state|-owned
-  | before_ending     // the red| team, or first-|order
+// A count stays with its item, since "2 new and 2 old files" aren't "2 new and old files". So does
+// a negation, since "not red or not blue" isn't "not red or blue".
+pub fn can_share_word_in_beginning(word: Str, language: Language) -> Bool {
+  can_share_word(word, language)
+    and not language.vocabulary.is_count(word)
+    and not unicode.words(word).any(part => language.vocabulary.is_negated(part))
+}
+
+// 2. May the phrases be cut here?
 
 // Whether this many bytes may be cut off every phrase of a group. Each phrase has its own finder.
 pub fn can_cut(
@@ -31,6 +42,10 @@ pub fn can_cut(
   size: Size,
   options: Options,
 ) -> Bool {
+  claim if result {
+    every phrase in phrases { is_safe_cut(phrase, place, size, options.protected_names) }
+  }
+
   // This is much the quickest test, so it's tried on every phrase first.
   for index, phrase in phrases {
     if finders[index].splits_code(phrase, position_in(phrase, place, size)) { return false }
@@ -89,31 +104,19 @@ fn parts_number_from_sign(phrase: Str, gap: Int, vocabulary: Vocabulary) -> Bool
     and vocabulary.is_number(words.trim_marks(words.before_any_space(phrase[gap + 1..])))
 }
 
-// Whether the words in common are all that one phrase has, given the byte next to them in each.
-// Sharing just some of them would mislead, as in "ice and vanilla ice cream".
-pub fn is_whole_phrase(neighbors: [u8?]) -> Bool {
-  neighbors.has(none) and neighbors.all(byte => byte is none | some(' ' | '-'))
-}
+// 3. Would the group as a whole read rightly?
 
-// An ending has to follow each item in the same way. It doesn't in "2 and 2 old files", in "2 new
-// and old files", or in "the captain of the red and blue team".
-pub fn are_parallel(phrases: [Text], cuts: Cuts, language: Language) -> Bool {
-  first = shape_of(phrases[0], cuts, language.vocabulary)
-  phrases.all(phrase => shape_of(phrase, cuts, language.vocabulary) == first)
-}
-
-type Shape { has_preposition: Bool, has_count: Bool, ends_with_function_word: Bool }
-
-fn shape_of(phrase: Str, cuts: Cuts, vocabulary: Vocabulary) -> Shape {
-  own_part = cuts.own_part_of(phrase)
-  own_words = own_part.split(' ').list()
-  last = words.last(own_part)
-  Shape {
-    has_preposition: own_words.any(word => vocabulary.is_preposition(word)),
-    has_count: own_words.any(word => vocabulary.is_number(word) or vocabulary.is_singular(word)),
-    ends_with_function_word: (not last.has('-') and vocabulary.starts_noun_phrase(last))
-      or vocabulary.is_negation(words.after_any_space(own_words_of(phrase, cuts))),
-  }
+// If the cuts that were found would mislead, the group shares nothing.
+pub fn would_mislead(
+  phrases: [Text],
+  cuts: Cuts,
+  conjunction: Conjunction,
+  vocabulary: Vocabulary,
+) -> Bool {
+  ending = cuts.ending_of(phrases[0])
+  spreads_negation(phrases, cuts, vocabulary)
+    or ending_starts_with_negation(ending, vocabulary)
+    or (conjunction == :all_of and ending_has_amount(ending, vocabulary))
 }
 
 // Whether one item's negation would seem to cover the next, as in "with no sugar or milk". It
@@ -139,24 +142,70 @@ fn find_negation(own_words: Str, vocabulary: Vocabulary) -> Int? {
   none
 }
 
-// Returns a phrase's own part with the rest of its last word, so that the "non-" of "non-smoking"
-// isn't taken for a word.
+// Returns a phrase's own part with the rest of any word that's cut at a hyphen, so that the "non-"
+// of "non-smoking" isn't taken for a word.
 fn own_words_of(phrase: Str, cuts: Cuts) -> Str {
-  rest = words.before_any_space(cuts.ending_of(phrase))
-  phrase[cuts.beginning..phrase.size - cuts.ending + rest.size]
+  before = words.last(cuts.beginning_of(phrase))
+  after = words.before_any_space(cuts.ending_of(phrase))
+  phrase[cuts.beginning - before.size..phrase.size - cuts.ending + after.size]
 }
 
-// One such as "didn't" brings its own verb, and an ending with no space in front starts within a
-// hyphenated word.
-pub fn starts_with_negation(ending: Str, vocabulary: Vocabulary) -> Bool {
+// "We did and will not sell" says that we did. But one such as "didn't" brings its own verb, and an
+// ending with no space in front starts within a hyphenated word.
+pub fn ending_starts_with_negation(ending: Str, vocabulary: Vocabulary) -> Bool {
   shared = ending.strip_prefix(" ") else return false
   word = words.before_any_space(shared)
   vocabulary.is_negation(word) and not words.has_apostrophe(word)
 }
 
-// Every number is taken for an amount, apart from a year that comes last.
-pub fn has_amount(ending: Str, vocabulary: Vocabulary) -> Bool {
+// In "Ann and Bob paid $5", ten dollars read as five. Every number is taken for an amount, apart
+// from a year that comes last.
+pub fn ending_has_amount(ending: Str, vocabulary: Vocabulary) -> Bool {
   var shared = ending.split(' ').filter(word => not word.is_empty())
   if shared.last() is some(last) and words.looks_like_year(last) { _ = shared.pop() }
   shared.any(word => vocabulary.is_number(word))
+}
+
+// "Albany, New York" and "Buffalo, New York" would be garbled by sharing "York". So phrases with a
+// structure of their own share only a lead-in, such as "flights to".
+pub fn can_only_share_lead_in(phrases: [Text], language: Language) -> Bool {
+  phrases.any(phrase => language.is_compound(phrase))
+}
+
+// "State-owned and -run" reads well, but "state-owned bank and -run school" doesn't, and nor does
+// "two-year- and -month-old" or "one-third and -half".
+pub fn can_share_first_part(phrases: [Text], cuts: Cuts, vocabulary: Vocabulary) -> Bool {
+  phrases.all(phrase => is_one_hyphenated_word(cuts.own_part_of(phrase)))
+    and not vocabulary.is_number(words.first_part(cuts.own_part_of(phrases[0])))
+}
+
+fn is_one_hyphenated_word(text: Str) -> Bool {
+  text.has('-') and not text.has(' ') and not text.ends_with("-")
+}
+
+// Whether the words in common are all that one phrase has, given the byte next to them in each.
+// Sharing just some of them would mislead, as in "ice and vanilla ice cream".
+pub fn is_whole_phrase(neighbors: [u8?]) -> Bool {
+  neighbors.has(none) and neighbors.all(byte => byte is none | some(' ' | '-'))
+}
+
+// An ending has to follow each item in the same way. It doesn't in "2 and 2 old files", in "2 new
+// and old files", or in "the captain of the red and blue team".
+pub fn are_parallel(phrases: [Text], cuts: Cuts, vocabulary: Vocabulary) -> Bool {
+  first = shape_of(phrases[0], cuts, vocabulary)
+  phrases.all(phrase => shape_of(phrase, cuts, vocabulary) == first)
+}
+
+type Shape { has_preposition: Bool, has_count: Bool, ends_with_function_word: Bool }
+
+fn shape_of(phrase: Str, cuts: Cuts, vocabulary: Vocabulary) -> Shape {
+  own_part = cuts.own_part_of(phrase)
+  own_words = own_part.split(' ').list()
+  last = words.last(own_part)
+  Shape {
+    has_preposition: own_words.any(word => vocabulary.is_preposition(word)),
+    has_count: own_words.any(word => vocabulary.is_number(word) or vocabulary.is_singular(word)),
+    ends_with_function_word: (not last.has('-') and vocabulary.starts_noun_phrase(last))
+      or vocabulary.is_negation(words.after_any_space(own_words_of(phrase, cuts))),
+  }
 }
