@@ -2,6 +2,7 @@
 // shared or made plural, or how they're punctuated.
 
 import unicode
+import ./characters
 import ./fragment { Fragment, Span }
 import ./language { Language }
 import ./names { is_protected, touches_name }
@@ -28,11 +29,11 @@ pub fn apply(take list: Fragment, options: Options) -> Fragment {
 // Returns the first character that isn't passed over, and where it is.
 fn find_first_char(text: Str, language: Language) -> (Size, Char)? {
   var at: Size = 0
-  while words.first_char(text[at..]) is some(c) {
+  while characters.first_char(text[at..]) is some(c) {
     // The bracket is tried first, since it may start with a space or with one of the marks.
     if text[at..].starts_with(language.open_bracket) {
       at += language.open_bracket.size
-    } else if words.is_invisible(c) or is_opening_mark(c) {
+    } else if characters.is_invisible(c) or is_opening_mark(c) {
       at += c.utf8_size()
     } else {
       return (at, c)
@@ -60,7 +61,8 @@ fn keeps_its_case(list: Fragment, letter: Span, names: [Text]) -> Bool {
   span = fragment.find_words_around(list, letter) else return false
   written = list.text_at(span)
   start = letter.start - span.start
-  paths.is_code(words.between_any_spaces(written, start))
+  word = words.around(written, start, :any_space)
+  paths.is_code(written[word.start..word.end])
     or is_protected(written, start, letter.end - span.start, names)
 }
 

@@ -4,7 +4,6 @@
 // 2. May the phrases be cut here? See `can_cut`.
 // 3. Would the group as a whole read rightly? See `would_mislead` and the rules after it.
 
-import unicode
 import ./cuts { Cuts, Place, is_safe_cut }
 import ./item { Conjunction }
 import ./language { Language }
@@ -21,7 +20,7 @@ import ./words
 pub fn can_share_word(word: Str, language: Language) -> Bool {
   not words.has_bracket_or_quote(word)
     and not language.is_conjunction(word)
-    and not unicode.words(word).any(part => language.is_linking_word(part))
+    and words.find_where(word, part => language.is_linking_word(part)) is none
 }
 
 // A count stays with its item, since "2 new and 2 old files" aren't "2 new and old files". So does
@@ -29,7 +28,7 @@ pub fn can_share_word(word: Str, language: Language) -> Bool {
 pub fn can_share_word_in_beginning(word: Str, language: Language) -> Bool {
   can_share_word(word, language)
     and not language.vocabulary.is_count(word)
-    and not unicode.words(word).any(part => language.vocabulary.is_negated(part))
+    and words.find_where(word, part => language.vocabulary.is_negated(part)) is none
 }
 
 // 2. May the phrases be cut here?
@@ -66,7 +65,7 @@ fn reads_well(phrase: Str, place: Place, at: Int, language: Language) -> Bool {
   match place {
     :after_words => item_starts_well(phrase, at - 1, language)
     :after_lead_in => item_starts_well(phrase, at - 1, language)
-      and language.vocabulary.is_preposition(words.last(phrase[..at - 1]))
+      and language.vocabulary.is_preposition(words.last(phrase[..at - 1], :ascii_space))
     :after_first_part => hyphen_hangs_well(phrase, at, language)
     :before_ending =>
       hyphen_hangs_well(phrase, at - 1, language) or item_ends_well(phrase, at, language)
@@ -76,8 +75,8 @@ fn reads_well(phrase: Str, place: Place, at: Int, language: Language) -> Bool {
 // Whether an item may start just after this position.
 fn item_starts_well(phrase: Str, gap: Int, language: Language) -> Bool {
   words.is_gap(phrase, gap)
-    and not language.is_conjunction(words.first(phrase[gap + 1..]))
-    and not language.is_linking_word(words.before_any_space(phrase[gap + 1..]))
+    and not language.is_conjunction(words.first(phrase[gap + 1..], :ascii_space))
+    and not language.is_linking_word(words.first(phrase[gap + 1..], :any_space))
     and not parts_number_from_sign(phrase, gap, language.vocabulary)
 }
 
@@ -85,10 +84,13 @@ fn item_starts_well(phrase: Str, gap: Int, language: Language) -> Bool {
 // and on a house" or "Ann: and Bob: late", or with part of a number, as in "1 or 2 1/2 cups".
 fn item_ends_well(phrase: Str, gap: Int, language: Language) -> Bool {
   if not words.is_gap(phrase, gap) { return false }
-  if language.is_linking_word(words.after_any_space(phrase[..gap])) { return false }
+  if language.is_linking_word(words.last(phrase[..gap], :any_space)) { return false }
   if parts_number_from_sign(phrase, gap, language.vocabulary) { return false }
-  word = words.last(phrase[..gap])
-  if language.vocabulary.are_one_number(word, words.first(phrase[gap + 1..])) { return false }
+  word = words.last(phrase[..gap], :ascii_space)
+  if language.vocabulary.are_one_number(word, words.first(phrase[gap + 1..], :ascii_space)) {
+    return false
+  }
+
   not (word.ends_with(":") or language.is_conjunction(word) or language.vocabulary.is_article(word))
 }
 
@@ -100,8 +102,8 @@ fn hyphen_hangs_well(phrase: Str, hyphen: Int, language: Language) -> Bool {
 
 // In "minus 5 and 10 degrees", ten below zero reads as ten above.
 fn parts_number_from_sign(phrase: Str, gap: Int, vocabulary: Vocabulary) -> Bool {
-  vocabulary.is_sign_word(words.after_any_space(phrase[..gap]))
-    and vocabulary.is_number(words.trim_marks(words.before_any_space(phrase[gap + 1..])))
+  vocabulary.is_sign_word(words.last(phrase[..gap], :any_space))
+    and vocabulary.is_number(words.trim_marks(words.first(phrase[gap + 1..], :any_space)))
 }
 
 // 3. Would the group as a whole read rightly?
@@ -135,7 +137,7 @@ pub fn spreads_negation(phrases: [Text], cuts: Cuts, vocabulary: Vocabulary) -> 
 // Counts the words before a negation. One such as "non-smoking" covers only itself.
 fn find_negation(own_words: Str, vocabulary: Vocabulary) -> Int? {
   for index, word in own_words.split(' ').list() {
-    offset = unicode.words(word).find_where(part => vocabulary.is_negation(part)) else continue
+    offset = words.find_where(word, part => vocabulary.is_negation(part)) else continue
     return index + offset
   }
 
@@ -145,8 +147,8 @@ fn find_negation(own_words: Str, vocabulary: Vocabulary) -> Int? {
 // Returns a phrase's own part with the rest of any word that's cut at a hyphen, so that the "non-"
 // of "non-smoking" isn't taken for a word.
 fn own_words_of(phrase: Str, cuts: Cuts) -> Str {
-  before = words.last(cuts.beginning_of(phrase))
-  after = words.before_any_space(cuts.ending_of(phrase))
+  before = words.last(cuts.beginning_of(phrase), :ascii_space)
+  after = words.first(cuts.ending_of(phrase), :any_space)
   phrase[cuts.beginning - before.size..phrase.size - cuts.ending + after.size]
 }
 
@@ -154,7 +156,7 @@ fn own_words_of(phrase: Str, cuts: Cuts) -> Str {
 // ending with no space in front starts within a hyphenated word.
 pub fn ending_starts_with_negation(ending: Str, vocabulary: Vocabulary) -> Bool {
   shared = ending.strip_prefix(" ") else return false
-  word = words.before_any_space(shared)
+  word = words.first(shared, :any_space)
   vocabulary.is_negation(word) and not words.has_apostrophe(word)
 }
 
@@ -201,11 +203,11 @@ type Shape { has_preposition: Bool, has_count: Bool, ends_with_function_word: Bo
 fn shape_of(phrase: Str, cuts: Cuts, vocabulary: Vocabulary) -> Shape {
   own_part = cuts.own_part_of(phrase)
   own_words = own_part.split(' ').list()
-  last = words.last(own_part)
+  last = words.last(own_part, :ascii_space)
   Shape {
     has_preposition: own_words.any(word => vocabulary.is_preposition(word)),
     has_count: own_words.any(word => vocabulary.is_number(word) or vocabulary.is_singular(word)),
     ends_with_function_word: (not last.has('-') and vocabulary.starts_noun_phrase(last))
-      or vocabulary.is_negation(words.after_any_space(own_words_of(phrase, cuts))),
+      or vocabulary.is_negation(words.last(own_words_of(phrase, cuts), :any_space)),
   }
 }

@@ -2,6 +2,7 @@
 // pieces, or with a capital. A path may have spaces in it, so where it ends is a guess.
 
 import unicode
+import ./characters
 import ./fragment { Span }
 import ./words
 
@@ -23,11 +24,7 @@ pub fn CodeFinder.splits_code(edit self, phrase: Str, at: Int) -> Bool {
   if @path is some(path) and is_inside(at, path) { return true }
   if phrase.get(at - 1) != '-' and phrase.get(at) != '-' { return false }
   if not is_inside(at, @word) {
-    @word = Span {
-      start: at - words.last(phrase[..at]).size,
-      end: at + words.first(phrase[at..]).size,
-    }
-
+    @word = words.around(phrase, at, :ascii_space)
     @is_word_code = is_code(phrase[@word.start..@word.end])
   }
 
@@ -72,7 +69,7 @@ fn is_file_name(word: Str) -> Bool {
 
 // Whether a full stop between these is part of a name, as in ".env" and "log.1" but not "1.5".
 fn joins_file_name(before: Str, after: Str) -> Bool {
-  next = words.first_char(after) else return false
+  next = characters.first_char(after) else return false
   unicode.is_letter(next) or (unicode.is_digit(next) and words.ends_with_letter(before))
 }
 

@@ -32,7 +32,7 @@ pub fn find_in_ending(phrases: [Text], cuts: Cuts, options: Options) -> Plural? 
   form = try plural_of(ending[noun.start..noun.end], options)
   for phrase in phrases {
     // The items of "to and from work" don't describe the work.
-    if vocabulary.is_preposition(words.last(cuts.own_part_of(phrase))) { return none }
+    if vocabulary.is_preposition(words.last(cuts.own_part_of(phrase), :ascii_space)) { return none }
     start = phrase.size - cuts.ending
     if not can_be_plural(phrase, start + noun.start, start + noun.end, options) { return none }
   }
@@ -49,7 +49,7 @@ pub fn find_in_beginning(phrases: [Text], cuts: Cuts, options: Options) -> Plura
 
   if head_noun(cuts.ending_of(phrases[0]), options.language.vocabulary) is not none { return none }
   beginning = try cuts.beginning_of(phrases[0]).strip_suffix(" ")
-  singular = words.last(beginning)
+  singular = words.last(beginning, :ascii_space)
   if singular.is_empty() { return none }
   form = try plural_of(singular, options)
   noun = Span { start: beginning.size - singular.size, end: beginning.size }

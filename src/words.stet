@@ -1,15 +1,64 @@
-// Where the words of a phrase begin and end.
+// Where the words of a phrase begin and end, and what they look like in any language.
 
 import unicode
+import ./characters {
+  first_char, is_accent, is_apostrophe, is_bracket_or_quote, is_invisible, is_invisible_nonspace,
+  is_mark, is_punctuation_or_sign, is_visible, is_word_char, last_char,
+}
+import ./fragment { Span }
 
 const part_ends = ascii_set(" -")
+const ascii_whitespace = ascii_set_where(c => c is ' ' | '\t'..='\r')
+
+// Which spaces end a word. They differ on a tab or a no-break space, for example.
+// - Use `ascii_space` for the words that a phrase is cut into, since it's cut at no other space.
+//   Numbers, articles, prepositions, conjunctions, nouns and code are looked for among these.
+// - Use `any_space` for a word that no kind of space may hide. Negations, linking words and sign
+//   words are found this way, and so is the word that takes the capital.
+pub type Spacing = ascii_space | any_space
+
+// Returns what comes before the first space.
+pub fn first(text: Str, spacing: Spacing) -> Str {
+  match spacing {
+    :ascii_space => text.cut(' ').0
+    :any_space => unicode.split_prefix_where(text, c => not c.is_space()).0
+  }
+}
+
+// Returns what follows the last space.
+pub fn last(text: Str, spacing: Spacing) -> Str {
+  match spacing {
+    :ascii_space => text.cut_last(' ').1 else text
+    :any_space => unicode.split_suffix_where(text, c => not c.is_space()).1
+  }
+}
+
+// Finds the word that this position is in, or at an edge of.
+pub fn around(text: Str, at: Int, spacing: Spacing) -> Span {
+  Span { start: at - last(text[..at], spacing).size, end: at + first(text[at..], spacing).size }
+}
+
+// Counts the words before the first that passes a test. Any kind of space ends one.
+pub fn find_where(text: Str, passes: fn(Str) -> Bool) -> Int? {
+  // Most text here is a single word, which needn't be made into a list.
+  if not text.is_empty() and text.is_ascii() and text.find_in(ascii_whitespace) is none {
+    return if passes(text) { 0 } else { none }
+  }
+
+  unicode.words(text).find_where(word => passes(word))
+}
+
+// Returns what comes before the first ASCII space or hyphen.
+pub fn first_part(text: Str) -> Str { text.cut_in(part_ends).0 }
 
 // Whether the byte at this position is a lone space between two words.
 pub fn is_gap(phrase: Str, at: Int) -> Bool {
   0 < at < phrase.size - 1
     and phrase[at] == ' '
-    and is_visible(last_char(unicode.split_suffix_where(phrase[..at], is_hidden).0))
-    and is_visible(first_char(unicode.split_prefix_where(phrase[at + 1..], is_hidden).1))
+    and is_visible(last_char(unicode.split_suffix_where(phrase[..at], is_invisible_nonspace).0))
+    and is_visible(
+      first_char(unicode.split_prefix_where(phrase[at + 1..], is_invisible_nonspace).1)
+    )
 }
 
 // Whether the byte at this position is a hyphen that can be left hanging, as in "10- and 20-year".
@@ -20,34 +69,6 @@ pub fn is_hyphen(phrase: Str, at: Int) -> Bool {
     and is_word_char(last_char(phrase[..at]))
     and first_char(phrase[at + 1..]) is some(next)
     and unicode.is_letter(next)
-}
-
-pub fn ends_with_letter(text: Str) -> Bool {
-  last_char(unicode.split_suffix_where(text, is_accent).0) is some(c) and unicode.is_letter(c)
-}
-
-// Returns what comes before the first space.
-pub fn first(text: Str) -> Str { text.cut(' ').0 }
-
-// Returns what comes before the first space or hyphen.
-pub fn first_part(text: Str) -> Str { text.cut_in(part_ends).0 }
-
-// Returns what follows the last space.
-pub fn last(text: Str) -> Str { text.cut_last(' ').1 else text }
-
-// Returns what comes before the first space of any kind, such as a no-break space.
-pub fn before_any_space(text: Str) -> Str {
-  unicode.split_prefix_where(text, c => not c.is_space()).0
-}
-
-// Returns what follows the last space of any kind.
-pub fn after_any_space(text: Str) -> Str {
-  unicode.split_suffix_where(text, c => not c.is_space()).1
-}
-
-// Returns what lies between the spaces of any kind on each side of this position.
-pub fn between_any_spaces(text: Str, at: Int) -> Str {
-  before_any_space(text[at - after_any_space(text[..at]).size..])
 }
 
 // Unlike `is_blank`, this knows direction marks, soft hyphens and control characters.
@@ -102,6 +123,10 @@ pub fn starts_with_capital(word: Str) -> Bool {
   first_char(word) is some(c) and unicode.is_upper(c)
 }
 
+pub fn ends_with_letter(text: Str) -> Bool {
+  last_char(unicode.split_suffix_where(text, is_accent).0) is some(c) and unicode.is_letter(c)
+}
+
 pub fn has_apostrophe(word: Str) -> Bool { word.chars.any(is_apostrophe) }
 
 // An apostrophe only counts as a quotation mark where it isn't between two letters or digits.
@@ -117,49 +142,6 @@ pub fn has_bracket_or_quote(word: Str) -> Bool {
   }
 
   false
-}
-
-fn is_visible(found: Char?) -> Bool { found is some(c) and not is_invisible(c) }
-
-pub fn is_invisible(c: Char) -> Bool {
-  is_control = c is '\u{0}'..='\u{1f}' | '\u{7f}'..='\u{9f}'
-  is_control or c.is_space() or unicode.is_default_ignorable(c)
-}
-
-// A character such as a direction mark is neither a word nor a space.
-fn is_hidden(c: Char) -> Bool { is_invisible(c) and not "{c}".is_blank() }
-
-fn is_mark(c: Char) -> Bool { is_punctuation_or_sign(c) or is_invisible(c) }
-
-// The first test only saves a search of Unicode's tables.
-fn is_punctuation_or_sign(c: Char) -> Bool {
-  c is not 'a'..='z' | 'A'..='Z' | '0'..='9' and unicode.is_punctuation_or_symbol(c)
-}
-
-fn is_apostrophe(c: Char) -> Bool { c is '\'' | '’' }
-
-fn is_bracket_or_quote(c: Char) -> Bool {
-  c is '"' | '`' | '<' | '>'
-    or unicode.category(c) is :open_punctuation | :close_punctuation | :initial_punctuation
-      | :final_punctuation
-}
-
-// A combining accent counts as part of its letter.
-fn is_word_char(found: Char?) -> Bool {
-  c = found else return false
-  unicode.is_letter(c) or unicode.is_digit(c) or is_accent(c)
-}
-
-fn is_accent(c: Char) -> Bool { unicode.category(c) is :nonspacing_mark | :spacing_mark }
-
-pub fn first_char(text: Str) -> Char? {
-  var rest = text
-  rest.next_char()
-}
-
-fn last_char(text: Str) -> Char? {
-  var rest = text
-  rest.next_back()
 }
 
 // Whether start..end is one whole word of a text.
