@@ -1,6 +1,6 @@
 // What the package needs to know about a language.
 
-import ./vocabulary { Vocabulary }
+import ./vocabulary { Vocabulary, equals_ignoring_case, is_listed_ignoring_case }
 import ./words
 
 // Text that stands between items. If it were blank, they would run together.
@@ -59,7 +59,7 @@ internal fn Language.is_conjunction(self, word: Str) -> Bool { @has_conjunction(
 internal fn Language.is_linking_word(self, word: Str) -> Bool {
   visible = words.trim_invisible(word)
   visible is "&" | "+" | "/" | "-" | "–" | "—"
-    or @vocabulary.linking_words.any(listed => words.match_in_any_case(visible, listed))
+    or is_listed_ignoring_case(visible, @vocabulary.linking_words)
     or @and_patterns.joins_with(visible, @comma)
     or @or_patterns.joins_with(visible, @comma)
 }
@@ -91,7 +91,7 @@ fn Patterns.joins_with(self, word: Str, comma: Str) -> Bool {
 }
 
 fn Pattern.joins_with(self, word: Str, comma: Str) -> Bool {
-  words.match_in_any_case(word, words.trim_invisible(@bare_conjunction(comma)))
+  equals_ignoring_case(word, words.trim_invisible(@bare_conjunction(comma)))
 }
 
 fn Patterns.appears_in(self, text: Str, comma: Str) -> Bool {

@@ -28,7 +28,7 @@ pub fn can_share_word(word: Str, language: Language) -> Bool {
 pub fn can_share_word_in_beginning(word: Str, language: Language) -> Bool {
   can_share_word(word, language)
     and not language.vocabulary.is_count(word)
-    and words.find_where(word, part => language.vocabulary.is_negated(part)) is none
+    and words.find_where(word, part => language.vocabulary.first_part_is_negation(part)) is none
 }
 
 // 2. May the phrases be cut here?

@@ -3,8 +3,13 @@
 import unicode
 import ./words
 
-// The words are written in lower case, and match in any case, apart from a few capitals such as
-// Turkish "İ". A negation is written with a straight apostrophe, and then matches a curly one too.
+// Write the words in lower case, and a negation with a straight apostrophe, which matches a curly
+// one too. A phrase's words are matched in two ways:
+// - For most lists, the word is put in lower case and then looked up. So an entry with a capital
+//   never matches, and "DREISSIG" isn't "dreißig".
+// - For `linking_words` and `sign_words`, case is ignored on both sides. So an entry may have
+//   capitals, and "AUSSER" is "außer".
+// Neither way takes Turkish "İ" for "i".
 pub data Vocabulary {
   // An item never ends with one of these.
   articles: List<Text> = [],
@@ -35,15 +40,23 @@ pub data Vocabulary {
   sign_words: List<Text> = [],
 }
 
-internal fn Vocabulary.is_article(self, word: Str) -> Bool { is_listed(word, @articles) }
+internal fn Vocabulary.is_article(self, word: Str) -> Bool {
+  is_listed_once_lowered(word, @articles)
+}
 
-internal fn Vocabulary.is_preposition(self, word: Str) -> Bool { is_listed(word, @prepositions) }
+internal fn Vocabulary.is_preposition(self, word: Str) -> Bool {
+  is_listed_once_lowered(word, @prepositions)
+}
 
-internal fn Vocabulary.is_singular(self, word: Str) -> Bool { is_listed(word, @singulars) }
+internal fn Vocabulary.is_singular(self, word: Str) -> Bool {
+  is_listed_once_lowered(word, @singulars)
+}
 
 // "Twenty-one" and "3-4" are numbers, but "5-year" isn't.
 internal fn Vocabulary.is_number(self, word: Str) -> Bool {
-  word.trim_prefix("-").split('-').all(part => words.is_numeral(part) or is_listed(part, @numbers))
+  word.trim_prefix("-")
+    .split('-')
+    .all(part => words.is_numeral(part) or is_listed_once_lowered(part, @numbers))
 }
 
 // Whether two words in a row are parts of the same number.
@@ -56,9 +69,7 @@ internal fn Vocabulary.are_one_number(self, word: Str, next: Str) -> Bool {
 internal fn Vocabulary.is_sign_word(self, word: Str) -> Bool {
   visible = words.trim_invisible(word)
   bare = words.trim_leading_marks(visible)
-  @sign_words.any(listed => {
-    words.match_in_any_case(visible, listed) or words.match_in_any_case(bare, listed)
-  })
+  is_listed_ignoring_case(visible, @sign_words) or is_listed_ignoring_case(bare, @sign_words)
 }
 
 internal fn Vocabulary.is_count(self, word: Str) -> Bool {
@@ -71,29 +82,45 @@ internal fn Vocabulary.is_negation(self, word: Str) -> Bool {
   if bare.has('-') { return false }
 
   // A listed word may have a mark of its own, as "excl." does.
-  @lists_negation(bare) or (bare.size < word.size and @lists_negation(word))
+  is_listed_with_either_apostrophe(bare, @negations)
+    or (bare.size < word.size and is_listed_with_either_apostrophe(word, @negations))
 }
 
-fn Vocabulary.lists_negation(self, word: Str) -> Bool {
-  if word.is_ascii() { return is_listed(word, @negations) }  // This saves a copy.
-  is_listed(word.replace("’", "'"), @negations)
-}
-
-// Whether a word is a negation, or has one as its first hyphenated part.
-internal fn Vocabulary.is_negated(self, word: Str) -> Bool {
+// This is true of both "not" and "non-smoking".
+internal fn Vocabulary.first_part_is_negation(self, word: Str) -> Bool {
   first = word.split('-').first_where(part => not words.trim_marks(part).is_empty())
   @is_negation(first else word)
 }
 
 internal fn Vocabulary.starts_noun_phrase(self, word: Str) -> Bool {
-  @is_article(word) or is_listed(word, @determiners) or @is_preposition(word) or @is_count(word)
+  @is_article(word)
+    or is_listed_once_lowered(word, @determiners)
+    or @is_preposition(word)
+    or @is_count(word)
 }
 
 // Whether a word or a hyphenated part says enough for neighbors that share it to make a run.
 internal fn Vocabulary.is_main_word(self, word: Str) -> Bool {
   visible = words.trim_invisible(word)
   if visible.is_empty() { return false }
-  not (@is_article(visible) or is_listed(visible, @determiners) or @is_preposition(visible))
+  not (@is_article(visible)
+    or is_listed_once_lowered(visible, @determiners)
+    or @is_preposition(visible))
 }
 
-fn is_listed(word: Str, list: [Text]) -> Bool { list.has(unicode.lower(word)) }
+fn is_listed_once_lowered(word: Str, list: [Text]) -> Bool { list.has(unicode.lower(word)) }
+
+fn is_listed_with_either_apostrophe(word: Str, list: [Text]) -> Bool {
+  if word.is_ascii() { return is_listed_once_lowered(word, list) }  // This saves a copy.
+  is_listed_once_lowered(word.replace("’", "'"), list)
+}
+
+pub fn is_listed_ignoring_case(word: Str, list: [Text]) -> Bool {
+  list.any(listed => equals_ignoring_case(word, listed))
+}
+
+// In capitals, "außer" is "AUSSER". `fold_full` knows that, but would double the time of a join.
+pub fn equals_ignoring_case(word: Str, listed: Str) -> Bool {
+  if listed.is_ascii() { return word.equals_no_case_ascii(listed) }
+  unicode.equals_no_case(word, listed) or (listed.contains("ß") and word == unicode.upper(listed))
+}

@@ -91,12 +91,6 @@ pub fn trim_marks(word: Str) -> Str { unicode.trim_where(word, is_mark) }
 
 pub fn trim_leading_marks(word: Str) -> Str { unicode.split_prefix_where(word, is_mark).1 }
 
-// In capitals, "außer" is "AUSSER". `fold_full` knows that, but would double the time of a join.
-pub fn match_in_any_case(word: Str, listed: Str) -> Bool {
-  if listed.is_ascii() { return word.equals_no_case_ascii(listed) }
-  unicode.equals_no_case(word, listed) or (listed.contains("ß") and word == unicode.upper(listed))
-}
-
 // Whether a word starts with a number, after any signs, as "7th", "$5" and "½" do.
 pub fn is_numeral(word: Str) -> Bool {
   (_, unsigned) = unicode.split_prefix_where(word, is_punctuation_or_sign)

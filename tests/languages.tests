@@ -42,6 +42,13 @@ test "a vocabulary matches in any case, beyond ASCII too" {
   expect with_and(["FÜNF rote", "FÜNF blaue"], options) == "FÜNF rote und FÜNF blaue"
 }
 
+test "a word is only a listed number if its lower case is spelled just as the entry is" {
+  vocabulary = Vocabulary { numbers: ["dreißig", "Fünf"] }
+  options = Options { language: Language { ..german, vocabulary } }
+  missed = each("DREISSIG", "Fünf")
+  expect with_and(["{missed} rote", "{missed} blaue"], options) == "{missed} rote und blaue"
+}
+
 test "a plain pattern's opener is only for two items or more" {
   or_patterns = Patterns { plain: Pattern { opener: "soit ", conjunction: " soit " } }
   options = Options { language: Language { ..english, or_patterns } }
