@@ -2,9 +2,9 @@
 
 pub module
 
-import ./src/capitals
+import ./src/capitals { differs_only_by_capital }
 import ./src/english as built_in
-import ./src/fragment { differs_only_by_capital }
+import ./src/fragment
 import ./src/grammar
 import ./src/item as tree
 import ./src/language
@@ -140,6 +140,6 @@ pub fn join(item: Item, options: Options = Options {}) -> Fragment fails Problem
   proof layout.names_reach_the_text(list, tree.phrases_of(item), options)
   proof plain_list.follows_from_grammar(list, item, options.language)
   finished = if options.starts_sentence { capitals.apply(list, options) } else { list }
-  proof fragment.capital_is_undone(finished, list)
+  proof capitals.capital_is_undone(finished, list)
   finished
 }

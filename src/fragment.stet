@@ -97,9 +97,9 @@ pub fn append(edit fragment: Fragment, other: Fragment) {
   spec before = fragment
   offset = fragment.text.size
   add_text(edit fragment, other.text)
-  fragment.phrases.append(other.phrases.map(phrase => phrase.shifted(offset)))
-  fragment.groups.append(other.groups.map(group => group.shifted(offset)))
-  fragment.runs.append(other.runs.map(run => run.shifted(offset)))
+  fragment.phrases.append(other.phrases.map(phrase => phrase.shifted_by(offset)))
+  fragment.groups.append(other.groups.map(group => group.shifted_by(offset)))
+  fragment.runs.append(other.runs.map(run => run.shifted_by(offset)))
   proof runs_are_appended(before, other, fragment.runs, fragment.phrases)
 }
 
@@ -141,45 +141,26 @@ pub fn with_shared(beginning: SharedWords, list: Fragment, ending: SharedWords) 
   Fragment {
     text: beginning.text + list.text + ending.text,
     phrases: list.phrases.map(phrase => Placement {
-      span: phrase.span.shifted(offset),
+      span: phrase.span.shifted_by(offset),
       beginning: before,
       ending: after,
     }),
-    groups: list.groups.map(group => group.shifted(offset)),
+    groups: list.groups.map(group => group.shifted_by(offset)),
   }
 }
 
-// Writes a capital in place of one letter of a finished list. Their sizes may differ, as those of
-// "ı" and "I" do.
-pub fn with_capital(list: Fragment, letter: Span, capital: Str) -> Fragment {
-  proved require list.capital is none and letter.start < letter.end and not capital.is_empty()
-  claim differs_only_by_capital(result, list)
+// Makes a fragment from its parts, for a caller that has moved the spans itself.
+pub fn of_parts(
+  take text: Text,
+  take phrases: List<Placement>,
+  take groups: List<Span>,
+  take runs: List<Span>,
+  take capital: Capital,
+) -> Fragment {
+  proved require are_in_order(phrases, text.size) and are_runs(runs, phrases, text.size)
+  proved require capital.span.end <= text.size and every group in groups { group.end <= text.size }
 
-  end = letter.start + capital.size
-  Fragment {
-    text: list.text[..letter.start] + capital + list.text[letter.end..],
-    phrases: list.phrases.map(phrase => phrase.adjusted(letter, end)),
-    groups: list.groups.map(group => group.adjusted(letter, end)),
-    runs: list.runs.map(run => run.adjusted(letter, end)),
-    capital: Capital { span: Span { start: letter.start, end }, original: list.text_at(letter) },
-  }
-}
-
-// Returns the own or shared words that a letter is among. There are none for one in an opener or a
-// separator.
-pub fn find_words_around(list: Fragment, letter: Span) -> Span? {
-  proved require letter.start < letter.end
-  claim every span: Span {
-    if list.has_words_at(span) and span.contains(letter) { result == span }
-  }
-
-  for phrase in list.phrases {
-    if phrase.beginning?.span is some(span) and span.contains(letter) { return span }
-    if phrase.span.contains(letter) { return phrase.span }
-    if phrase.ending?.span is some(span) and span.contains(letter) { return span }
-  }
-
-  none
+  Fragment { text, phrases, groups, runs, capital }
 }
 
 fn shared_at(start: Size, words: SharedWords) -> Shared? {
@@ -189,42 +170,24 @@ fn shared_at(start: Size, words: SharedWords) -> Shared? {
 
 pub fn SharedWords.is_empty(self) -> Bool { @text.is_empty() and @singular is none }
 
-fn Span.shifted(self, offset: Size) -> Span { Span { start: @start + offset, end: @end + offset } }
+// Text that's put in front of a fragment moves all of its spans by the same amount.
+fn Span.shifted_by(self, offset: Size) -> Span {
+  Span { start: @start + offset, end: @end + offset }
+}
 
-fn Shared.shifted(self, offset: Size) -> Shared { Shared { ..self, span: @span.shifted(offset) } }
+fn Shared.shifted_by(self, offset: Size) -> Shared {
+  Shared { ..self, span: @span.shifted_by(offset) }
+}
 
-fn Placement.shifted(self, offset: Size) -> Placement {
+fn Placement.shifted_by(self, offset: Size) -> Placement {
   Placement {
-    span: @span.shifted(offset),
-    beginning: @beginning.map(shared => shared.shifted(offset)),
-    ending: @ending.map(shared => shared.shifted(offset)),
+    span: @span.shifted_by(offset),
+    beginning: @beginning.map(shared => shared.shifted_by(offset)),
+    ending: @ending.map(shared => shared.shifted_by(offset)),
   }
 }
 
 internal fn Span.contains(self, inner: Span) -> Bool { @start <= inner.start and inner.end <= @end }
-
-// Returns where a position goes when a letter is replaced by one that ends at new_end.
-fn adjust(at: Size, letter: Span, new_end: Size) -> Size {
-  require at <= letter.start or letter.end <= at
-
-  if at <= letter.start { at } else { at - letter.end + new_end }
-}
-
-fn Span.adjusted(self, letter: Span, new_end: Size) -> Span {
-  Span { start: adjust(@start, letter, new_end), end: adjust(@end, letter, new_end) }
-}
-
-fn Shared.adjusted(self, letter: Span, new_end: Size) -> Shared {
-  Shared { ..self, span: @span.adjusted(letter, new_end) }
-}
-
-fn Placement.adjusted(self, letter: Span, new_end: Size) -> Placement {
-  Placement {
-    span: @span.adjusted(letter, new_end),
-    beginning: @beginning.map(shared => shared.adjusted(letter, new_end)),
-    ending: @ending.map(shared => shared.adjusted(letter, new_end)),
-  }
-}
 
 // The claims are written in terms of these definitions.
 
@@ -272,7 +235,7 @@ spec fn bytes_at(text: [u8], span: Span) -> [u8] {
 }
 
 // A phrase with its shared words, and with any plural or capital undone.
-spec fn Fragment.given_phrase(self, phrase: Placement) -> [u8] {
+internal spec fn Fragment.given_phrase(self, phrase: Placement) -> [u8] {
   @given_words(phrase.beginning) + @given_at(phrase.span) + @given_words(phrase.ending)
 }
 
@@ -291,47 +254,6 @@ spec fn Fragment.given_at(self, span: Span) -> [u8] {
   } else {
     bytes_at(@text, span)
   }
-}
-
-// Whether undoing a list's capital, if it has one, gives the plain list's text and all its spans.
-pub spec fn differs_only_by_capital(list: Fragment, plain: Fragment) -> Bool {
-  capital = list.capital else return list == plain
-  text = list.text.bytes
-  plain.capital is none
-    and capital.span.start < capital.span.end
-    and capital.original.size > 0
-    and plain.text == text[..capital.span.start] + capital.original + text[capital.span.end..]
-    and list.phrases.size == plain.phrases.size
-    and every index, phrase in list.phrases {
-      capital.keeps_placement(phrase, plain.phrases[index])
-    }
-    and capital.keeps_spans(list.groups, plain.groups)
-    and capital.keeps_spans(list.runs, plain.runs)
-}
-
-spec fn Capital.keeps_placement(self, phrase: Placement, plain: Placement) -> Bool {
-  @keeps_span(phrase.span, plain.span)
-    and @keeps_shared(phrase.beginning, plain.beginning)
-    and @keeps_shared(phrase.ending, plain.ending)
-}
-
-spec fn Capital.keeps_shared(self, shared: Shared?, plain: Shared?) -> Bool {
-  words = plain else return shared is none
-  shared is some(found) and @keeps_span(found.span, words.span) and found.singular == words.singular
-}
-
-spec fn Capital.keeps_spans(self, spans: [Span], plain: [Span]) -> Bool {
-  spans.size == plain.size and every index, span in spans { @keeps_span(span, plain[index]) }
-}
-
-spec fn Capital.keeps_span(self, span: Span, plain: Span) -> Bool {
-  @keeps_position(span.start, plain.start) and @keeps_position(span.end, plain.end)
-}
-
-// A position stays just as far before the letter, or just as far after it.
-spec fn Capital.keeps_position(self, at: Int, plain: Int) -> Bool {
-  if at <= @span.start { return plain == at }
-  at >= @span.end and plain == @span.start + @original.size + (at - @span.end)
 }
 
 // A phrase's beginning, its own words and its ending have to come in that order.
@@ -419,16 +341,9 @@ pub proof fn reading_is_in_text(list: Fragment, index: Int, words: [u8]) {
   claim list.text.bytes.contains(words) and list.shows(words)
 }
 
-pub proof fn capital_is_undone(list: Fragment, plain: Fragment) {
-  require differs_only_by_capital(list, plain)
-  claim every index, phrase in list.phrases {
-    list.given_phrase(phrase) == whole(plain.readings()[index])
-  }
-}
-
 proof fn runs_are_appended(left: Fragment, right: Fragment, runs: [Span], phrases: [Placement]) {
-  require phrases == left.phrases + right.phrases.map(phrase => phrase.shifted(left.text.size))
-  require runs == left.runs + right.runs.map(run => run.shifted(left.text.size))
+  require phrases == left.phrases + right.phrases.map(phrase => phrase.shifted_by(left.text.size))
+  require runs == left.runs + right.runs.map(run => run.shifted_by(left.text.size))
   claim are_runs(runs, phrases, left.text.size + right.text.size)
 
   count = left.phrases.size
