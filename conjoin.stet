@@ -59,6 +59,8 @@ pub fn one_of_items(take items: List<Item>) -> Item { :group(:one_of, items) }
 
 // Writes an item as a sentence fragment. An empty list gives empty text.
 pub fn join(item: Item, options: Options = Options {}) -> Fragment fails Problem {
+  // Refusals. `find_problem`, in src/item.stet, decides these.
+
   claim succeeds == tree.is_complete(item, is_nested: false)
   claim if fails :blank_phrase { tree.has_blank_phrase(item) }
   claim if fails :empty_group { tree.has_empty_group(item, is_nested: false) }
@@ -66,21 +68,22 @@ pub fn join(item: Item, options: Options = Options {}) -> Fragment fails Problem
   // If an item has both problems, no option has a say in which is named.
   claim (fails :blank_phrase) == (tree.find_problem(item, is_nested: false) is some(:blank_phrase))
 
+  // Words. src/factoring.stet cuts off only what every phrase has, src/plurals.stet changes only a
+  // noun, and `Fragment.restore` undoes both.
+
   claim if succeeds {
     if result.restore() returns phrases { phrases == tree.phrases_of(item) }
   }
 
-  // A capital has to be asked for, and stands for a single letter.
-  claim if succeeds and not options.starts_sentence { result.capital is none }
-  claim if succeeds { capitals.changes_one_letter(result) }
-
-  // The text has each phrase's words unchanged, apart from that and a plural that the caller gave.
+  // The text has each phrase's words unchanged, apart from a capital and the caller's plurals.
   claim if succeeds {
     any plain: Fragment {
       differs_only_by_capital(result, plain)
         and layout.is_faithful(plain, tree.phrases_of(item), options)
     }
   }
+
+  // Protected names. Each cut, plural and capital asks src/names.stet first.
 
   // Whoever is named in a phrase can find their name, whole, in the text.
   claim if succeeds {
@@ -91,6 +94,15 @@ pub fn join(item: Item, options: Options = Options {}) -> Fragment fails Problem
     }
   }
 
+  // The capital. src/capitals.stet adds it to the finished list.
+
+  // A capital has to be asked for, and stands for a single letter.
+  claim if succeeds and not options.starts_sentence { result.capital is none }
+  claim if succeeds { capitals.changes_one_letter(result) }
+
+  // Layout and punctuation. src/layout.stet and src/punctuation.stet write what src/grammar.stet
+  // allows, and src/plain_list.stet proves what follows for a list with no nesting.
+
   // At every depth, a group's shared words stand beside its items, and all of them share those.
   // If any item has a comma, there's a semicolon between every two. A run counts as one item.
   claim if succeeds {
@@ -98,13 +110,6 @@ pub fn join(item: Item, options: Options = Options {}) -> Fragment fails Problem
       differs_only_by_capital(result, plain) and grammar.is_written(plain, item, options.language)
     }
   }
-
-  // Each run is two or more neighbors that share the same words, and its span covers no others.
-  claim if succeeds {
-    fragment.are_runs(result.runs, result.phrases, result.text.size)
-  }
-
-  claim if succeeds and not options.gathers_runs { result.runs.is_empty() }
 
   // So in a plain list, no comma of an item's can be taken for the end of that item.
   claim if succeeds and tree.is_plain_list(item) {
@@ -118,6 +123,10 @@ pub fn join(item: Item, options: Options = Options {}) -> Fragment fails Problem
   claim if succeeds and tree.is_plain_list(item) and result.runs.is_empty() {
     plain_list.all_share_alike(result.phrases)
   }
+
+  // Spans and runs. `Fragment` claims `are_in_order` and `are_runs` of itself, so its builders are
+  // what enforce them, and the prover notes that any `join` would meet them. They're repeated here
+  // as promises to callers, which must still be proved if the type's claims are ever weakened.
 
   // Items are in the text in the order that they were given, between their shared words.
   claim if succeeds { fragment.are_in_order(result.phrases, result.text.size) }
@@ -134,6 +143,14 @@ pub fn join(item: Item, options: Options = Options {}) -> Fragment fails Problem
       }
     }
   }
+
+  // Each run is two or more neighbors that share the same words, and its span covers no others.
+  claim if succeeds {
+    fragment.are_runs(result.runs, result.phrases, result.text.size)
+  }
+
+  // src/runs.stet only looks for runs when it's asked to.
+  claim if succeeds and not options.gathers_runs { result.runs.is_empty() }
 
   if tree.find_problem(item, is_nested: false) is some(problem) { fail problem }
   list = layout.write(item, is_nested: false, options: options).fragment
