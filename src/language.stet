@@ -49,7 +49,7 @@ internal fn Language.has_semicolon(self, text: Str) -> Bool {
 }
 
 internal fn Language.has_conjunction(self, text: Str) -> Bool {
-  @and_patterns.appears_in(text, @comma) or @or_patterns.appears_in(text, @comma)
+  @any_conjunction(conjunction => text.contains(conjunction))
 }
 
 internal fn Language.is_conjunction(self, word: Str) -> Bool { @has_conjunction(" {word} ") }
@@ -60,8 +60,7 @@ internal fn Language.is_linking_word(self, word: Str) -> Bool {
   visible = words.trim_invisible(word)
   visible is "&" | "+" | "/" | "-" | "–" | "—"
     or is_listed_ignoring_case(visible, @vocabulary.linking_words)
-    or @and_patterns.joins_with(visible, @comma)
-    or @or_patterns.joins_with(visible, @comma)
+    or @any_conjunction(spaced => equals_ignoring_case(visible, words.trim_invisible(spaced)))
 }
 
 // Whether text has separators of its own, which a reader could take for the list's.
@@ -72,32 +71,29 @@ internal fn Language.is_compound(self, text: Str) -> Bool {
 // Everything that makes text compound.
 internal fn Language.separators(self) -> List<Str> {
   var separators: List<Str> = [",", ";", @comma, @semicolon]
-  separators.append(@and_patterns.conjunctions(@comma))
-  separators.append(@or_patterns.conjunctions(@comma))
+  separators.append(@and_patterns.conjunctions(@comma).filter_map(found => found))
+  separators.append(@or_patterns.conjunctions(@comma).filter_map(found => found))
   separators
 }
 
-fn Patterns.conjunctions(self, comma: Str) -> List<Str> {
-  var conjunctions: List<Str> = [@plain.bare_conjunction(comma)]
-  if @nested_pair is some(pair) { conjunctions.push(pair.bare_conjunction(comma)) }
-  if @nested_series is some(series) { conjunctions.push(series.bare_conjunction(comma)) }
-  conjunctions
+fn Language.any_conjunction(self, passes: fn(Str) -> Bool) -> Bool {
+  @and_patterns.conjunctions(@comma).any(found => found is some(bare) and passes(bare))
+    or @or_patterns.conjunctions(@comma).any(found => found is some(bare) and passes(bare))
 }
 
-fn Patterns.joins_with(self, word: Str, comma: Str) -> Bool {
-  @plain.joins_with(word, comma)
-    or (@nested_pair is some(pair) and pair.joins_with(word, comma))
-    or (@nested_series is some(series) and series.joins_with(word, comma))
+// This is asked for every word, so it doesn't make a List.
+fn Patterns.conjunctions(self, comma: Str) -> [Str?; 3] {
+  [
+    @plain.bare_conjunction(comma),
+    @own_conjunction(@nested_pair, comma),
+    @own_conjunction(@nested_series, comma),
+  ]
 }
 
-fn Pattern.joins_with(self, word: Str, comma: Str) -> Bool {
-  equals_ignoring_case(word, words.trim_invisible(@bare_conjunction(comma)))
-}
-
-fn Patterns.appears_in(self, text: Str, comma: Str) -> Bool {
-  text.contains(@plain.bare_conjunction(comma))
-    or (@nested_pair is some(pair) and text.contains(pair.bare_conjunction(comma)))
-    or (@nested_series is some(series) and text.contains(series.bare_conjunction(comma)))
+// A nested pattern usually repeats the plain one's conjunction, which needn't be looked for twice.
+fn Patterns.own_conjunction(self, nested: Pattern?, comma: Str) -> Str? {
+  pattern = try nested
+  if pattern.conjunction == @plain.conjunction { none } else { pattern.bare_conjunction(comma) }
 }
 
 // Returns the conjunction without the comma that it may start with, unless that's all that it is.
