@@ -61,26 +61,3 @@ pub spec fn end_alike(a: [u8], b: [u8], size: Int) -> Bool {
 pub spec fn leaves_something(phrase: [u8], removed: Int) -> Bool {
   removed == 0 or removed < phrase.size
 }
-
-// A cut that's safe within a phrase's own part is safe in the phrase, since no name crosses the
-// edges of that part.
-pub proof fn beginnings_add_up(phrase: [u8], first: [u8], cuts: Cuts, more: Int, names: [Text]) {
-  require cuts.beginning + cuts.ending <= min(phrase.size, first.size)
-  require can_lose_beginning(phrase, cuts.beginning, first, names)
-  require can_lose_ending(phrase, cuts.ending, first, names)
-  require can_lose_beginning(
-    phrase[cuts.beginning..phrase.size - cuts.ending],
-    more,
-    first[cuts.beginning..first.size - cuts.ending],
-    names,
-  )
-  claim can_lose_beginning(phrase, cuts.beginning + more, first, names)
-
-  start = cuts.beginning
-  end = phrase.size - cuts.ending
-  prove every name in names {
-    every at in start..end - name.size + 1 {
-      if appears_at(phrase, name, at) { appears_at(phrase[start..end], name, at - start) }
-    }
-  }
-}

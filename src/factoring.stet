@@ -3,8 +3,8 @@
 // each item.
 
 import ./cuts {
-  Cuts, Place, begin_alike, beginnings_add_up, can_be_cut, can_lose_beginning, can_lose_ending,
-  can_lose_ends, end_alike, is_safe_cut, leaves_something, no_cuts,
+  Cuts, Place, begin_alike, can_be_cut, can_lose_beginning, can_lose_ending, can_lose_ends,
+  end_alike, is_safe_cut, leaves_something, no_cuts,
 }
 import ./item { Conjunction }
 import ./language { Language }
@@ -18,7 +18,7 @@ pub fn find_cuts(phrases: [Text], conjunction: Conjunction, options: Options) ->
 
   language = options.language
   cuts = if meaning.can_only_share_lead_in(phrases, language) {
-    Cuts { beginning: beginning_size(phrases, :after_lead_in, options), ending: 0 }
+    find_lead_in(phrases, options)
   } else {
     find_both_ends(phrases, options)
   }
@@ -27,54 +27,44 @@ pub fn find_cuts(phrases: [Text], conjunction: Conjunction, options: Options) ->
   cuts
 }
 
-// The beginning goes first, or "the team" and "the red team" would give "the and the red team".
-fn find_both_ends(phrases: [Text], options: Options) -> Cuts {
-  beginning = beginning_size(phrases, :after_words, options)
-  ending = ending_size(phrases, beginning, options)
-  with_first_part(phrases, Cuts { beginning, ending }, options)
-}
-
-// Adds the "state" of "state-owned" and "state-run" to the beginning. That depends on what's left
-// of each item, so it has to wait for the ending.
-fn with_first_part(phrases: [Text], cuts: Cuts, options: Options) -> Cuts {
-  spec names = options.protected_names
+fn find_lead_in(phrases: [Text], options: Options) -> Cuts {
   require not phrases.is_empty()
-  proved require every phrase in phrases { can_lose_ends(phrase, cuts, phrases[0], names) }
-  claim every phrase in phrases { can_lose_ends(phrase, result, phrases[0], names) }
-
-  if not meaning.can_share_first_part(phrases, cuts, options.language.vocabulary) { return cuts }
-  own_parts = phrases.map(phrase => Text(cuts.own_part_of(phrase)))
-  first_part = beginning_size(own_parts, :after_first_part, options)
-  longer = Cuts { ..cuts, beginning: cuts.beginning + first_part }
-  prove every index, phrase in phrases { can_lose_ends(phrase, longer, phrases[0], names) } by {
-    prove can_lose_beginning(own_parts[index], first_part, own_parts[0], names)
-    beginnings_add_up(phrase, phrases[0], cuts, first_part, names)
-  }
-
-  longer
-}
-
-fn beginning_size(phrases: [Text], place: Place, options: Options) -> Size {
-  require not phrases.is_empty()
-  proved require place != :before_ending
   claim every phrase in phrases {
-    can_lose_beginning(phrase, result, phrases[0], options.protected_names)
+    can_lose_ends(phrase, result, phrases[0], options.protected_names)
   }
 
-  claim every phrase in phrases { leaves_something(phrase, result) }
-  claim if place == :after_lead_in {
-    every phrase in phrases { options.language.has_no_comma_before(phrase, result) }
+  claim every phrase in phrases {
+    options.language.has_no_comma_before(phrase, result.beginning)
   }
+
+  claim result.ending == 0
+
+  language = options.language
+  limit = size_before_separators(phrases, beginning_limit(phrases, language), language)
+  Cuts { beginning: longest_cut(phrases, :after_lead_in, limit, options), ending: 0 }
+}
+
+fn find_both_ends(phrases: [Text], options: Options) -> Cuts {
+  require not phrases.is_empty()
+  claim every phrase in phrases {
+    can_lose_ends(phrase, result, phrases[0], options.protected_names)
+  }
+
+  // The beginning goes first, or "the team" and "the red team" would give "the and the red team".
+  limit = beginning_limit(phrases, options.language)
+  beginning = longest_cut(phrases, :after_words, limit, options)
+  ending = ending_size(phrases, beginning, options)
+  with_first_part(phrases, Cuts { beginning, ending }, limit, options)
+}
+
+// Returns how many bytes at the start are in every phrase, and in words that may be shared.
+fn beginning_limit(phrases: [Text], language: Language) -> Size {
+  require not phrases.is_empty()
+  claim every phrase in phrases { begin_alike(phrase, phrases[0], result) }
 
   common = common_prefix_size(phrases)
   if meaning.is_whole_phrase(phrases.map(phrase => phrase.get(common))) { return 0 }
-
-  var limit = shareable_prefix_size(phrases[0], common, options.language)
-  if place == :after_lead_in {
-    limit = size_before_separators(phrases, limit, options.language)
-  }
-
-  longest_cut(phrases, place, limit, options)
+  shareable_prefix_size(phrases[0], common, language)
 }
 
 fn ending_size(phrases: [Text], beginning: Size, options: Options) -> Size {
@@ -90,28 +80,55 @@ fn ending_size(phrases: [Text], beginning: Size, options: Options) -> Size {
   neighbors = phrases.map(phrase => phrase.bytes[beginning..phrase.size - common].last())
   if meaning.is_whole_phrase(neighbors) { return 0 }
 
-  var limit = shareable_suffix_size(phrases[0], common, options.language)
-  if neighbors.has(none) { limit = min(limit, common - 1) }  // Every item keeps something.
-  ending = longest_cut(phrases, :before_ending, limit, options)
+  limit = shareable_suffix_size(phrases[0], common, options.language)
+  ending = longest_cut(phrases, :before_ending, min(limit, spare_size(phrases, beginning)), options)
   if ending == 0 { return 0 }
   cuts = Cuts { beginning, ending }
   if meaning.are_parallel(phrases, cuts, options.language.vocabulary) { ending } else { 0 }
 }
 
+// Lengthens the beginning, up to its limit, by the "state" of "state-owned" and "state-run". That
+// depends on what's left of each item, so it has to wait for the ending.
+fn with_first_part(phrases: [Text], cuts: Cuts, limit: Size, options: Options) -> Cuts {
+  if not meaning.can_share_first_part(phrases, cuts, options.language.vocabulary) { return cuts }
+  neighbors = phrases.map(phrase => cuts.own_part_of(phrase).get(limit - cuts.beginning))
+  if meaning.is_whole_phrase(neighbors) { return cuts }
+
+  most = min(limit, spare_size(phrases, cuts.ending))
+  beginning = longest_cut(phrases, :after_first_part, most, options, already_cut: cuts.beginning)
+  Cuts { ..cuts, beginning }
+}
+
 // Returns the most bytes, up to a limit, that the rules allow to be cut off every phrase.
-fn longest_cut(phrases: [Text], place: Place, limit: Int, options: Options) -> Size {
-  claim if result > 0 {
+fn longest_cut(
+  phrases: [Text],
+  place: Place,
+  limit: Int,
+  options: Options,
+  already_cut: Size = 0,
+) -> Size {
+  claim if result != already_cut {
     result <= limit
       and every phrase in phrases { is_safe_cut(phrase, place, result, options.protected_names) }
   }
 
-  if limit <= 0 { return 0 }
+  if limit <= already_cut { return already_cut }
   var finders = phrases.map(phrase => CodeFinder(phrase))
-  for size in reverse 1..=limit {
+  for size in reverse already_cut + 1..=limit {
     if meaning.can_cut(phrases, edit finders, place, size, options) { return size }
   }
 
-  0
+  already_cut
+}
+
+// Returns how much one end can lose, besides the other, and still leave something of each phrase.
+fn spare_size(phrases: [Text], other_end: Size) -> Int {
+  claim every phrase in phrases { other_end + result < phrase.size }
+
+  var shortest = phrases[0].size
+  for phrase in phrases { shortest = min(shortest, phrase.size) }
+
+  shortest - other_end - 1
 }
 
 fn common_prefix_size(phrases: [Text]) -> Size {

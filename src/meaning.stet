@@ -136,7 +136,7 @@ pub fn spreads_negation(phrases: [Text], cuts: Cuts, vocabulary: Vocabulary) -> 
 
 // Counts the words before a negation. One such as "non-smoking" covers only itself.
 fn find_negation(own_words: Str, vocabulary: Vocabulary) -> Int? {
-  for index, word in own_words.split(' ').list() {
+  for index, word in own_words.split(' ') {
     offset = words.find_where(word, part => vocabulary.is_negation(part)) else continue
     return index + offset
   }
@@ -202,11 +202,11 @@ type Shape { has_preposition: Bool, has_count: Bool, ends_with_function_word: Bo
 
 fn shape_of(phrase: Str, cuts: Cuts, vocabulary: Vocabulary) -> Shape {
   own_part = cuts.own_part_of(phrase)
-  own_words = own_part.split(' ').list()
   last = words.last(own_part, :ascii_space)
   Shape {
-    has_preposition: own_words.any(word => vocabulary.is_preposition(word)),
-    has_count: own_words.any(word => vocabulary.is_number(word) or vocabulary.is_singular(word)),
+    has_preposition: own_part.split(' ').any(word => vocabulary.is_preposition(word)),
+    has_count: own_part.split(' ')
+      .any(word => vocabulary.is_number(word) or vocabulary.is_singular(word)),
     ends_with_function_word: (not last.has('-') and vocabulary.starts_noun_phrase(last))
       or vocabulary.is_negation(words.last(own_words_of(phrase, cuts), :any_space)),
   }

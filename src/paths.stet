@@ -22,12 +22,12 @@ pub fn CodeFinder.new(phrase: Str) -> CodeFinder { CodeFinder { path: find_path(
 // Whether a cut beside a space or a hyphen of the finder's phrase would fall inside code.
 pub fn CodeFinder.splits_code(edit self, phrase: Str, at: Int) -> Bool {
   if @path is some(path) and is_inside(at, path) { return true }
-  if phrase.get(at - 1) != '-' and phrase.get(at) != '-' { return false }
-  if not is_inside(at, @word) {
-    @word = words.around(phrase, at, :ascii_space)
-    @is_word_code = is_code(phrase[@word.start..@word.end])
-  }
+  if is_inside(at, @word) { return @is_word_code }
 
+  // A word can only be cut at a hyphen, so no other word needs judging.
+  if phrase.get(at - 1) != '-' and phrase.get(at) != '-' { return false }
+  @word = words.around(phrase, at, :ascii_space)
+  @is_word_code = is_code(phrase[@word.start..@word.end])
   @is_word_code and is_inside(at, @word)
 }
 
