@@ -1,5 +1,5 @@
 import conjoin { Options, all_of, all_of_items, join, one_of, one_of_items, phrase }
-import ./helpers { with_and, with_or }
+import ./support/helpers { with_and, with_or }
 
 test "an amount in the ending is said for each item under \"and\"" {
   expect with_and(["Ann paid $5", "Bob paid $5"]) == "Ann paid $5 and Bob paid $5"

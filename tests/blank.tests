@@ -1,6 +1,6 @@
 import conjoin { Options, all_of, all_of_items, join, one_of_items, phrase }
 import unicode
-import ./helpers { with_and }
+import ./support/helpers { with_and }
 
 test "an empty name in direction marks is refused as blank" {
   expect join(all_of(["tea", "\u{2068}{each("", " ")}\u{2069}"])) fails :blank_phrase

@@ -1,11 +1,11 @@
 // Checks the capital against a slow model, which starts from the list with the option off. It looks
 // for names and paths in the phrases as they were given, and counts spans in characters.
 
-import conjoin { Fragment, Item, Options, Span, all_of_items, english, join, one_of_items, phrase }
+import conjoin { Fragment, Item, Options, all_of_items, english, join, one_of_items, phrase }
 import random { Rng }
 import unicode
-import ./languages { czech, japanese, wordy }
-import ./rules { pick }
+import ./support/choices { pick }
+import ./support/languages { czech, japanese, wordy }
 
 const pieces: List<Text> = [
   "the", "tea", "Tea", "team", "2", "#x", "ıs", "ɐ", "ⱥb", "ǆ", "ß", "赤", "eBay", "van Gogh",

@@ -1,21 +1,13 @@
 import conjoin {
-  Capital, Fragment, Language, Options, Pattern, Patterns, Span, Vocabulary, all_of, all_of_items,
-  english, join, one_of, one_of_items, phrase,
+  Capital, Language, Options, Pattern, Patterns, Span, Vocabulary, all_of, all_of_items, english,
+  join, one_of, one_of_items, phrase,
 }
-import ./helpers { with_and, with_or }
-import ./languages { german, japanese }
+import ./support/helpers { own_parts, protecting, starting, texts_at, with_and, with_or }
+import ./support/languages { german, japanese }
 
 const options = Options {
   plurals: Map.of_pairs([("team", "teams"), ("chapter", "chapters")]),
   starts_sentence: true,
-}
-
-fn texts_at(list: Fragment, spans: [Span]) -> List<Text> {
-  spans.map(span => Text(list.text_at(span)))
-}
-
-fn own_parts(list: Fragment) -> List<Text> {
-  texts_at(list, list.phrases.map(placement => placement.span))
 }
 
 test "a shared beginning takes the capital" {
@@ -185,10 +177,8 @@ test "it works the same in every language" {
     == "Sowohl mit Brot als auch Salat, oder pur"
 }
 
-fn protecting(names: [Text]) -> Options { Options { ..options, protected_names: names } }
-
 test "a protected name keeps its small letter" {
-  named = protecting(["eBay", "van Gogh", "'s-Hertogenbosch"])
+  named = protecting(["eBay", "van Gogh", "'s-Hertogenbosch"], starting)
   expect with_and(["eBay", "Etsy"], options) == "EBay and Etsy"
   expect with_and(["eBay", "Etsy"], named) == "eBay and Etsy"
   expect with_and(["eBayers", "others"], named) == "eBayers and others"
@@ -202,13 +192,14 @@ test "a protected name keeps its small letter" {
 }
 
 test "a name that the letter isn't in doesn't stop the capital" {
-  expect with_and(["vans", "van Gogh"], protecting(["van Gogh", ""])) == "Vans and van Gogh"
-  expect with_and(["on eBay", "on Etsy"], protecting(["eBay"])) == "On eBay and Etsy"
-  expect with_and(["“tea”", "milk"], protecting(["“", "ea"])) == "“Tea” and milk"
+  expect with_and(["vans", "van Gogh"], protecting(["van Gogh", ""], starting))
+    == "Vans and van Gogh"
+  expect with_and(["on eBay", "on Etsy"], protecting(["eBay"], starting)) == "On eBay and Etsy"
+  expect with_and(["“tea”", "milk"], protecting(["“", "ea"], starting)) == "“Tea” and milk"
 }
 
 test "nor does one that only the list's own words spell" {
-  named = protecting(["salt and pepper", "bot"])
+  named = protecting(["salt and pepper", "bot"], starting)
   expect with_and(["salt", "pepper"], named) == "Salt and pepper"
   expect join(one_of_items([all_of(["bot", "user"]), phrase("guest")]), named).text
     == "Both bot and user, or guest"

@@ -3,7 +3,7 @@
 
 import conjoin { Options, all_of, join, one_of }
 import random { Rng }
-import ./rules { pick }
+import ./support/choices { pick }
 
 // A phrase, in the pieces that its list has.
 type Parts { beginning: Text, own: Text, ending: Text }

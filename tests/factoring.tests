@@ -1,5 +1,5 @@
-import conjoin { Placement, Shared, Span, all_of, all_of_items, join, one_of, phrase }
-import ./helpers { with_and, with_or }
+import conjoin { Placement, Shared, Span, all_of_items, join, one_of, phrase }
+import ./support/helpers { with_and, with_or }
 
 test "shared beginnings and endings are said once" {
   expect with_or(["the red team", "the blue team", "the green team"])

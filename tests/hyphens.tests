@@ -1,4 +1,4 @@
-import ./helpers { with_and, with_or }
+import ./support/helpers { with_and, with_or }
 
 test "a shared last part leaves a hyphen on each item" {
   expect with_and(["first-order", "second-order"]) == "first- and second-order"

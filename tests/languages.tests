@@ -2,29 +2,8 @@ import conjoin {
   Language, Options, Pattern, Patterns, Vocabulary, all_of, all_of_items, english, join, one_of,
   one_of_items, phrase,
 }
-import ./helpers { with_and, with_or }
-
-pub const german = Language {
-  and_patterns: Patterns {
-    plain: Pattern { conjunction: " und " },
-    nested_pair: Pattern { opener: "sowohl ", conjunction: " als auch " },
-  },
-  or_patterns: Patterns {
-    plain: Pattern { conjunction: " oder " },
-    nested_pair: Pattern { opener: "entweder ", conjunction: " oder " },
-  },
-}
-
-// This has no spaces and no openers, and its own marks.
-pub const japanese = Language {
-  and_patterns: Patterns { plain: Pattern { conjunction: "および" } },
-  or_patterns: Patterns { plain: Pattern { conjunction: "または" } },
-  comma: "、",
-  semicolon: "；",
-  space: "",
-  open_bracket: "（",
-  close_bracket: "）",
-}
+import ./support/helpers { with_and, with_or }
+import ./support/languages { czech, german, japanese, wordy }
 
 test "a nested pattern may change the conjunction" {
   meal = one_of_items([all_of(["Brot", "Suppe"]), phrase("Salat")])
@@ -65,21 +44,6 @@ test "a language's own marks are written, and are noticed in items" {
   expect join(all_of(["1,000", "20"]), options).text == "1,000；および20"
 }
 
-// Its marks have their own spaces, and its conjunctions have several words.
-pub const wordy = Language {
-  ..english,
-  and_patterns: Patterns {
-    plain: Pattern { conjunction: " as well as " },
-    nested_pair: Pattern { opener: "both ", conjunction: " along with " },
-  },
-  or_patterns: Patterns {
-    plain: Pattern { conjunction: " or else " },
-    nested_series: Pattern { opener: "either ", conjunction: " failing which " },
-  },
-  comma: " ،",
-  semicolon: " ؛",
-}
-
 test "a mark that has a space in it stays with its item" {
   options = Options { language: wordy }
   expect with_and(["late ، in Rome", "late ، in Oslo"], options)
@@ -94,18 +58,6 @@ test "so does a conjunction of several words" {
   phrases: List<Text> = ["go by bus {conjunction} on foot", "go by bus {conjunction} on skis"]
   expect with_or(phrases, Options { language: wordy })
     == "go by bus {conjunction} on foot ، or else bus {conjunction} on skis"
-}
-
-// Most of its conjunctions always have a comma before them.
-pub const czech = Language {
-  and_patterns: Patterns {
-    plain: Pattern { conjunction: " a " },
-    nested_pair: Pattern { opener: "jak ", conjunction: ", tak " },
-  },
-  or_patterns: Patterns {
-    plain: Pattern { conjunction: ", nebo " },
-    nested_pair: Pattern { opener: "buď ", conjunction: ", nebo " },
-  },
 }
 
 test "a conjunction's own comma gives way to the list's mark" {

@@ -1,6 +1,6 @@
 import conjoin { Language, Options, Vocabulary, all_of, join }
-import ./helpers { with_and, with_or }
-import ./languages { german }
+import ./support/helpers { own_parts, with_and, with_or }
+import ./support/languages { german }
 
 const nouns = Options { plurals: Map.of_pairs([("team", "teams")]) }
 
@@ -22,8 +22,7 @@ test "nor is it cut beside a dash, a conjunction with capitals or a word that En
 test "words further from a linking word are still shared" {
   list = join(all_of(["the Sales & Marketing team", "the Product Marketing team"]), nouns)
   expect list.text == "the Sales & Marketing and Product Marketing teams"
-  expect list.phrases.map(placement => Text(list.text_at(placement.span)))
-    == ["Sales & Marketing", "Product Marketing"]
+  expect own_parts(list) == ["Sales & Marketing", "Product Marketing"]
 }
 
 test "part of a longer word isn't a linking word" {

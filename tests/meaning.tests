@@ -3,29 +3,16 @@
 
 import conjoin { Language, Options, all_of, english, join }
 import unicode
-import ./helpers { with_or }
-import ./languages { czech, german, japanese }
-
-// Returns the words that each phrase keeps for itself.
-fn own_parts(phrases: [Text], language: Language = english) -> List<Text> {
-  list = join(all_of(phrases), Options { language })
-  list.phrases.map(placement => Text(list.text_at(placement.span)))
-}
-
-fn each_number() -> Text {
-  if each(true, false) {
-    return each("", "$", "€", "+", "-", "~", "≥") + each("7", "2.5", ".5", "1/2", "½", "٣", "3-4")
-  }
-
-  each("zero", "both", "nine", "twenty-one", "Ninety-Nine")
-}
+import ./support/choices { each_number }
+import ./support/helpers { own_parts_with_and, with_or }
+import ./support/languages { czech, german, japanese }
 
 test "a count is never left to cover another item" {
   count = if each(true, false) { each_number() } else { "either" }
   lead_in = each("", "with ")
-  expect own_parts(["{lead_in}{count} red cars", "{lead_in}{count} blue cars"])
+  expect own_parts_with_and(["{lead_in}{count} red cars", "{lead_in}{count} blue cars"])
     == ["{count} red", "{count} blue"]
-  expect own_parts(["{lead_in}{count} red cars", "{lead_in}blue cars"])
+  expect own_parts_with_and(["{lead_in}{count} red cars", "{lead_in}blue cars"])
     == ["{count} red cars", "blue cars"]
 }
 
@@ -33,7 +20,7 @@ test "a number anywhere in an ending is said for each item under \"and\", and on
   before = each(" ", " won ", "-led team won about ")
   ending = "{before}{each_number()}{each("", " games", " 2026", " games in 2026")}"
   phrases: List<Text> = ["the red{ending}", "the blue{ending}"]
-  expect own_parts(phrases) == phrases
+  expect own_parts_with_and(phrases) == phrases
   expect with_or(phrases).count(ending) == 1
 }
 
@@ -43,7 +30,7 @@ test "only four plain digits that come last are taken for a year" {
   after = each("", " ", " times", " 2027")
   phrases: List<Text> = ["Ann won {number}{after}", "Bob won {number}{after}"]
   is_year = number is "2026" | "0000" and after.is_blank()
-  expect own_parts(phrases) == if is_year { ["Ann", "Bob"] } else { phrases }
+  expect own_parts_with_and(phrases) == if is_year { ["Ann", "Bob"] } else { phrases }
 }
 
 test "each item keeps the whole of its number" {
@@ -57,7 +44,7 @@ test "each item keeps the whole of its number" {
 
   lead_in = each("", "about ")
   numbers: List<Text> = ["{first}{gap}{rest}", each("{second}{gap}{rest}", "{first}{gap}ninth")]
-  parts = own_parts(numbers.map(number => "{lead_in}{number}{unit}"))
+  parts = own_parts_with_and(numbers.map(number => "{lead_in}{number}{unit}"))
   expect parts[0].contains(numbers[0]) and parts[1].contains(numbers[1])
 }
 
@@ -95,17 +82,18 @@ test "an item that follows a negation isn't negated by it" {
   negated = "{lead_in}{each("", "still ")}{negation} red{each("", " or pink")}{ending}"
   plain = "{lead_in}blue{each("", " but {negation} green")}{ending}"
   other = "{lead_in}white{ending}"
-  expect own_parts([negated, plain])[1] == plain
-  expect own_parts([other, negated, plain])[2] == plain
-  expect own_parts([negated, plain, negated])[1] == plain
-  expect own_parts([negated, negated.replace("red", "blue")])[1].contains(negation)
+  expect own_parts_with_and([negated, plain])[1] == plain
+  expect own_parts_with_and([other, negated, plain])[2] == plain
+  expect own_parts_with_and([negated, plain, negated])[1] == plain
+  expect own_parts_with_and([negated, negated.replace("red", "blue")])[1].contains(negation)
 }
 
 // Tries each rule on negations. The words that hold the negation may have more in them.
 fn expect_read_as_negation(words: Str) {
-  expect own_parts(["is {words} red", "is {words} blue"]) == ["{words} red", "{words} blue"]
-  expect own_parts(["is {words} red", "is blue"])[1] == "is blue"
-  expect own_parts(["with {words} tea, sadly", "with milk"])[1] == "with milk"
+  expect own_parts_with_and(["is {words} red", "is {words} blue"])
+    == ["{words} red", "{words} blue"]
+  expect own_parts_with_and(["is {words} red", "is blue"])[1] == "is blue"
+  expect own_parts_with_and(["with {words} tea, sadly", "with milk"])[1] == "with milk"
 }
 
 test "no punctuation, sign or invisible character hides a negation" {
@@ -113,7 +101,7 @@ test "no punctuation, sign or invisible character hides a negation" {
     c = Char.of(u32(code)) else continue
     kind = unicode.category(c).label
     if kind[0] is 'P' | 'S' or kind == "Cc" or unicode.is_default_ignorable(c) {
-      expect own_parts(["{c}not{c} red", "{c}not{c} blue"])[1].contains("not")
+      expect own_parts_with_and(["{c}not{c} red", "{c}not{c} blue"])[1].contains("not")
     }
   }
 }
@@ -123,8 +111,8 @@ test "every rule sees a negation through any mix of those" {
   after = each("", ")", "*", "-", "’", "...", "!”", "_\u{2069}")
   negation = before + each("not", "NEVER", "isn’t") + after
   expect_read_as_negation(negation)
-  expect own_parts(["very late", "{negation} late"])[0] == "very late"
-  expect own_parts(["{before}non-stop{after} bus", "{before}non-stop{after} train"])[1]
+  expect own_parts_with_and(["very late", "{negation} late"])[0] == "very late"
+  expect own_parts_with_and(["{before}non-stop{after} bus", "{before}non-stop{after} train"])[1]
     .contains("non")
 }
 
@@ -135,8 +123,8 @@ test "and beside any kind of space" {
     expect_read_as_negation("still{space}not")
     expect_read_as_negation("not{space}yet")
     expect_read_as_negation("so-so{space}*not*{space}so-so")
-    expect own_parts(["very late", "still{space}not late"])[0] == "very late"
-    expect own_parts(["is not red", "is blue{space}not green"])[1].starts_with("is")
+    expect own_parts_with_and(["very late", "still{space}not late"])[0] == "very late"
+    expect own_parts_with_and(["is not red", "is blue{space}not green"])[1].starts_with("is")
   }
 }
 
@@ -146,7 +134,7 @@ test "an item never loses the negation that follows its own words" {
   negation = each(listed, listed.upper_ascii().replace("'", "’"), "*{listed}*", "\u{2068}{listed}.")
   ending = " {negation}{each("", " run", "\u{a0}re-run", "\u{a0}Ann's")}"
   phrases: List<Text> = ["we did{ending}", "we will{ending}"]
-  expect own_parts(phrases) == if listed.has('\'') { ["did", "will"] } else { phrases }
+  expect own_parts_with_and(phrases) == if listed.has('\'') { ["did", "will"] } else { phrases }
 }
 
 // Puts a linking word at every place in one or both of two phrases that differ in one word. Each
@@ -170,7 +158,7 @@ fn expect_kept_with_neighbors(link: Str, language: Language, before: Str = " ", 
     rows.push(row)
   }
 
-  expect own_parts(rows.map(row => Text(row.join("").trim())), language)
+  expect own_parts_with_and(rows.map(row => Text(row.join("").trim())), language)
     == rows.map(row => Text(row[first..last + 1].join("").trim()))
 }
 
@@ -234,9 +222,9 @@ test "no invisible character counts as a word, or hides one" {
     c = Char.of(u32(code)) else continue
     if "{c}".is_blank() { continue }
     if unicode.is_default_ignorable(c) or unicode.category(c) == :control {
-      expect own_parts(["by bus", "by {c}{c}"])[1] == "by {c}{c}"
-      expect own_parts(["red bus", "{c}{c} bus"])[1] == "{c}{c} bus"
-      expect own_parts(["by {c}bus{c} now", "by {c}car{c} now"])[1] == "{c}car{c}"
+      expect own_parts_with_and(["by bus", "by {c}{c}"])[1] == "by {c}{c}"
+      expect own_parts_with_and(["red bus", "{c}{c} bus"])[1] == "{c}{c} bus"
+      expect own_parts_with_and(["by {c}bus{c} now", "by {c}car{c} now"])[1] == "{c}car{c}"
     }
   }
 }

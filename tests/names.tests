@@ -1,7 +1,4 @@
-import conjoin { Options }
-import ./helpers { with_and }
-
-fn protecting(names: [Text]) -> Options { Options { protected_names: names } }
+import ./support/helpers { protecting, with_and }
 
 test "a name in any item stops a shared beginning short" {
   trips: List<Text> = ["trips to New York", "trips to New Jersey"]

@@ -1,5 +1,5 @@
 import conjoin { Language, Options, Vocabulary, english, join, one_of }
-import ./helpers { expect_whole, with_and, with_or }
+import ./support/helpers { expect_whole, with_and, with_or }
 
 test "a negation that touches punctuation or a sign doesn't spread to the next item" {
   expect_whole("is (not signed)", "is expired")

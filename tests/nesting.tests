@@ -1,4 +1,5 @@
-import conjoin { Item, all_of, all_of_items, join, one_of, one_of_items, phrase }
+import conjoin { all_of, all_of_items, join, one_of, one_of_items, phrase }
+import ./support/helpers { own_parts, texts_at }
 
 test "an opener is enough for a pair that comes last" {
   expect join(all_of_items([phrase("bread"), one_of(["soup", "salad"])])).text
@@ -33,10 +34,8 @@ test "a group of one reads as its item does" {
 
 test "each phrase and each group has a span" {
   list = join(all_of_items([one_of(["bread"]), one_of(["soup", "salad"])]))
-  expect list.phrases.map(placement => Text(list.text_at(placement.span)))
-    == ["bread", "soup", "salad"]
-  expect list.groups.map(span => Text(list.text_at(span)))
-    == [list.text, "bread", "either soup or salad"]
+  expect own_parts(list) == ["bread", "soup", "salad"]
+  expect texts_at(list, list.groups) == [list.text, "bread", "either soup or salad"]
 }
 
 test "an item with nothing to say is refused" {

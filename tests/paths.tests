@@ -1,7 +1,5 @@
 import conjoin { Options, all_of, join }
-import ./helpers { expect_whole, with_and, with_or }
-
-const starting = Options { starts_sentence: true }
+import ./support/helpers { expect_whole, starting, texts_at, with_and, with_or }
 
 test "a file name may end with a number or a full stop" {
   expect_whole("web-access.log.1", "mail-access.log.1")
@@ -91,8 +89,7 @@ test "a run keeps each of its paths whole" {
   phrases: List<Text> = ["edited docs/Q1 report.pdf", "edited docs/Q2 report.pdf", "left"]
   list = join(all_of(phrases), Options { gathers_runs: true })
   expect list.text == "edited docs/Q1 report.pdf and docs/Q2 report.pdf, and left"
-  expect list.runs is [run]
-    and list.text_at(run) == "edited docs/Q1 report.pdf and docs/Q2 report.pdf"
+  expect texts_at(list, list.runs) == ["edited docs/Q1 report.pdf and docs/Q2 report.pdf"]
 }
 
 test "an abbreviation that looks like a file name or a path keeps its case" {

@@ -1,5 +1,5 @@
 import conjoin { Options, all_of, join, one_of_items, phrase }
-import ./helpers { with_and, with_or }
+import ./support/helpers { with_and, with_or }
 
 const nouns = Options {
   plurals: Map.of_pairs([

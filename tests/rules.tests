@@ -5,7 +5,8 @@ import conjoin {
   phrase,
 }
 import random { Rng }
-import ./languages { czech, japanese, wordy }
+import ./support/choices { pick }
+import ./support/languages { czech, japanese, wordy }
 
 const pieces: List<Text> = [
   "the",
@@ -59,8 +60,6 @@ const gaps: List<Text> = [
 
 const names: List<Text> = ["New York", "York York", "Jean-Luc", "red team", "to the"]
 const options = Options { plurals: Map.of_pairs([("team", "teams")]), protected_names: names }
-
-pub fn pick(edit rng: Rng, choices: [Text]) -> Text { choices[rng.below(choices.size)] }
 
 // The phrases of a group mostly begin and end alike, so that there's something to factor.
 fn random_item(edit rng: Rng, depth: Int, edit phrases: List<Text>) -> Item {

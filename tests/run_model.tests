@@ -3,7 +3,8 @@
 
 import conjoin { Conjunction, Fragment, Item, Options, Shared, english, join, phrase }
 import random { Rng }
-import ./languages { czech, german, japanese, wordy }
+import ./support/choices { pick }
+import ./support/languages { czech, german, japanese, wordy }
 
 // Returns the same item, with each run made into a nested group.
 pub fn with_runs_nested(item: Item, options: Options) -> Item {
@@ -143,8 +144,6 @@ const odd_middles: List<Text> = [
 ]
 
 const endings: List<Text> = ["", "", " team", " team", " chess team", "-order", "-in", " paid $5"]
-
-fn pick(edit rng: Rng, choices: [Text]) -> Text { choices[rng.below(choices.size)] }
 
 // Neighbors mostly begin and end alike, so that there are runs of every length.
 fn random_item(edit rng: Rng, depth: Int) -> Item {

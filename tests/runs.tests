@@ -1,9 +1,8 @@
 import conjoin {
-  Fragment, Language, Options, Span, all_of, all_of_items, english, join, one_of, one_of_items,
-  phrase,
+  Language, Options, all_of, all_of_items, english, join, one_of, one_of_items, phrase,
 }
-import ./helpers { with_and, with_or }
-import ./languages { czech, german, wordy }
+import ./support/helpers { own_parts, texts_at, with_and, with_or }
+import ./support/languages { czech, german, wordy }
 
 const options = Options {
   plurals: Map.of_pairs([("team", "teams"), ("server", "servers"), ("chapter", "chapters")]),
@@ -14,15 +13,10 @@ const mixed: List<Text> = [
   "the red team", "the blue team", "the web server", "the mail server", "Ann",
 ]
 
-fn texts_at(list: Fragment, spans: [Span]) -> List<Text> {
-  spans.map(span => Text(list.text_at(span)))
-}
-
 test "neighbors in a mixed list share their words" {
   list = join(all_of(mixed), options)
   expect list.text == "the red and blue teams, the web and mail servers, and Ann"
-  expect texts_at(list, list.phrases.map(placement => placement.span))
-    == ["red", "blue", "web", "mail", "Ann"]
+  expect own_parts(list) == ["red", "blue", "web", "mail", "Ann"]
   expect list.restore() == mixed
   expect texts_at(list, list.groups) == [list.text]
   expect texts_at(list, list.runs) == ["the red and blue teams", "the web and mail servers"]

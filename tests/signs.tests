@@ -1,6 +1,6 @@
 import conjoin { Language, Options, Vocabulary, all_of, join }
-import ./helpers { with_and, with_or }
-import ./languages { german }
+import ./support/helpers { texts_at, with_and, with_or }
+import ./support/languages { german }
 
 test "a sign word isn't shared without its number" {
   expect with_and(["minus 5 degrees", "minus 10 degrees"]) == "minus 5 and minus 10 degrees"
@@ -36,5 +36,5 @@ test "a run that starts a sentence keeps each sign word with its number" {
   options = Options { gathers_runs: true, starts_sentence: true }
   list = join(all_of(["minus 5 degrees", "minus 10 degrees", "fog"]), options)
   expect list.text == "Minus 5 and minus 10 degrees, and fog"
-  expect list.runs is [run] and list.text_at(run) == "Minus 5 and minus 10 degrees"
+  expect texts_at(list, list.runs) == ["Minus 5 and minus 10 degrees"]
 }
