@@ -1,9 +1,14 @@
 import conjoin {
-  Capital, Language, Options, Pattern, Patterns, Span, Vocabulary, all_of, all_of_items, english,
-  join, one_of, one_of_items, phrase,
+  Capital, Item, Language, Options, Pattern, Patterns, Span, Vocabulary, all_of, all_of_items,
+  english, join, one_of, one_of_items, phrase,
+}
+import random
+import unicode
+import ./support/capital_model {
+  random_item_to_capitalize, small_names, spans_in_chars, with_capital,
 }
 import ./support/helpers { own_parts, protecting, starting, texts_at, with_and, with_or }
-import ./support/languages { german, japanese }
+import ./support/languages { czech, german, japanese, wordy }
 
 const options = Options {
   plurals: Map.of_pairs([("team", "teams"), ("chapter", "chapters")]),
@@ -209,4 +214,45 @@ test "a group in brackets takes the capital, and its span leaves the brackets ou
   list = join(all_of_items([one_of(["in Paris, Texas", "in Rome"]), phrase("online")]), options)
   expect list.text == "(In Paris, Texas; or Rome); and online"
   expect list.text_at(list.groups[1]) == "In Paris, Texas; or Rome"
+}
+
+test "the capital is where the model puts it, and every span keeps its place" (seed: u32) {
+  off = Options {
+    language: each(english, czech, japanese, wordy),
+    plurals: Map.of_pairs([("team", "teams")]),
+    protected_names: small_names,
+    gathers_runs: each(false, true),
+  }
+
+  var rng = random.new(seed)
+  for _ in 0..50 {
+    item = random_item_to_capitalize(edit rng, 2)
+    plain = join(item, off)
+    list = join(item, Options { ..off, starts_sentence: true })
+    expect list.text == with_capital(plain, off.language.open_bracket)
+    expect spans_in_chars(list) == spans_in_chars(plain)
+    expect list.restore() == plain.restore()
+    expect (list.capital is none) == (list.text == plain.text)
+  }
+}
+
+test "any list has the same problem, or differs in one letter at most" (
+  item: Item,
+  any_options: Options,
+) {
+  on = Options { ..any_options, starts_sentence: true }
+  plain = join(item, Options { ..any_options, starts_sentence: false }) catch problem {
+    match problem {
+      :blank_phrase => expect join(item, on) fails :blank_phrase
+      :empty_group => expect join(item, on) fails :empty_group
+    }
+
+    return
+  }
+
+  before = plain.text.char_list()
+  after = join(item, on).text.char_list()
+  expect after.size == before.size
+  changed = List.filled_by(before.size, at => at).filter(at => after[at] != before[at])
+  expect changed.size <= 1 and changed.all(at => unicode.is_letter(before[at]))
 }

@@ -1,8 +1,8 @@
 // Tries every way to group a few phrases, and checks that each has its own, clean punctuation.
 
 import conjoin { Item, Language, Options, all_of_items, english, join, one_of_items, phrase }
-import ./run_model { with_runs_nested }
 import ./support/languages { czech, german, japanese, wordy }
+import ./support/run_model { with_runs_nested }
 
 // Returns every tree over these phrases in which each group has two items or more.
 fn groupings(phrases: [Text]) -> List<Item> {

@@ -1,8 +1,10 @@
 import conjoin {
   Language, Options, all_of, all_of_items, english, join, one_of, one_of_items, phrase,
 }
+import random
 import ./support/helpers { own_parts, texts_at, with_and, with_or }
-import ./support/languages { czech, german, wordy }
+import ./support/languages { czech, german, japanese, wordy }
+import ./support/run_model { Sharing, random_item_with_runs, sharing_of }
 
 const options = Options {
   plurals: Map.of_pairs([("team", "teams"), ("server", "servers"), ("chapter", "chapters")]),
@@ -155,4 +157,21 @@ test "a run shares the words that it was judged to, but is never the whole of it
 
   list = join(all_of(alike_by_fours), with_name)
   expect list.text.count("go ") == 7 and list.runs.is_empty()
+}
+
+test "runs and their shared words are those that the model finds, at every depth" (seed: u32) {
+  gathering = Options {
+    language: each(english, czech, german, japanese, wordy),
+    plurals: Map.of_pairs([("team", "teams")]),
+    protected_names: ["New York"],
+    gathers_runs: true,
+  }
+
+  var rng = random.new(seed)
+  for _ in 0..10 {
+    item = random_item_with_runs(edit rng, 3)
+    var expected = Sharing {}
+    expected.add_expected(item, gathering)
+    expect sharing_of(join(item, gathering)) == expected
+  }
 }

@@ -1,10 +1,9 @@
 // A slow model of which phrases make runs. It learns what phrases would share by joining them with
 // the option off, and calls none of the code that finds runs.
 
-import conjoin { Conjunction, Fragment, Item, Options, Shared, english, join, phrase }
+import conjoin { Conjunction, Fragment, Item, Options, Shared, join, phrase }
 import random { Rng }
-import ./support/choices { pick }
-import ./support/languages { czech, german, japanese, wordy }
+import ./choices { pick }
 
 // Returns the same item, with each run made into a nested group.
 pub fn with_runs_nested(item: Item, options: Options) -> Item {
@@ -68,7 +67,7 @@ fn has_separator(text: Str, options: Options) -> Bool {
   separators.any(separator => text.contains(separator))
 }
 
-type Words { beginning: Text = "", ending: Text = "" }
+pub data Words { beginning: Text = "", ending: Text = "" }
 
 fn would_share(items: [Item], conjunction: Conjunction, options: Options) -> Words {
   shared_words(join(:group(conjunction, items), Options { ..options, gathers_runs: false }))[0]
@@ -97,9 +96,9 @@ fn has_main_word(words: Words, options: Options) -> Bool {
 }
 
 // What each phrase shares, and the indexes of the phrases in each run.
-type Sharing { words: List<Words> = [], runs: List<List<Int>> = [] }
+pub data Sharing { words: List<Words> = [], runs: List<List<Int>> = [] }
 
-fn Sharing.add_expected(edit self, item: Item, options: Options) {
+pub fn Sharing.add_expected(edit self, item: Item, options: Options) {
   :group(conjunction, items) = item else {
     @words.push(Words {})
     return
@@ -122,7 +121,7 @@ fn Sharing.add_expected(edit self, item: Item, options: Options) {
   }
 }
 
-fn sharing_of(list: Fragment) -> Sharing {
+pub fn sharing_of(list: Fragment) -> Sharing {
   indexes = List.filled_by(list.phrases.size, index => index)
   Sharing {
     words: shared_words(list),
@@ -146,7 +145,7 @@ const odd_middles: List<Text> = [
 const endings: List<Text> = ["", "", " team", " team", " chess team", "-order", "-in", " paid $5"]
 
 // Neighbors mostly begin and end alike, so that there are runs of every length.
-fn random_item(edit rng: Rng, depth: Int) -> Item {
+pub fn random_item_with_runs(edit rng: Rng, depth: Int) -> Item {
   var beginning = pick(edit rng, beginnings), ending = pick(edit rng, endings), items = List<Item>()
   for _ in 0..=rng.below(9) {
     if rng.below(5) == 0 { beginning = pick(edit rng, beginnings) }
@@ -154,28 +153,11 @@ fn random_item(edit rng: Rng, depth: Int) -> Item {
     is_odd = rng.below(8) == 0
     next = phrase(beginning + pick(edit rng, if is_odd { odd_middles } else { middles }) + ending)
     items.push(match rng.below(8) {
-      0 if depth > 0 => random_item(edit rng, depth - 1)
+      0 if depth > 0 => random_item_with_runs(edit rng, depth - 1)
       1 => :group(:one_of, [next])
       else => next
     })
   }
 
   :group(if rng.below(2) == 0 { :all_of } else { :one_of }, items)
-}
-
-test "runs and their shared words are those that the model finds, at every depth" (seed: u32) {
-  options = Options {
-    language: each(english, czech, german, japanese, wordy),
-    plurals: Map.of_pairs([("team", "teams")]),
-    protected_names: ["New York"],
-    gathers_runs: true,
-  }
-
-  var rng = random.new(seed)
-  for _ in 0..10 {
-    item = random_item(edit rng, 3)
-    var expected = Sharing {}
-    expected.add_expected(item, options)
-    expect sharing_of(join(item, options)) == expected
-  }
 }
