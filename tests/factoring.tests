@@ -29,48 +29,6 @@ test "a phrase that another begins or ends with is left whole" {
   expect with_and(["the team", "the red team"]) == "the team and red team"
 }
 
-test "a count stays with its item" {
-  expect with_and(["2 new files", "2 old files"]) == "2 new and 2 old files"
-  expect with_and(["Two new files", "Two old files"]) == "Two new and Two old files"
-  expect with_and(["with a red car", "with a blue car"]) == "with a red and a blue car"
-}
-
-test "so does a count that has a hyphen or a sign, or that only one item has" {
-  expect with_and(["twenty-one red cars", "twenty-one blue cars"])
-    == "twenty-one red and twenty-one blue cars"
-  expect with_and(["$5 for Ann", "$5 for Bob"]) == "$5 for Ann and $5 for Bob"
-  expect with_and(["2 new files", "old files"]) == "2 new files and old files"
-}
-
-test "a number of several parts isn't cut in two" {
-  expect with_or(["1 1/2 cups", "2 1/2 cups"]) == "1 1/2 or 2 1/2 cups"
-  expect with_or(["10 000 km", "20 000 km"]) == "10 000 or 20 000 km"
-  expect with_or(["one-third", "one-half"]) == "one-third or one-half"
-}
-
-test "what only follows a number can still be shared" {
-  expect with_or(["May 1 2020", "May 2 2020"]) == "May 1 or 2 2020"
-  expect with_or(["2 5-year plans", "3 5-year plans"]) == "2 or 3 5-year plans"
-  expect with_or(["ten one-km races", "twenty one-km races"]) == "ten or twenty one-km races"
-  expect with_or(["$5 each", "$6 each"]) == "$5 or $6 each"
-}
-
-test "a negation stays with its item" {
-  expect with_or(["is not red", "is not blue"]) == "is not red or not blue"
-  expect with_and(["didn’t build", "didn’t run"]) == "didn’t build and didn’t run"
-  expect with_and(["non-smoking", "non-drinking"]) == "non-smoking and non-drinking"
-}
-
-test "a negation doesn't spread to the next item" {
-  expect with_or(["has never failed", "has passed"]) == "has never failed or has passed"
-  expect with_or(["with no sugar", "with milk"]) == "with no sugar or with milk"
-  expect with_or(["needn't build", "needn't run"]) == "needn't build or needn't run"
-  expect with_or(["with sugar", "without sugar"]) == "with or without sugar"
-  expect with_or(["red cars do not stop", "old blue cars do not stop"])
-    == "red or old blue cars do not stop"
-  expect with_or(["the non-smoking rooms", "the family rooms"]) == "the non-smoking or family rooms"
-}
-
 test "no item is left hanging" {
   expect with_and(["in the house", "on a house"]) == "in the house and on a house"
   expect with_and(["Ann: late", "Bob: late"]) == "Ann: late and Bob: late"

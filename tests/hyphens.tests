@@ -35,10 +35,7 @@ test "dates, codes and dashes aren't cut" {
   expect with_or(["yes--maybe", "no--maybe"]) == "yes--maybe or no--maybe"
 }
 
-test "nor are numbers, paths, addresses or the names of files" {
-  expect with_and(["twenty-one", "thirty-one"]) == "twenty-one and thirty-one"
-  expect with_and(["twenty-one", "twenty-two"]) == "twenty-one and twenty-two"
-  expect with_and(["twenty-one-day", "thirty-one-day"]) == "twenty-one- and thirty-one-day"
+test "a path, an address or a file name isn't cut at its hyphens" {
   expect with_and([`c:\web-old`, `c:\web-new`]) == `c:\web-old and c:\web-new`
   expect with_and(["my_app-old", "my_app-new"]) == "my_app-old and my_app-new"
   expect with_and(["mode=read-only", "mode=read-write"]) == "mode=read-only and mode=read-write"

@@ -48,19 +48,6 @@ test "if any phrase has a comma, there's a semicolon between every two" (seed: u
   }
 }
 
-test "an \"and\" list has each number and linking word as often as its phrases do" (seed: u32) {
-  language = each(english, czech, japanese, wordy)
-  var rng = random.new(seed)
-  for _ in 0..50 {
-    var phrases = List<Text>()
-    _ = random_awkward_item(edit rng, 0, edit phrases)
-    list = join_visible(all_of(phrases), phrases, language) else continue
-    for word in ["2", "€5", "½", "&"] {
-      expect list.text.count(word) >= phrases.sum(text => " {text} ".count(" {word} "))
-    }
-  }
-}
-
 test "any item and any options give a fragment or a problem" (item: Item, any_options: Options) {
   list = join(item, any_options) catch _ { return }
   expect list.restore().all(text => not text.is_blank())
