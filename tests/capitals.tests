@@ -1,3 +1,6 @@
+// The capital that starts a sentence. names.tests and paths.tests have the words that never take
+// it.
+
 import conjoin {
   Capital, Item, Language, Options, Pattern, Patterns, Span, Vocabulary, all_of, all_of_items,
   english, join, one_of, one_of_items, phrase,
@@ -7,7 +10,7 @@ import unicode
 import ./support/capital_model {
   random_item_to_capitalize, small_names, spans_in_chars, with_capital,
 }
-import ./support/helpers { own_parts, protecting, starting, texts_at, with_and, with_or }
+import ./support/helpers { own_parts, texts_at, with_and }
 import ./support/languages { czech, german, japanese, wordy }
 
 const options = Options {
@@ -119,32 +122,6 @@ test "a list is refused as it is with the option off" {
   expect join(all_of_items([phrase("tea"), one_of([])]), options) fails :empty_group
 }
 
-test "a path, an address or a file name keeps its case" {
-  code = each("src/main.c", `c:\web`, "ann@home", "my_app", "mode=fast", "old-notes.txt")
-  mark = each("", "“", "« ")
-  expect with_and(["{mark}{code}", "the tests"], options) == "{mark}{code} and the tests"
-  expect with_or(["{code} here", "{code} there"], options) == "{code} here or there"
-  expect with_and(["{code}; look", "listen"], options) == "({code}; look) and listen"
-  expect with_and(["see {code}", "listen"], options) == "See {code} and listen"
-}
-
-test "only a phrase's own word can be a path" {
-  expect with_and(["tea", "src/main.c"], Options { ..options, language: japanese })
-    == "Teaおよびsrc/main.c"
-
-  or_patterns = Patterns { plain: Pattern { opener: "one/both:", conjunction: "/" } }
-  and_patterns = Patterns { plain: Pattern { conjunction: "/" } }
-  slashed = Options { ..options, language: Language { ..english, and_patterns, or_patterns } }
-  expect with_and(["tea", "milk"], slashed) == "Tea/milk"
-  expect with_or(["a.txt", "b.txt"], slashed) == "One/both:a.txt/b.txt"
-}
-
-test "a plural is a path or not by its own spelling" {
-  odd = Options { ..options, plurals: Map.of_pairs([("log", "var/logs"), ("p.no", "pages")]) }
-  expect with_and(["log 1", "log 2"], odd) == "var/logs 1 and 2"
-  expect with_and(["p.no 1", "p.no 2"], odd) == "Pages 1 and 2"
-}
-
 test "a letter of any script takes its title case, even one of another size" {
   (small, capital) = each(
     ("é", "É"),
@@ -180,34 +157,6 @@ test "it works the same in every language" {
   meal = one_of_items([all_of(["mit Brot", "mit Salat"]), phrase("pur")])
   expect join(meal, Options { ..options, language }).text
     == "Sowohl mit Brot als auch Salat, oder pur"
-}
-
-test "a protected name keeps its small letter" {
-  named = protecting(["eBay", "van Gogh", "'s-Hertogenbosch"], starting)
-  expect with_and(["eBay", "Etsy"], options) == "EBay and Etsy"
-  expect with_and(["eBay", "Etsy"], named) == "eBay and Etsy"
-  expect with_and(["eBayers", "others"], named) == "eBayers and others"
-  expect with_and(["eBay; Etsy", "shops"], named) == "(eBay; Etsy) and shops"
-  expect with_and(["van Gogh prints", "van Gogh books"], named) == "van Gogh prints and books"
-  expect with_and(["'s-Hertogenbosch", "Breda"], named) == "'s-Hertogenbosch and Breda"
-  expect with_and(["shop 1", "shop 2"], Options {
-    ..named,
-    plurals: Map.of_pairs([("shop", "eBays")]),
-  }) == "eBays 1 and 2"
-}
-
-test "a name that the letter isn't in doesn't stop the capital" {
-  expect with_and(["vans", "van Gogh"], protecting(["van Gogh", ""], starting))
-    == "Vans and van Gogh"
-  expect with_and(["on eBay", "on Etsy"], protecting(["eBay"], starting)) == "On eBay and Etsy"
-  expect with_and(["“tea”", "milk"], protecting(["“", "ea"], starting)) == "“Tea” and milk"
-}
-
-test "nor does one that only the list's own words spell" {
-  named = protecting(["salt and pepper", "bot"], starting)
-  expect with_and(["salt", "pepper"], named) == "Salt and pepper"
-  expect join(one_of_items([all_of(["bot", "user"]), phrase("guest")]), named).text
-    == "Both bot and user, or guest"
 }
 
 test "a group in brackets takes the capital, and its span leaves the brackets out" {

@@ -1,5 +1,8 @@
-import conjoin { Placement, Shared, Span, all_of_items, join, one_of, phrase }
-import ./support/helpers { with_and, with_or }
+// Which ordinary words are shared.
+
+import conjoin { Span, all_of, all_of_items, join, one_of, phrase }
+import unicode
+import ./support/helpers { own_parts_with_and, with_and, with_or }
 
 test "shared beginnings and endings are said once" {
   expect with_or(["the red team", "the blue team", "the green team"])
@@ -32,12 +35,6 @@ test "a phrase that another begins or ends with is left whole" {
 test "no item is left hanging" {
   expect with_and(["in the house", "on a house"]) == "in the house and on a house"
   expect with_and(["Ann: late", "Bob: late"]) == "Ann: late and Bob: late"
-}
-
-test "a conjunction at the edge of a phrase is neither shared nor left alone" {
-  expect with_or(["and red", "and blue"]) == "and red or and blue"
-  expect with_or(["logical and", "logical xor"]) == "logical and or logical xor"
-  expect with_or(["and gates", "xor gates"]) == "and gates or xor gates"
 }
 
 test "an ending is only shared if it follows each item in the same way" {
@@ -74,6 +71,18 @@ test "no item is left with only an invisible character" {
   expect with_and(["by bus", "by {blank}"]) == "by bus and by {blank}"
 }
 
+test "no invisible character counts as a word, or hides one" {
+  for code in 0..0x11_0000 {
+    c = Char.of(u32(code)) else continue
+    if "{c}".is_blank() { continue }
+    if unicode.is_default_ignorable(c) or unicode.category(c) == :control {
+      expect own_parts_with_and(["by bus", "by {c}{c}"])[1] == "by {c}{c}"
+      expect own_parts_with_and(["red bus", "{c}{c} bus"])[1] == "{c}{c} bus"
+      expect own_parts_with_and(["by {c}bus{c} now", "by {c}car{c} now"])[1] == "{c}car{c}"
+    }
+  }
+}
+
 test "phrases with separators of their own share only a lead-in" {
   expect with_and(["flights to San Jose, California", "flights to San Diego, California"])
     == "flights to San Jose, California; and San Diego, California"
@@ -94,10 +103,12 @@ test "a group of one is factored as its phrase would be" {
   expect list.groups == [Span { start: 0, end: 16 }, Span { start: 3, end: 6 }]
 }
 
-test "a placement has the item's own words and those that it shares" {
-  expect join(one_of(["the red team", "the blue team"])).phrases[1] == Placement {
-    span: Span { start: 11, end: 15 },
-    beginning: Shared { span: Span { start: 0, end: 4 } },
-    ending: Shared { span: Span { start: 15, end: 20 } },
-  }
+type Word = red | blue | team
+
+// Each phrase has one word of its own, so all the rest should be shared.
+test "every ordinary word in common is factored out" (before: List<Word>, after: List<Word>) {
+  beginning = before.map(word => "{word.name} ").join("")
+  ending = after.map(word => " {word.name}").join("")
+  list = join(all_of(["{beginning}old{ending}", "{beginning}odd{ending}"]))
+  expect list.text == "{beginning}old and odd{ending}"
 }

@@ -1,3 +1,5 @@
+// Sharing the first or last part of a hyphenated word.
+
 import ./support/helpers { with_and, with_or }
 
 test "a shared last part leaves a hyphen on each item" {
@@ -33,33 +35,4 @@ test "dates, codes and dashes aren't cut" {
   expect with_or(["UTF-8", "UTF-16"]) == "UTF-8 or UTF-16"
   expect with_or(["--fast", "--slow"]) == "--fast or --slow"
   expect with_or(["yes--maybe", "no--maybe"]) == "yes--maybe or no--maybe"
-}
-
-test "a path, an address or a file name isn't cut at its hyphens" {
-  expect with_and([`c:\web-old`, `c:\web-new`]) == `c:\web-old and c:\web-new`
-  expect with_and(["my_app-old", "my_app-new"]) == "my_app-old and my_app-new"
-  expect with_and(["mode=read-only", "mode=read-write"]) == "mode=read-only and mode=read-write"
-  expect with_and(["logs/web-old", "logs/web-new"]) == "logs/web-old and logs/web-new"
-  expect with_and(["ann@east-side", "bob@west-side"]) == "ann@east-side and bob@west-side"
-  expect with_and(["old-notes.txt", "new-notes.txt"]) == "old-notes.txt and new-notes.txt"
-  expect with_and(["a.txt read-only", "b.txt read-only"]) == "a.txt and b.txt read-only"
-  expect with_and(["Ann: my-notes.txt", "Bob: my-notes.txt"])
-    == "Ann: my-notes.txt and Bob: my-notes.txt"
-  expect with_and(["old-style a.txt", "new-style a.txt"]) == "old- and new-style a.txt"
-  expect with_and(["2.5-inch", "3.5-inch"]) == "2.5- and 3.5-inch"
-}
-
-test "a path isn't cut at a hyphen even if it's the only one in its group" {
-  expect with_and(["docs/user-guide", "style-guide"]) == "docs/user-guide and style-guide"
-  expect with_and(["style-guide", "docs/user-guide"]) == "style-guide and docs/user-guide"
-}
-
-test "nor is a lone address or file name, wherever it stands and whichever part it would share" {
-  code = each("docs/user", `docs\user`, "ann@home", "my_user", "mode=user", "user.txt")
-  (before, after) = each(("", "-guide"), ("guide-", ""))
-  var names: List<Text> = ["{before}style{after}", "{before}field{after}"]
-  names.insert(each(0..=2), "{before}{code}{after}")
-  (lead_in, ending) = (each("", "the "), each("", " page"))
-  expect with_and(names.map(name => "{lead_in}{name}{ending}"))
-    == "{lead_in}{names[0]}, {names[1]} and {names[2]}{ending}"
 }

@@ -1,3 +1,5 @@
+// A language's own patterns, marks and vocabulary.
+
 import conjoin {
   Language, Options, Pattern, Patterns, Vocabulary, all_of, all_of_items, english, join, one_of,
   one_of_items, phrase,

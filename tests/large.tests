@@ -1,3 +1,5 @@
+// Long lists, long phrases and deep nesting.
+
 import conjoin { Options, all_of, join, one_of_items, phrase }
 
 test "a list of 100,000 phrases is factored" {

@@ -1,6 +1,8 @@
-import conjoin { Language, Options, Vocabulary, all_of, join }
-import ./support/helpers { own_parts, with_and, with_or }
-import ./support/languages { german }
+// A linking word such as "&" is never shared, or parted from the words beside it.
+
+import conjoin { Language, Options, Vocabulary, all_of, english, join }
+import ./support/helpers { own_parts, own_parts_with_and, with_and, with_or }
+import ./support/languages { czech, german, japanese }
 
 const nouns = Options { plurals: Map.of_pairs([("team", "teams")]) }
 
@@ -46,4 +48,64 @@ test "a language may list its own linking words, and doesn't get English's" {
   // The last of these is only part of a conjunction.
   word = each("but", "And", "Auch")
   expect with_or(["{word} Ann", "nur Ann"], options) == "{word} oder nur Ann"
+}
+
+test "a conjunction at the edge of a phrase is neither shared nor left alone" {
+  expect with_or(["and red", "and blue"]) == "and red or and blue"
+  expect with_or(["logical and", "logical xor"]) == "logical and or logical xor"
+  expect with_or(["and gates", "xor gates"]) == "and gates or xor gates"
+}
+
+// Puts a linking word at every place in one or both of two phrases that differ in one word. Each
+// item has to reach from that word to those beside any linking word, and no further.
+fn expect_kept_with_neighbors(link: Str, language: Language, before: Str = " ", after: Str = " ") {
+  var rows = List<List<Text>>(), first = 3, last = 3
+  for own_word in ["x", "y"] {
+    var row: List<Text> = ["b ", "c ", "d ", "{own_word} ", "e ", "f ", "g "]
+    if each(true, false) {
+      place = each(0..=7)
+      if place == 0 {
+        row[0] = "{link}{after}{row[0]}"
+      } else {
+        row[place - 1] = "{row[place - 1].trim()}{before}{link}{after}"
+      }
+
+      first = min(first, max(place - 1, 0))
+      last = max(last, min(place, 6))
+    }
+
+    rows.push(row)
+  }
+
+  expect own_parts_with_and(rows.map(row => Text(row.join("").trim())), language)
+    == rows.map(row => Text(row[first..last + 1].join("").trim()))
+}
+
+test "a sign that links words stays with them, in every language" {
+  expect_kept_with_neighbors(each("&", "+", "/", "-", "–", "—"), each(english, german, japanese))
+}
+
+test "so does a language's own linking word, with any capitals" {
+  (language, word) = each(
+    (english, "and"),
+    (english, "or"),
+    (english, "and/or"),
+    (english, "nor"),
+    (english, "but"),
+    (german, "oder"),
+    (czech, "nebo"),
+    (czech, "tak"),
+  )
+  link = each(
+    word.upper_ascii(),
+    word[..1].upper_ascii() + word[1..],
+    word[..1] + word[1..].upper_ascii(),
+  )
+  expect_kept_with_neighbors(link, language)
+}
+
+test "no kind of space or invisible character hides a linking word" {
+  mark = each("", "\u{200e}", "\u{2060}")
+  (before, after) = each((" ", " "), ("\u{a0}", " "), (" ", "\u{a0}"), ("\u{2009}", "\t"))
+  expect_kept_with_neighbors("{mark}{each("–", "nor")}{mark}", english, before, after)
 }

@@ -1,4 +1,7 @@
-import ./support/helpers { protecting, with_and }
+// A protected name is never split, made plural or given the capital.
+
+import conjoin { Options, all_of, join, one_of_items, phrase }
+import ./support/helpers { protecting, starting, with_and }
 
 test "a name in any item stops a shared beginning short" {
   trips: List<Text> = ["trips to New York", "trips to New Jersey"]
@@ -34,4 +37,43 @@ test "names that overlap or come twice are all kept" {
 test "an empty name, or one that isn't there, changes nothing" {
   expect with_and(["by bus", "by train"], protecting(["", "by train or plane"]))
     == "by bus and train"
+}
+
+test "a protected name isn't made plural" {
+  options = Options {
+    plurals: Map.of_pairs([("theory", "theories"), ("Lake", "Lakes")]),
+    protected_names: ["string theory", "Salt Lake"],
+  }
+
+  expect with_and(["old string theory", "new string theory"], options)
+    == "old and new string theory"
+  expect with_and(["Salt Lake City", "Salt Lake County"], options) == "Salt Lake City and County"
+}
+
+test "a protected name keeps its small letter" {
+  named = protecting(["eBay", "van Gogh", "'s-Hertogenbosch"], starting)
+  expect with_and(["eBay", "Etsy"], starting) == "EBay and Etsy"
+  expect with_and(["eBay", "Etsy"], named) == "eBay and Etsy"
+  expect with_and(["eBayers", "others"], named) == "eBayers and others"
+  expect with_and(["eBay; Etsy", "shops"], named) == "(eBay; Etsy) and shops"
+  expect with_and(["van Gogh prints", "van Gogh books"], named) == "van Gogh prints and books"
+  expect with_and(["'s-Hertogenbosch", "Breda"], named) == "'s-Hertogenbosch and Breda"
+  expect with_and(["shop 1", "shop 2"], Options {
+    ..named,
+    plurals: Map.of_pairs([("shop", "eBays")]),
+  }) == "eBays 1 and 2"
+}
+
+test "a name that the letter isn't in doesn't stop the capital" {
+  expect with_and(["vans", "van Gogh"], protecting(["van Gogh", ""], starting))
+    == "Vans and van Gogh"
+  expect with_and(["on eBay", "on Etsy"], protecting(["eBay"], starting)) == "On eBay and Etsy"
+  expect with_and(["“tea”", "milk"], protecting(["“", "ea"], starting)) == "“Tea” and milk"
+}
+
+test "nor does one that only the list's own words spell" {
+  named = protecting(["salt and pepper", "bot"], starting)
+  expect with_and(["salt", "pepper"], named) == "Salt and pepper"
+  expect join(one_of_items([all_of(["bot", "user"]), phrase("guest")]), named).text
+    == "Both bot and user, or guest"
 }

@@ -1,5 +1,6 @@
+// How a group is written inside another.
+
 import conjoin { all_of, all_of_items, join, one_of, one_of_items, phrase }
-import ./support/helpers { own_parts, texts_at }
 
 test "an opener is enough for a pair that comes last" {
   expect join(all_of_items([phrase("bread"), one_of(["soup", "salad"])])).text
@@ -30,15 +31,4 @@ test "a group of one reads as its item does" {
   choice = all_of_items([one_of(["soup", "salad"])])
   expect join(choice).text == "soup or salad"
   expect join(all_of_items([one_of(["bread"]), choice])).text == "bread and either soup or salad"
-}
-
-test "each phrase and each group has a span" {
-  list = join(all_of_items([one_of(["bread"]), one_of(["soup", "salad"])]))
-  expect own_parts(list) == ["bread", "soup", "salad"]
-  expect texts_at(list, list.groups) == [list.text, "bread", "either soup or salad"]
-}
-
-test "an item with nothing to say is refused" {
-  expect join(all_of(["tea", each("", " \t")])) fails :blank_phrase
-  expect join(all_of_items([phrase("tea"), one_of([])])) fails :empty_group
 }

@@ -1,19 +1,43 @@
-import conjoin { Options, all_of, join }
+// Paths, addresses and file names are never cut or given the capital.
+
+import conjoin { Language, Options, Pattern, Patterns, all_of, english, join }
 import ./support/helpers { expect_whole, starting, texts_at, with_and, with_or }
+import ./support/languages { japanese }
+import ./support/random_cuts { random_parts }
+
+test "a path, an address or a file name isn't cut at its hyphens" {
+  expect with_and([`c:\web-old`, `c:\web-new`]) == `c:\web-old and c:\web-new`
+  expect with_and(["my_app-old", "my_app-new"]) == "my_app-old and my_app-new"
+  expect with_and(["mode=read-only", "mode=read-write"]) == "mode=read-only and mode=read-write"
+  expect with_and(["logs/web-old", "logs/web-new"]) == "logs/web-old and logs/web-new"
+  expect with_and(["ann@east-side", "bob@west-side"]) == "ann@east-side and bob@west-side"
+  expect with_and(["old-notes.txt", "new-notes.txt"]) == "old-notes.txt and new-notes.txt"
+  expect with_and(["a.txt read-only", "b.txt read-only"]) == "a.txt and b.txt read-only"
+  expect with_and(["Ann: my-notes.txt", "Bob: my-notes.txt"])
+    == "Ann: my-notes.txt and Bob: my-notes.txt"
+  expect with_and(["old-style a.txt", "new-style a.txt"]) == "old- and new-style a.txt"
+  expect with_and(["2.5-inch", "3.5-inch"]) == "2.5- and 3.5-inch"
+}
+
+test "a path isn't cut at a hyphen even if it's the only one in its group" {
+  expect with_and(["docs/user-guide", "style-guide"]) == "docs/user-guide and style-guide"
+  expect with_and(["style-guide", "docs/user-guide"]) == "style-guide and docs/user-guide"
+}
+
+test "nor is a lone address or file name, wherever it stands and whichever part it would share" {
+  code = each("docs/user", `docs\user`, "ann@home", "my_user", "mode=user", "user.txt")
+  (before, after) = each(("", "-guide"), ("guide-", ""))
+  var names: List<Text> = ["{before}style{after}", "{before}field{after}"]
+  names.insert(each(0..=2), "{before}{code}{after}")
+  (lead_in, ending) = (each("", "the "), each("", " page"))
+  expect with_and(names.map(name => "{lead_in}{name}{ending}"))
+    == "{lead_in}{names[0]}, {names[1]} and {names[2]}{ending}"
+}
 
 test "a file name may end with a number or a full stop" {
   expect_whole("web-access.log.1", "mail-access.log.1")
   expect_whole("user-guide.pdf.", "style-guide.pdf.")
   expect_whole("git-log.1", "git-diff.1")
-}
-
-test "such a name keeps its case" {
-  name = each("index.html.", "access.log.1")
-  expect with_and([name, "x"], starting) == "{name} and x"
-}
-
-test "a word takes the capital if a no-break space parts it from a path" {
-  expect with_and(["tea\u{a0}a/b", "x"], starting) == "Tea\u{a0}a/b and x"
 }
 
 test "a decimal isn't a file name" {
@@ -45,13 +69,6 @@ test "no other full stop makes a file name" {
   }
 
   expect with_and(["old-x{dotted}", "new-x{dotted}"], starting) == "Old- and new-x{dotted}"
-}
-
-test "for the capital, any kind of space ends a word" {
-  space = each(" ", "\t", "\n", "\u{a0}", "\u{202f}", "\u{3000}")
-  code = each("a/b", "ann@home", "a.txt", "log.1")
-  expect with_and(["tea{space}{code}"], starting) == "Tea{space}{code}"
-  expect with_and(["«{space}{code}{space}2.0"], starting) == "«{space}{code}{space}2.0"
 }
 
 test "a path isn't cut at a space" {
@@ -92,7 +109,68 @@ test "a run keeps each of its paths whole" {
   expect texts_at(list, list.runs) == ["edited docs/Q1 report.pdf and docs/Q2 report.pdf"]
 }
 
+test "no path or file name is cut" (seed: u32) {
+  slashed: List<Text> = ["a/b", `C:\my-docs`, "я/2"]
+  files: List<Text> = ["old-log.1", "new-log.1", "a.pdf."]
+  others: List<Text> = ["to", "for", "old", "old-style", "new-style", "1/2", "x,"]
+  for parts in random_parts(seed, slashed + files + others) {
+    pieces = [parts.beginning, parts.own, parts.ending]
+    phrase = pieces.join("")
+    for file in files {
+      expect pieces.sum(piece => piece.count(file)) == phrase.count(file)
+    }
+
+    words = phrase.split(' ').map(word => Text(word))
+    first = words.find_where(word => slashed.has(word)) else continue
+    last = words.find_last_where(word => slashed.has(word) or files.has(word)) else first
+    path = words[first..last + 1].join(" ")
+    expect pieces.any(piece => piece.contains(path))
+  }
+}
+
+test "a path, an address or a file name keeps its case" {
+  code = each("src/main.c", `c:\web`, "ann@home", "my_app", "mode=fast", "old-notes.txt")
+  mark = each("", "“", "« ")
+  expect with_and(["{mark}{code}", "the tests"], starting) == "{mark}{code} and the tests"
+  expect with_or(["{code} here", "{code} there"], starting) == "{code} here or there"
+  expect with_and(["{code}; look", "listen"], starting) == "({code}; look) and listen"
+  expect with_and(["see {code}", "listen"], starting) == "See {code} and listen"
+}
+
+test "such a name keeps its case" {
+  name = each("index.html.", "access.log.1")
+  expect with_and([name, "x"], starting) == "{name} and x"
+}
+
 test "an abbreviation that looks like a file name or a path keeps its case" {
   expect with_and(["e.g. tea", "milk"], starting) == "e.g. tea and milk"
   expect with_or(["km/h", "mph"], each(starting, Options {})) == "km/h or mph"
+}
+
+test "a word takes the capital if a no-break space parts it from a path" {
+  expect with_and(["tea\u{a0}a/b", "x"], starting) == "Tea\u{a0}a/b and x"
+}
+
+test "for the capital, any kind of space ends a word" {
+  space = each(" ", "\t", "\n", "\u{a0}", "\u{202f}", "\u{3000}")
+  code = each("a/b", "ann@home", "a.txt", "log.1")
+  expect with_and(["tea{space}{code}"], starting) == "Tea{space}{code}"
+  expect with_and(["«{space}{code}{space}2.0"], starting) == "«{space}{code}{space}2.0"
+}
+
+test "only a phrase's own word can be a path" {
+  expect with_and(["tea", "src/main.c"], Options { ..starting, language: japanese })
+    == "Teaおよびsrc/main.c"
+
+  or_patterns = Patterns { plain: Pattern { opener: "one/both:", conjunction: "/" } }
+  and_patterns = Patterns { plain: Pattern { conjunction: "/" } }
+  slashed = Options { ..starting, language: Language { ..english, and_patterns, or_patterns } }
+  expect with_and(["tea", "milk"], slashed) == "Tea/milk"
+  expect with_or(["a.txt", "b.txt"], slashed) == "One/both:a.txt/b.txt"
+}
+
+test "a plural is a path or not by its own spelling" {
+  odd = Options { ..starting, plurals: Map.of_pairs([("log", "var/logs"), ("p.no", "pages")]) }
+  expect with_and(["log 1", "log 2"], odd) == "var/logs 1 and 2"
+  expect with_and(["p.no 1", "p.no 2"], odd) == "Pages 1 and 2"
 }

@@ -1,4 +1,6 @@
-import conjoin { Options, all_of, join, one_of_items, phrase }
+// Which shared noun is made plural, if any.
+
+import conjoin { Options, all_of, english, join, one_of_items, phrase }
 import ./support/helpers { with_and, with_or }
 
 const nouns = Options {
@@ -26,6 +28,11 @@ test "a blank plural doesn't drop its noun" {
   options = Options { plurals: Map.of_pairs([("rice", blank), ("act", blank)]) }
   expect with_and(["red rice", "wild rice"], options) == "red and wild rice"
   expect with_and(["act 1", "act 2"], options) == "act 1 and 2"
+}
+
+test "an invisible plural doesn't drop its noun" {
+  options = Options { plurals: Map.of_pairs([("team", "\u{2068}\u{2069}")]) }
+  expect with_and(["the red team", "the blue team"], options) == "the red and blue team"
 }
 
 test "the noun is the one that the items describe" {
@@ -74,13 +81,6 @@ test "a noun that isn't shared stays as it is" {
   expect with_and(["judges", "red team"], nouns) == "judges and red team"
 }
 
-test "a protected name isn't made plural" {
-  options = Options { ..nouns, protected_names: ["string theory", "Salt Lake"] }
-  expect with_and(["old string theory", "new string theory"], options)
-    == "old and new string theory"
-  expect with_and(["Salt Lake City", "Salt Lake County"], options) == "Salt Lake City and County"
-}
-
 test "spans follow a plural inside a nested group" {
   list = join(one_of_items([phrase("nothing"), all_of(["chapter 1", "chapter 2"])]), nouns)
   expect list.text == "nothing or both chapters 1 and 2"
@@ -89,4 +89,30 @@ test "spans follow a plural inside a nested group" {
     and list.text_at(shared.span) == "chapters "
     and shared.singular == "chapter "
   expect list.restore() == ["nothing", "chapter 1", "chapter 2"]
+}
+
+// Every word is given a plural, so this returns whichever ones the package takes for the noun.
+fn words_made_plural(phrases: [Text]) -> List<Text> {
+  words = phrases[0].split(' ').map(word => Text(word))
+  options = Options { plurals: Map.of(words, word => (word, "{word}+")) }
+  text = join(all_of(phrases), options).text
+  words.filter(word => text.split(' ').has("{word}+"))
+}
+
+test "only a noun that the items describe is made plural" {
+  prepositions = english.vocabulary.prepositions
+  preposition = prepositions[each(0..prepositions.size)]
+  noun = "{each("", "high ")}school{each("", " in town")}"
+  expect words_made_plural(["old {noun}", "new {noun}"]) == ["school"]
+  expect words_made_plural(["his {noun}", "her {noun}"]) == ["school"]
+  expect words_made_plural(["walk-{preposition} {noun}", "drive-{preposition} {noun}"])
+    == ["school"]
+  expect words_made_plural(["walk to {noun}", "drive {preposition} {noun}"]).is_empty()
+}
+
+test "no word before a possessive is made plural" {
+  owned = "{each("", "team ", "chess team ")}captain{each("'", "’")}s hat"
+  (first, second) = each(("old", "new"), ("round 1", "round 2"), ("first-year", "second-year"))
+  expect words_made_plural(["{first} {owned}", "{second} {owned}"])
+    .all(word => word.starts_with("captain"))
 }

@@ -1,3 +1,5 @@
+// Runs in a finished list. src/runs.tests tries the search for a single run.
+
 import conjoin {
   Language, Options, all_of, all_of_items, english, join, one_of, one_of_items, phrase,
 }

@@ -1,6 +1,13 @@
-import conjoin { Options, all_of, all_of_items, join, one_of_items, phrase }
+// Blank phrases and empty groups are refused, and nothing else is.
+
+import conjoin { Item, Options, Problem, all_of, all_of_items, join, one_of, one_of_items, phrase }
 import unicode
 import ./support/helpers { with_and }
+
+test "an item with nothing to say is refused" {
+  expect join(all_of(["tea", each("", " \t")])) fails :blank_phrase
+  expect join(all_of_items([phrase("tea"), one_of([])])) fails :empty_group
+}
 
 test "an empty name in direction marks is refused as blank" {
   expect join(all_of(["tea", "\u{2068}{each("", " ")}\u{2069}"])) fails :blank_phrase
@@ -8,11 +15,6 @@ test "an empty name in direction marks is refused as blank" {
 
 test "a name in direction marks is written as it was given" {
   expect with_and(["tea", "\u{2068}Ann\u{2069}"]) == "tea and \u{2068}Ann\u{2069}"
-}
-
-test "an invisible plural doesn't drop its noun" {
-  options = Options { plurals: Map.of_pairs([("team", "\u{2068}\u{2069}")]) }
-  expect with_and(["the red team", "the blue team"], options) == "the red and blue team"
 }
 
 test "a phrase is refused exactly when all of its characters are invisible" {
@@ -42,4 +44,15 @@ test "an invisible phrase is refused at any depth, and in any place" {
 test "of two problems, the first from the left is named" {
   expect join(all_of_items([phrase("tea"), phrase(" "), all_of([])])) fails :blank_phrase
   expect join(all_of_items([phrase("tea"), all_of([]), phrase(" ")])) fails :empty_group
+}
+
+test "a problem says what's wrong" {
+  expect "{Problem.blank_phrase}" == "a phrase is blank"
+  expect "{Problem.empty_group}" == "a group inside another has no items"
+}
+
+test "any item and any options give a fragment or a problem" (item: Item, any_options: Options) {
+  list = join(item, any_options) catch _ { return }
+  expect list.restore().all(text => not text.is_blank())
+  expect list.groups.all(span => list.text.slice(span.start, span.end) is not none)
 }
