@@ -29,7 +29,7 @@ test "a shared beginning takes the capital" {
     == ["The ", "The "]
 }
 
-test "so does a plural" {
+test "a plural in a shared beginning takes the capital" {
   expect with_and(["chapter 1", "chapter 2"], options) == "Chapters 1 and 2"
 }
 
@@ -58,7 +58,7 @@ test "a run gets no capital of its own" {
   expect list.restore() == phrases
 }
 
-test "brackets and quotation marks are passed over" {
+test "the capital passes over brackets and quotation marks" {
   expect with_and(["stop; look", "listen"], options) == "(Stop; look) and listen"
   expect with_and(["“draft” copies", "notes"], options) == "“Draft” copies and notes"
 }
@@ -83,7 +83,7 @@ const passed_over: List<Text> = [
   "\u{1}",
 ]
 
-test "so is any mix of opening marks, spaces and invisible characters" {
+test "the capital passes over any mix of opening marks, spaces and invisible characters" {
   for outer in passed_over {
     for inner in passed_over {
       expect with_and(["{outer}{inner}tea", "milk"], options) == "{outer}{inner}Tea and milk"
@@ -91,7 +91,7 @@ test "so is any mix of opening marks, spaces and invisible characters" {
   }
 }
 
-test "a language's own opening bracket is passed over whole" {
+test "the capital passes over the whole of a language's own opening bracket" {
   open_bracket = each("（", "<<", " <", "(* ", "quote ")
   bracketing = Options { ..options, language: Language { ..english, open_bracket } }
   expect with_and(["stop; look", "listen"], bracketing) == "{open_bracket}Stop; look) and listen"
@@ -99,25 +99,25 @@ test "a language's own opening bracket is passed over whole" {
   expect with_and(["<tea", "milk"], bracketing) == "<tea and milk"
 }
 
-test "no later letter is tried after a digit, a sign or a capital" {
+test "no later letter takes the capital after a digit, a sign or a capital" {
   expect with_and(["3 apples", "pears"], options) == "3 apples and pears"
   expect with_and(["#general", "#news"], options) == "#general and #news"
   expect with_and(["The red team", "the blue team"], options) == "The red and the blue teams"
 }
 
-test "nor after anything else but a lowercase letter that has a single capital" {
+test "a list is unchanged unless it starts with a lowercase letter that has a single capital" {
   first = each("\{", "（", "’", "»", "-", "ⓐ", "ⅷ", "\u{345}", "ß", "ﬁ", "ŉ", "ა", "赤", "Ǆ", "ǅ")
   item = all_of(["{first}tea", "milk"])
   expect join(item, options) == join(item)
 }
 
-test "a list may have no letter, or have its first in a conjunction" {
+test "a list may have no letter to take the capital, or have its first in a conjunction" {
   expect with_and([], options) == ""
   expect with_and(["(“ "], options) == "(“ "
   expect with_and(["(", "["], options) == "( And ["
 }
 
-test "a list is refused as it is with the option off" {
+test "a list that starts a sentence is refused as any other is" {
   expect join(all_of(["tea", " "]), options) fails :blank_phrase
   expect join(all_of_items([phrase("tea"), one_of([])]), options) fails :empty_group
 }
@@ -141,7 +141,7 @@ test "a letter of any script takes its title case, even one of another size" {
   expect list.restore() == [small, "{small}x"]
 }
 
-test "it works the same in every language" {
+test "the capital works the same in every language" {
   expect with_and(["éclairs", "tarts"], options) == "Éclairs and tarts"
   expect with_and(["e\u{301}clairs", "tarts"], options) == "E\u{301}clairs and tarts"
   expect with_and(["ijs"], options) == "Ijs"
@@ -185,7 +185,7 @@ test "the capital is where the model puts it, and every span keeps its place" (s
   }
 }
 
-test "any list has the same problem, or differs in one letter at most" (
+test "starting a sentence keeps any list's problem, and changes one letter at most" (
   item: Item,
   any_options: Options,
 ) {

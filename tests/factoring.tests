@@ -32,7 +32,7 @@ test "a phrase that another begins or ends with is left whole" {
   expect with_and(["the team", "the red team"]) == "the team and red team"
 }
 
-test "no item is left hanging" {
+test "no item is left ending with an article or a colon" {
   expect with_and(["in the house", "on a house"]) == "in the house and on a house"
   expect with_and(["Ann: late", "Bob: late"]) == "Ann: late and Bob: late"
 }

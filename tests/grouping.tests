@@ -49,13 +49,13 @@ test "no two groupings of seven phrases read the same" {
   )
 }
 
-test "nor do they when any of five phrases have commas" {
+test "no two groupings of five phrases read the same when any of them have commas" {
   var phrases = List<Text>()
   for name in ["b", "c", "d", "e", "f"] { phrases.push("in {name}{each(" town", ", Texas")}") }
   expect_all_differ(groupings(phrases), english)
 }
 
-test "nor when any of four phrases have other separators of their own" {
+test "no two groupings of four phrases read the same when they have separators of their own" {
   var phrases = List<Text>()
   for name in ["b", "c", "d", "e"] {
     phrases.push("{name}{each("", " and x", " or x", ", x", "; x")}")
@@ -64,7 +64,7 @@ test "nor when any of four phrases have other separators of their own" {
   expect_all_differ(groupings(phrases), english)
 }
 
-test "nor when phrases imitate the list's own openers and brackets" {
+test "no two groupings read the same when phrases imitate the list's openers and brackets" {
   var phrases = List<Text>()
   for name in ["b", "c", "d", "e"] {
     phrases.push(each("either {name}", "both {name}", "({name}; x", "{name})"))
@@ -73,7 +73,7 @@ test "nor when phrases imitate the list's own openers and brackets" {
   expect_all_differ(groupings(phrases), english)
 }
 
-test "nor when phrases repeat, or are what's left of others once words are shared" {
+test "no two groupings read the same when phrases repeat, or are what sharing leaves of others" {
   var phrases = List<Text>()
   for _ in 0..4 {
     phrases.push(each("red", "red team", "the red team", "the blue team"))
@@ -133,7 +133,7 @@ test "a run only reads like a group that's nested under the same conjunction" {
   )
 }
 
-test "that holds when phrases repeat, or imitate a run or its opener" {
+test "runs don't blur a grouping when phrases repeat, or imitate a run or its opener" {
   var phrases = List<Text>()
   for _ in 0..4 {
     phrases.push(each("b", "b tea", "go b", "b and b tea", "both b tea", "either b tea"))

@@ -11,7 +11,7 @@ test "a shared last part leaves a hyphen on each item" {
   expect with_and(["हिंदी-भाषी", "मराठी-भाषी"]) == "हिंदी- and मराठी-भाषी"
 }
 
-test "so does a shared first part" {
+test "a shared first part leaves a hyphen on each item" {
   expect with_and(["state-owned", "state-operated"]) == "state-owned and -operated"
   expect with_or(["the state-owned banks", "the state-run banks"])
     == "the state-owned or -run banks"
@@ -23,14 +23,14 @@ test "a first part is only shared where one plain word is left" {
   expect with_and(["two-year-old", "two-month-old"]) == "two-year- and two-month-old"
 }
 
-test "every item has to have the hyphen" {
+test "a hyphenated part is only shared if every item has the hyphen, and a part of its own" {
   expect with_and(["first-order", "second order"]) == "first-order and second order"
   expect with_and(["pre-war", "postwar"]) == "pre-war and postwar"
   expect with_and(["order", "first-order"]) == "order and first-order"
   expect with_and(["first-order", "first-order"]) == "first-order and first-order"
 }
 
-test "dates, codes and dashes aren't cut" {
+test "dates, codes and dashes aren't cut at their hyphens" {
   expect with_and(["2020-01-05", "2020-02-05"]) == "2020-01-05 and 2020-02-05"
   expect with_or(["UTF-8", "UTF-16"]) == "UTF-8 or UTF-16"
   expect with_or(["--fast", "--slow"]) == "--fast or --slow"

@@ -12,7 +12,7 @@ test "a nested pattern may change the conjunction" {
   expect join(meal, Options { language: german }).text == "sowohl Brot als auch Suppe, oder Salat"
 }
 
-test "a pair's pattern isn't used for three" {
+test "a nested pair's pattern isn't used for three items" {
   meal = one_of_items([phrase("Salat"), all_of(["Brot", "Suppe", "Obst"])])
   expect join(meal, Options { language: german }).text == "Salat; oder Brot, Suppe und Obst"
 }
@@ -55,7 +55,7 @@ test "a mark that has a space in it stays with its item" {
     == "(late ؛ in Rome) as well as (late ؛ in Oslo)"
 }
 
-test "so does a conjunction of several words" {
+test "a conjunction of several words stays with its item" {
   conjunction = each("as well as", "along with", "or else", "failing which")
   phrases: List<Text> = ["go by bus {conjunction} on foot", "go by bus {conjunction} on skis"]
   expect with_or(phrases, Options { language: wordy })
@@ -69,7 +69,7 @@ test "a conjunction's own comma gives way to the list's mark" {
   expect with_or(["Paris, Texas", "Řím"], options) == "Paris, Texas; nebo Řím"
 }
 
-test "such a conjunction is noticed in a phrase without its comma" {
+test "a conjunction that starts with a comma is noticed in a phrase without it" {
   expect with_and(["sůl nebo pepř", "sůl nebo olej"], Options { language: czech })
     == "sůl nebo pepř, a sůl nebo olej"
 }

@@ -38,7 +38,7 @@ test "a long phrase takes little time, however many places it can't be cut at" {
   expect join(all_of(phrases)).restore() == phrases
 }
 
-test "so does one that's full of paths, full stops, sign words or marks" {
+test "a long phrase takes little time if it's full of paths, full stops, sign words or marks" {
   filler = each("a/b ", "1.", "minus 5 ", "*-", "b\u{a0}").repeat(50_000)
   (before, after) = each((filler, ""), ("", filler))
   phrases: List<Text> = ["{before}x{after}z/z", "{before}y{after}z/z"]

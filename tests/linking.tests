@@ -14,7 +14,7 @@ test "a phrase isn't cut beside an ampersand, which isn't shared" {
     == "Research & Development and Sales & Development"
 }
 
-test "nor is it cut beside a dash, a conjunction with capitals or a word that English lists" {
+test "a phrase isn't cut beside a dash, a conjunction with capitals or a listed linking word" {
   expect with_and(["Leeds - North", "Far North"]) == "Leeds - North and Far North"
   expect with_and(["Terms And Conditions", "Weather Conditions"])
     == "Terms And Conditions and Weather Conditions"
@@ -85,7 +85,7 @@ test "a sign that links words stays with them, in every language" {
   expect_kept_with_neighbors(each("&", "+", "/", "-", "–", "—"), each(english, german, japanese))
 }
 
-test "so does a language's own linking word, with any capitals" {
+test "a language's own linking word stays with its neighbors, with any capitals" {
   (language, word) = each(
     (english, "and"),
     (english, "or"),

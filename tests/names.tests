@@ -71,7 +71,7 @@ test "a name that the letter isn't in doesn't stop the capital" {
   expect with_and(["“tea”", "milk"], protecting(["“", "ea"], starting)) == "“Tea” and milk"
 }
 
-test "nor does one that only the list's own words spell" {
+test "a name that only the list's own words spell doesn't stop the capital" {
   named = protecting(["salt and pepper", "bot"], starting)
   expect with_and(["salt", "pepper"], named) == "Salt and pepper"
   expect join(one_of_items([all_of(["bot", "user"]), phrase("guest")]), named).text

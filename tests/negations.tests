@@ -74,7 +74,7 @@ test "no punctuation, sign or invisible character hides a negation" {
   }
 }
 
-test "every rule sees a negation through any mix of those" {
+test "every rule sees a negation through any mix of punctuation, signs and invisible characters" {
   before = each("", "(", "*", "-", "--", "'", "¿“", "❌\u{fe0f}", "\u{2068}_")
   after = each("", ")", "*", "-", "’", "...", "!”", "_\u{2069}")
   negation = before + each("not", "NEVER", "isn’t") + after
@@ -84,7 +84,7 @@ test "every rule sees a negation through any mix of those" {
     .contains("non")
 }
 
-test "and beside any kind of space" {
+test "every rule sees a negation beside any kind of space" {
   for code in 0..0x11_0000 {
     space = Char.of(u32(code)) else continue
     if not space.is_space() or space == ' ' { continue }
@@ -122,7 +122,7 @@ test "a group shares nothing if its ending would start with a negation" {
   expect_whole("Ann never ran", "Bob never ran")
 }
 
-test "nor do such phrases make a run" {
+test "phrases make no run if their ending would start with a negation" {
   list = join(one_of(["did not run", "could not run", "failed"]), Options { gathers_runs: true })
   expect list.text == "did not run, could not run or failed" and list.runs.is_empty()
 }

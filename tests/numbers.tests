@@ -13,7 +13,7 @@ test "a count stays with its item" {
   expect with_and(["with a red car", "with a blue car"]) == "with a red and a blue car"
 }
 
-test "so does a count that has a hyphen or a sign, or that only one item has" {
+test "a count stays with its item if it has a hyphen or a sign, or only one item has it" {
   expect with_and(["twenty-one red cars", "twenty-one blue cars"])
     == "twenty-one red and twenty-one blue cars"
   expect with_and(["$5 for Ann", "$5 for Bob"]) == "$5 for Ann and $5 for Bob"
@@ -73,7 +73,7 @@ test "an amount in the ending is said for each item under \"and\"" {
   expect with_and(["added 3 files", "deleted 3 files"]) == "added 3 files and deleted 3 files"
 }
 
-test "such a group doesn't share its beginning either" {
+test "a group whose ending has an amount doesn't share its beginning either" {
   options = Options { plurals: Map.of_pairs([("team", "teams")]) }
   expect with_and(["the red team won two games", "the blue team won two games"], options)
     == "the red team won two games and the blue team won two games"
@@ -97,7 +97,7 @@ test "an ending is still shared if its only number is a final year, or it has no
   expect with_and(["added 3 files", "deleted 2 files"]) == "added 3 and deleted 2 files"
 }
 
-test "a number doesn't count if it wouldn't have been shared anyway" {
+test "a number that wouldn't have been shared doesn't keep other words from being shared" {
   expect with_and(["by Ann: 5 points", "by Bob: 5 points"]) == "by Ann: 5 and Bob: 5 points"
   expect with_and(["we paid for 3 seats", "we got 3 seats"])
     == "we paid for 3 seats and got 3 seats"

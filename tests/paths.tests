@@ -24,7 +24,7 @@ test "a path isn't cut at a hyphen even if it's the only one in its group" {
   expect with_and(["style-guide", "docs/user-guide"]) == "style-guide and docs/user-guide"
 }
 
-test "nor is a lone address or file name, wherever it stands and whichever part it would share" {
+test "a lone address or file name is whole, wherever it stands and whichever part it would share" {
   code = each("docs/user", `docs\user`, "ann@home", "my_user", "mode=user", "user.txt")
   (before, after) = each(("", "-guide"), ("guide-", ""))
   var names: List<Text> = ["{before}style{after}", "{before}field{after}"]
@@ -61,7 +61,7 @@ test "no file name is cut or given the capital, whatever its script and whatever
   expect with_and(["x{dotted}", "y"], starting) == "x{dotted} and y"
 }
 
-test "no other full stop makes a file name" {
+test "a full stop makes no file name unless it's before a letter, or between a letter and a digit" {
   dotted = if each(true, false) {
     "{each("7", "٣", "*", "7\u{fe0f}", "g.")}.{each_digit()}"
   } else {
@@ -137,7 +137,7 @@ test "a path, an address or a file name keeps its case" {
   expect with_and(["see {code}", "listen"], starting) == "See {code} and listen"
 }
 
-test "such a name keeps its case" {
+test "a file name that ends with a number or a full stop keeps its case" {
   name = each("index.html.", "access.log.1")
   expect with_and([name, "x"], starting) == "{name} and x"
 }
@@ -158,7 +158,7 @@ test "for the capital, any kind of space ends a word" {
   expect with_and(["«{space}{code}{space}2.0"], starting) == "«{space}{code}{space}2.0"
 }
 
-test "only a phrase's own word can be a path" {
+test "a slash that the list itself writes doesn't stop the capital" {
   expect with_and(["tea", "src/main.c"], Options { ..starting, language: japanese })
     == "Teaおよびsrc/main.c"
 
@@ -169,7 +169,7 @@ test "only a phrase's own word can be a path" {
   expect with_or(["a.txt", "b.txt"], slashed) == "One/both:a.txt/b.txt"
 }
 
-test "a plural is a path or not by its own spelling" {
+test "for the capital, a plural is a path or not by its own spelling" {
   odd = Options { ..starting, plurals: Map.of_pairs([("log", "var/logs"), ("p.no", "pages")]) }
   expect with_and(["log 1", "log 2"], odd) == "var/logs 1 and 2"
   expect with_and(["p.no 1", "p.no 2"], odd) == "Pages 1 and 2"

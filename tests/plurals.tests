@@ -35,7 +35,7 @@ test "an invisible plural doesn't drop its noun" {
   expect with_and(["the red team", "the blue team"], options) == "the red and blue team"
 }
 
-test "the noun is the one that the items describe" {
+test "the noun that's made plural is the one that the items describe" {
   expect with_and(["the red team in the chapter", "the blue team in the chapter"], nouns)
     == "the red and blue teams in the chapter"
   expect with_and(["the red team captain", "the blue team captain"], nouns)
@@ -50,7 +50,7 @@ test "a noun that's the same thing for every item stays singular" {
   expect with_and(["join {owner} team", "lead {owner} team"], nouns) == "join and lead {owner} team"
 }
 
-test "nor is a noun plural just after each item's preposition, or just before a possessive" {
+test "a noun stays singular just after each item's preposition, or just before a possessive" {
   options = Options { plurals: Map.of_pairs([("work", "works"), ("team", "teams")]) }
   expect with_and(["to work", "from work"], options) == "to and from work"
   expect with_and(["the old team captain's hat", "the new team captain's hat"], options)

@@ -48,7 +48,7 @@ test "a run that's first, or that shares a beginning, has no opener" {
     == "private, or state-owned or -run"
 }
 
-test "any other run opens as a nested group would" {
+test "a later run that shares no beginning opens as a nested group would" {
   list = join(all_of(["tea", "red wine", "white wine", "beer"]), options)
   expect list.text == "tea, both red and white wine, and beer"
   expect texts_at(list, list.runs) == ["both red and white wine"]

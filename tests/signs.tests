@@ -12,12 +12,12 @@ test "a sign word isn't shared without its number" {
     == "lows of minus 5 and minus 10 degrees"
 }
 
-test "nor is a number without its sign word" {
+test "a number isn't shared without its sign word" {
   expect with_or(["Minus two points", "plus two points"]) == "Minus two or plus two points"
   expect with_and(["Minus two points", "plus two points"]) == "Minus two and plus two points"
 }
 
-test "the two can be shared together" {
+test "a sign word and its number can be shared together" {
   expect with_or(["Oslo hit minus 5", "Riga hit minus 5"]) == "Oslo or Riga hit minus 5"
 }
 
