@@ -41,7 +41,7 @@ pub spec fn can_lose_ends(phrase: [u8], cuts: Cuts, first: [u8], names: [Text]) 
 }
 
 // A phrase can lose bytes if the group's first phrase has the same ones, and no name is cut.
-pub spec fn can_lose_beginning(phrase: [u8], size: Int, first: [u8], names: [Text]) -> Bool {
+spec fn can_lose_beginning(phrase: [u8], size: Int, first: [u8], names: [Text]) -> Bool {
   begin_alike(phrase, first, size) and not touches_name(phrase, size, size, names)
 }
 

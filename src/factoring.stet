@@ -3,8 +3,8 @@
 // each item.
 
 import ./cuts {
-  Cuts, Place, begin_alike, can_be_cut, can_lose_beginning, can_lose_ending, can_lose_ends,
-  end_alike, is_safe_cut, leaves_something, no_cuts,
+  Cuts, Place, begin_alike, can_be_cut, can_lose_ending, can_lose_ends, end_alike, is_safe_cut,
+  leaves_something, no_cuts,
 }
 import ./item { Conjunction }
 import ./language { Language }

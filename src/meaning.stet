@@ -123,7 +123,7 @@ pub fn would_mislead(
 
 // Whether one item's negation would seem to cover the next, as in "with no sugar or milk". It
 // doesn't if the next has one of its own just as early.
-pub fn spreads_negation(phrases: [Text], cuts: Cuts, vocabulary: Vocabulary) -> Bool {
+fn spreads_negation(phrases: [Text], cuts: Cuts, vocabulary: Vocabulary) -> Bool {
   places = phrases.map(phrase => find_negation(own_words_of(phrase, cuts), vocabulary))
   for index in 1..places.size {
     earlier = places[index - 1] else continue
@@ -145,7 +145,8 @@ fn find_negation(own_words: Str, vocabulary: Vocabulary) -> Int? {
 }
 
 // Returns a phrase's own part with the rest of any word that's cut at a hyphen, so that the "non-"
-// of "non-smoking" isn't taken for a word.
+// of "non-smoking" isn't taken for a word. A shared first part is put back whole, up to the ASCII
+// space before it.
 fn own_words_of(phrase: Str, cuts: Cuts) -> Str {
   before = words.last(cuts.beginning_of(phrase), :ascii_space)
   after = words.first(cuts.ending_of(phrase), :any_space)
@@ -154,7 +155,7 @@ fn own_words_of(phrase: Str, cuts: Cuts) -> Str {
 
 // "We did and will not sell" says that we did. But one such as "didn't" brings its own verb, and an
 // ending with no space in front starts within a hyphenated word.
-pub fn ending_starts_with_negation(ending: Str, vocabulary: Vocabulary) -> Bool {
+fn ending_starts_with_negation(ending: Str, vocabulary: Vocabulary) -> Bool {
   shared = ending.strip_prefix(" ") else return false
   word = words.first(shared, :any_space)
   vocabulary.is_negation(word) and not words.has_apostrophe(word)
@@ -162,7 +163,7 @@ pub fn ending_starts_with_negation(ending: Str, vocabulary: Vocabulary) -> Bool 
 
 // In "Ann and Bob paid $5", ten dollars read as five. Every number is taken for an amount, apart
 // from a year that comes last.
-pub fn ending_has_amount(ending: Str, vocabulary: Vocabulary) -> Bool {
+fn ending_has_amount(ending: Str, vocabulary: Vocabulary) -> Bool {
   var shared = ending.split(' ').filter(word => not word.is_empty())
   if shared.last() is some(last) and words.looks_like_year(last) { _ = shared.pop() }
   shared.any(word => vocabulary.is_number(word))

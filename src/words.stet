@@ -53,12 +53,10 @@ pub fn first_part(text: Str) -> Str { text.cut_in(part_ends).0 }
 
 // Whether the byte at this position is a lone space between two words.
 pub fn is_gap(phrase: Str, at: Int) -> Bool {
-  0 < at < phrase.size - 1
-    and phrase[at] == ' '
-    and is_visible(last_char(unicode.split_suffix_where(phrase[..at], is_invisible_nonspace).0))
-    and is_visible(
-      first_char(unicode.split_prefix_where(phrase[at + 1..], is_invisible_nonspace).1)
-    )
+  if not 0 < at < phrase.size - 1 or phrase[at] != ' ' { return false }
+  (before, _) = unicode.split_suffix_where(phrase[..at], is_invisible_nonspace)
+  (_, after) = unicode.split_prefix_where(phrase[at + 1..], is_invisible_nonspace)
+  is_visible(last_char(before)) and is_visible(first_char(after))
 }
 
 // Whether the byte at this position is a hyphen that can be left hanging, as in "10- and 20-year".
