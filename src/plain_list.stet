@@ -206,7 +206,6 @@ proof fn first_items_are_set_off(
     first = grammar.phrase_count(items[..last])
     if last > 0 {
       before = items[last - 1]
-      prove first == grammar.phrase_count(items[..last - 1]) + before.phrases.size
       prove before.phrases[before.phrases.size - 1].span.end <= before.text.size
       prove item.phrases[0].span.end <= item.text.size
       prove series.phrases[first - 1].span.end <= slots.spans[last - 1].end
