@@ -57,7 +57,7 @@ These rules are proved of `join`, for any items and options, at every depth of n
 - The text has each phrase's words unchanged, except that one whole word of a shared beginning, and one of a shared ending, may become the plural that you gave. That never happens under "or".
 - No protected name is split or made plural. If a phrase has one, the finished text has it at least once, exactly as you spelled it.
 - Nothing is shared unless every phrase in the group, or in the run, has it. The shared words stand just before its first item and just after its last, outside any brackets.
-- A list is separated by semicolons exactly when one of its items has a comma, even one that a nested list wrote. No phrase loses its last comma to the shared words. A run is a list of its own, and one item of the list around it.
+- A list is separated by semicolons exactly when one of its items has a comma, even one that a nested list wrote. A phrase that has a comma still has one after its words are shared. A run is a list of its own, and one item of the list around it.
 - Nothing stands between items but the language's separators, with a conjunction of the right kind before the last. In a list of two or more, an item is in brackets exactly when it has a semicolon.
 - Items are in the order that you gave them. Their spans aren't empty, and overlap neither each other nor any shared words.
 - Each group and each run has a span, in the order that they open, which covers just its opener (such as "either"), its shared words and its list.
